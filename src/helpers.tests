@@ -1,0 +1,50 @@
+// Clients and sample data for the tests.
+import json
+import server/scenarios { Reply, TestClient, as_user }
+import ./report { Attempt, Outcome, Report, TestResult }
+
+pub const token_settings: List<Text> = [
+  "DEVELOPER_TOKENS=dev:dev-token-0123456789",
+  "RUNNER_TOKENS=ci:ci-token-0123456789",
+  "MAINTAINER_TOKENS=mia:mia-token-0123456789",
+]
+
+fn client(name: Str) -> TestClient {
+  as_user(name).with_header("authorization", "Bearer {name}-token-0123456789")
+}
+
+pub fn developer() -> TestClient { client("dev") }
+pub fn runner() -> TestClient { client("ci") }
+pub fn maintainer() -> TestClient { client("mia") }
+
+// Each letter is an attempt of 100 ms: P passed, F failed and S was skipped.
+pub fn attempts(letters: Str) -> List<Attempt> {
+  letters.bytes.map(letter => {
+    outcome: Outcome = match letter {
+      'P' => :passed
+      'F' => :failed
+      'S' => :skipped
+      else => panic("not an outcome")
+    }
+
+    Attempt { outcome, duration_ms: 100 }
+  })
+}
+
+pub fn result_of(name: Str, letters: Str) -> TestResult {
+  TestResult { name, attempts: attempts(letters) }
+}
+
+// A run of one test, "login", on main and linux. The commit at position 7 is "c7".
+pub fn run_at(id: Str, position: Int, letters: Str) -> Report {
+  Report {
+    id,
+    branch: "main",
+    commit: "c{position}",
+    position,
+    environment: "linux",
+    tests: [result_of("login", letters)],
+  }
+}
+
+pub fn post(report: Report) -> Reply { runner().post("/runs", json.encode(report)) }

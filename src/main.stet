@@ -1,0 +1,44 @@
+// A service that tells unreliable tests from real breakage, and from runs where the machine failed.
+//
+// NOTES.md lists what must never happen. This is what stops it:
+// - A run is changed or counted twice. `State.rules` refuses that, whichever route tries.
+
+import cores
+import settings
+import system
+import server/config
+import server/http
+import server/saved_state
+import server/saved_state_disk
+import ./access
+import ./runs
+import ./state { database }
+
+fn add_routes(edit router: http.Router<Text>) {
+  runs.add_routes(edit router)
+  router.health("/healthz", () => true)
+}
+
+fn main() {
+  system.private_file_modes()  // so that this machine's other users can't read what it saves
+  host = settings.host("HOST") else "127.0.0.1"
+  port = settings.port("PORT") else 8080
+  tokens = access.Tokens.from_settings()
+  http_config = http.Config { max_body: 65_536 }
+
+  // Check the settings first, since opening the data may upgrade it, and that can't be undone.
+  http_config.validate(host)
+  with saved_state.Store = saved_state_disk.open(database) {
+    cores.each(config.core_count(port), _ => {
+      http.serve(
+        host,
+        port,
+        http_config,
+        request => tokens.sign_in(request),
+        http.coded_errors,
+        add_routes,
+        store: database.upkeep(),
+      )
+    })
+  }
+}

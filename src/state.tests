@@ -1,0 +1,19 @@
+// These tests break each rule in `State.rules` on purpose. The routes never do, so nothing else
+// would notice if a rule were weakened or removed.
+import ./helpers { run_at }
+
+// Returns whether the rules allow this edit, starting from a State that has the run "a".
+fn is_allowed(make_edit: fn(edit State)) -> Bool {
+  var before = State {}
+  before.reports.insert("a", run_at("a", 1, "F"))
+  var after = copy before, tx = saved_state.fake_tx("ci", Moment.epoch())
+  make_edit(edit after)
+  saved_state.run_rules(before, after, edit tx)
+  tx.broken_rule is none
+}
+
+test "a run is never changed or removed" {
+  expect is_allowed(state => state.reports.insert("b", run_at("b", 1, "P")))
+  expect not is_allowed(state => state.reports.put("a", run_at("a", 1, "P")))
+  expect not is_allowed(state => state.reports.remove("a"))
+}
