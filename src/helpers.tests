@@ -47,4 +47,15 @@ pub fn run_at(id: Str, position: Int, letters: Str) -> Report {
   }
 }
 
+// The same run, with more tests that each made these attempts.
+pub fn with_tests(take report: Report, count: Int, letters: Str) -> Report {
+  for i in 0..count { report.tests.push(result_of("{letters}{i}", letters)) }
+  report
+}
+
+// A run in which "login" made these attempts, and twenty other tests failed.
+pub fn dead_run_at(id: Str, position: Int, letters: Str) -> Report {
+  with_tests(run_at(id, position, letters), 20, "F")
+}
+
 pub fn post(report: Report) -> Reply { runner().post("/runs", json.encode(report)) }

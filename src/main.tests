@@ -1,7 +1,9 @@
 // These tests run the real server on a simulated network, disk and clock.
 import json
-import server/scenarios { anonymous, power_loss, start }
-import ./helpers { developer, maintainer, post, result_of, run_at, runner, token_settings }
+import server/scenarios { anonymous, power_loss, start, wait }
+import ./helpers {
+  dead_run_at, developer, maintainer, post, result_of, run_at, runner, token_settings,
+}
 import ./report { Report }
 
 with scenarios
@@ -48,5 +50,32 @@ test "a malformed run is refused" {
     expect post(Report { ..run_at("a", 1, "P"), tests: copy tests[..] }).text_at("error")
       == "repeated_test"
     expect runner().post("/runs", body).status() == 201
+  })
+}
+
+test "a commit has one position on a branch, and a position has one commit" {
+  with_server(() => {
+    _ = post(run_at("a", 1, "P"))
+    expect post(Report { ..run_at("b", 1, "P"), commit: "c2" }).text_at("error") == "position_taken"
+    expect post(Report { ..run_at("b", 2, "P"), commit: "c1" }).text_at("error") == "commit_moved"
+    expect post(Report { ..run_at("b", 2, "P"), commit: "c1", branch: "fix" }).status() == 201
+    expect developer().get("/runs?branch=main").int_at("runs.size") == 1
+  })
+}
+
+test "runs are listed newest first, and those that were set aside can be listed alone" {
+  with_server(() => {
+    expect post(dead_run_at("z", 1, "F")).json_at("is_set_aside") == "true"
+    wait(1s)
+    expect post(run_at("a", 1, "F")).json_at("is_set_aside") == "false"
+
+    first = developer().get("/runs?branch=main&limit=1")
+    expect first.text_at("runs.0.id") == "a"
+    second = developer().get("/runs?branch=main&limit=1&cursor={first.text_at("next")}")
+    expect second.text_at("runs.0.id") == "z" and second.json_at("next") == "null"
+
+    set_aside = developer().get("/runs?branch=main&only_set_aside=true")
+    expect set_aside.int_at("runs.size") == 1 and set_aside.int_at("runs.0.tests_failed") == 21
+    expect anonymous().get("/runs?branch=main").status() == 401
   })
 }

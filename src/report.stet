@@ -45,3 +45,36 @@ pub fn Report.names_a_test_twice(self) -> Bool {
   for test in @tests { names.add(test.name) }
   names.size < @tests.size
 }
+
+pub fn TestResult.has_run(self) -> Bool {
+  claim result == any attempt in @attempts { attempt.outcome is :passed | :failed }
+
+  @attempts.any(attempt => attempt.outcome != :skipped)
+}
+
+pub fn TestResult.has_failed(self) -> Bool {
+  claim result == any attempt in @attempts { attempt.outcome is :failed }
+
+  @attempts.any(attempt => attempt.outcome == :failed)
+}
+
+// A smaller run, such as a retry of a few failures, can well fail entirely on a sound machine.
+const min_tests_to_set_aside = 10
+const percent_failed_to_set_aside = 90
+
+// Returns whether nearly everything failed, so that the run says more about the machine than about
+// the tests. A failure counts even if a retry passed, or a machine that recovered partway through
+// would make every test flaky.
+pub fn Report.is_machine_failure(self) -> Bool {
+  spec ran = @tests.count(test => test.has_run())
+  spec failed = @tests.count(test => test.has_failed())
+  claim result == (ran >= 10 and failed * 10 >= ran * 9)
+
+  // A breakage of a few tests, or of half of them, is never put down to the machine.
+  claim if failed < 9 or failed * 2 <= ran { not result }
+
+  tests_run = @tests.count(test => test.has_run())
+  tests_failed = @tests.count(test => test.has_failed())
+  tests_run >= min_tests_to_set_aside
+    and tests_failed * 100 >= tests_run * percent_failed_to_set_aside
+}

@@ -1,37 +1,68 @@
 // The routes for runs.
 import error
+import format
 import json { Json }
 import server/http { Request, Response }
 import server/verbs { Verbs }
-import ./access { Runner }
-import ./report { Report }
-import ./state { database }
+import ./access { Developer, Runner }
+import ./paging { default_page_size, PageSize }
+import ./recording
+import ./report { Branch, Report }
+import ./state { database, Run }
 
 pub fn add_routes(edit router: http.Router<Text>) {
   router.with(http.Options { max_body: 8 << 20, cpu: 5s }, group => {
     // allow(mass-assignment): A report is stored just as it's posted, and has nothing of the server's.
     group.write("POST /runs", post)
   })
+
+  router.read("GET /runs", list)
 }
 
-data RunView is Json { id: Text }
+data RunView is Json { id: Text, run: format.Flat<Run> }
+
+fn view(id: Str, run: Run) -> RunView { RunView { id, run: format.Flat(run) } }
 
 fn post(runner: Runner, request: Request, report: Report) -> Response {
   if report.names_a_test_twice() {
     fail error.bad_request("List each test once, with all of its attempts.", code: "repeated_test")
   }
 
-  database.write(request, runner.caller, (state, _) => {
+  database.write(request, runner.caller, (state, tx) => {
     // A runner that got no reply posts the same run again.
-    if state.reports.get(report.id) is some(saved) {
-      if saved != report {
+    if state.runs.get(report.id) is some(run) {
+      if state.reports.get(report.id) != report {
         fail error.conflict("Another run has this id.", code: "id_taken")
       }
 
-      return http.json_of(200, RunView { id: report.id })
+      return http.json_of(200, view(report.id, run))
     }
 
-    state.reports.insert(report.id, report)
-    http.json_of(201, RunView { id: report.id })
+    http.json_of(201, view(report.id, recording.record(edit state, report, tx.now)))
+  })
+}
+
+data RunsQuery is http.Query {
+  branch: Branch,
+  only_set_aside: Bool = false,
+  cursor: Text = "",
+  limit: PageSize = default_page_size,
+}
+
+data RunList { runs: List<RunView>, next: Text? }
+RunList is Json { writes_null = true }
+
+fn list(_: Developer, request: Request, query: RunsQuery) -> RunList {
+  database.read(request, state => {
+    runs = if query.only_set_aside {
+      state.runs.all_by(it => it.set_aside)
+    } else {
+      state.runs.all_by(it => it.received)
+    }
+
+    page = runs.under(query.branch)
+      .reversed()
+      .page(query.cursor, query.limit, (id, run) => some(view(id, run)))
+    RunList { runs: page.items, next: page.next }
   })
 }

@@ -1,12 +1,50 @@
 // The stored data, and the rules that it follows. Each change is synced to disk before its response
 // is sent. A history keeps growing, so its tables are on disk and needn't fit in memory.
+import json { Json }
 import server/saved_state { Tx }
 import server/store { OnDisk, Table }
-import ./report { Report }
+import ./report { Branch, CommitId, Environment, Position, Report }
+
+// The part of a run that's quick to list. Developers are shown all of it.
+pub data Run is Json {
+  branch: Branch,
+  commit: CommitId,
+  position: Position,
+  environment: Environment,
+  received_at: Moment,
+  is_set_aside: Bool,
+  tests_run: Size,
+  tests_failed: Size,
+}
+
+pub data RunIndexes {
+  received: store.Index<(Text, Moment)>,   // by branch
+  set_aside: store.Index<(Text, Moment)>,  // the same, for just the runs that were set aside
+}
+
+RunIndexes is store.Indexes<Text, Run> {
+  fn add_keys(edit self, _id: Text, run: Run) {
+    @received.add((run.branch, run.received_at))
+    if run.is_set_aside { @set_aside.add((run.branch, run.received_at)) }
+  }
+}
+
+pub data CommitIndexes { on_branch: store.Index<(Text, Text)> }
+
+CommitIndexes is store.Indexes<(Text, Int), Text> {
+  fn add_keys(edit self, place: (Text, Int), commit: Text) {
+    @on_branch.add_unique((place.0, commit))
+  }
+}
 
 pub type State {
   // Each run as it was posted, by its id.
   pub reports: Table<Text, Report, OnDisk> = Table(),
+
+  pub runs: Table<Text, Run, OnDisk, RunIndexes> = Table(),
+
+  // The commit at each (branch, position) that a run has named.
+  pub commits: Table<(Text, Int), Text, OnDisk, CommitIndexes> = Table(),
 }
 
 pub State is store.Tables
@@ -17,10 +55,15 @@ pub State is saved_state.Stored {
   // This runs after every change. If a rule is broken, nothing is saved.
   fn rules(before: State, after: State, edit tx: Tx) {
     // A new table won't compile until it's listed here. Give it a rule, or write `name: _`.
-    State { reports } = after
+    State { reports, runs, commits } = after
 
     runs_are_fixed = reports.all_old_rows(before.reports, _ => false)
+      and runs.all_old_rows(before.runs, _ => false)
     kept_runs = tx.keeps_rule("a run is never changed or removed", runs_are_fixed)
     proved require kept_runs
+
+    commits_are_fixed = commits.all_old_rows(before.commits, _ => false)
+    kept_commits = tx.keeps_rule("a position keeps its commit", commits_are_fixed)
+    proved require kept_commits
   }
 }

@@ -6,6 +6,7 @@ import ./helpers { run_at }
 fn is_allowed(make_edit: fn(edit State)) -> Bool {
   var before = State {}
   before.reports.insert("a", run_at("a", 1, "F"))
+  before.commits.insert(("main", 1), "c1")
   var after = copy before, tx = saved_state.fake_tx("ci", Moment.epoch())
   make_edit(edit after)
   saved_state.run_rules(before, after, edit tx)
@@ -16,4 +17,10 @@ test "a run is never changed or removed" {
   expect is_allowed(state => state.reports.insert("b", run_at("b", 1, "P")))
   expect not is_allowed(state => state.reports.put("a", run_at("a", 1, "P")))
   expect not is_allowed(state => state.reports.remove("a"))
+}
+
+test "a position keeps its commit" {
+  expect is_allowed(state => state.commits.insert(("main", 2), "c2"))
+  expect not is_allowed(state => state.commits.put(("main", 1), "c2"))
+  expect not is_allowed(state => state.commits.remove(("main", 1)))
 }
