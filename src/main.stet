@@ -1,6 +1,8 @@
 // A service that tells unreliable tests from real breakage, and from runs where the machine failed.
 //
 // NOTES.md lists what must never happen. This is what stops it:
+// - A skip counts as a pass, or a run that was set aside counts at all. `Tally.add` is the only way
+//   to change a tally, and its claims rule those out.
 // - A run is changed or counted twice. `State.rules` refuses that, whichever route tries.
 
 import cores
@@ -11,11 +13,13 @@ import server/http
 import server/saved_state
 import server/saved_state_disk
 import ./access
+import ./histories
 import ./runs
 import ./state { database }
 
 fn add_routes(edit router: http.Router<Text>) {
   runs.add_routes(edit router)
+  histories.add_routes(edit router)
   router.health("/healthz", () => true)
 }
 

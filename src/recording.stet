@@ -1,7 +1,7 @@
 // Adding a run to the stored history.
 import error
-import ./report { Report }
-import ./state { Run, State }
+import ./report { Report, TestResult }
+import ./state { Run, State, Track }
 
 pub fn record(edit state: State, report: Report, now: Moment) -> Run {
   place_commit(edit state, report)
@@ -18,7 +18,18 @@ pub fn record(edit state: State, report: Report, now: Moment) -> Run {
 
   state.reports.insert(report.id, report)
   state.runs.insert(report.id, run)
+  for test in report.tests { count_attempts(edit state, run, test) }
   run
+}
+
+fn count_attempts(edit state: State, run: Run, test: TestResult) {
+  track = Track { branch: run.branch, environment: run.environment, test: test.name }
+  var tally = state.tally(track, run.commit)
+  tally.add(test.attempts, run.is_set_aside)
+  state.tallies.put(track.tally_key(run.commit), tally)
+  if test.has_run() and not run.is_set_aside {
+    state.tested.put(track.tested_key(run.position), run.commit)
+  }
 }
 
 // Spans are worked out from positions, so a run can't contradict an earlier one about them.

@@ -11,7 +11,8 @@ pub type Environment = Text where 1 <= it.size <= 255
 pub type TestName = Text where 1 <= it.size <= 1_000
 
 // A commit's parent has the position before its own. The limit keeps it exact in JavaScript.
-pub type Position = Int where 0 <= it <= 1_000_000_000_000_000
+pub type Position = Int where 0 <= it <= max_position
+pub const max_position = 1_000_000_000_000_000
 
 pub type Milliseconds = Int where 0 <= it <= 604_800_000  // a week
 

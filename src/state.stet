@@ -4,6 +4,7 @@ import json { Json }
 import server/saved_state { Tx }
 import server/store { OnDisk, Table }
 import ./report { Branch, CommitId, Environment, Position, Report }
+import ./tally { Tally }
 
 // The part of a run that's quick to list. Developers are shown all of it.
 pub data Run is Json {
@@ -45,6 +46,27 @@ pub type State {
 
   // The commit at each (branch, position) that a run has named.
   pub commits: Table<(Text, Int), Text, OnDisk, CommitIndexes> = Table(),
+
+  // By (commit, environment, test). A commit is the same code on any branch, so they share these.
+  pub tallies: Table<(Text, Text, Text), Tally, OnDisk> = Table(),
+
+  // The commit at each (branch, environment, test, position) where one of that branch's runs passed
+  // or failed the test. It lets a read step over skips and untested commits, however many there
+  // are.
+  pub tested: Table<(Text, Text, Text, Int), Text, OnDisk> = Table(),
+}
+
+pub fn State.tally(self, track: Track, commit: Str) -> Tally {
+  @tallies.get(track.tally_key(commit)) else Tally()
+}
+
+// One test on one branch, in one environment. Each has a history of its own.
+pub data Track { branch: Text, environment: Text, test: Text }
+
+pub fn Track.tally_key(self, commit: Str) -> (Text, Text, Text) { (commit, @environment, @test) }
+
+pub fn Track.tested_key(self, position: Int) -> (Text, Text, Text, Int) {
+  (@branch, @environment, @test, position)
 }
 
 pub State is store.Tables
@@ -55,7 +77,7 @@ pub State is saved_state.Stored {
   // This runs after every change. If a rule is broken, nothing is saved.
   fn rules(before: State, after: State, edit tx: Tx) {
     // A new table won't compile until it's listed here. Give it a rule, or write `name: _`.
-    State { reports, runs, commits } = after
+    State { reports, runs, commits, tallies: _, tested: _ } = after
 
     runs_are_fixed = reports.all_old_rows(before.reports, _ => false)
       and runs.all_old_rows(before.runs, _ => false)

@@ -1,0 +1,53 @@
+// What one test's attempts on one commit, in one environment, add up to.
+import server/store
+import ./report { Attempt }
+
+pub type Tally {
+  pub readonly passes: Size = 0,
+  pub readonly failures: Size = 0,
+  pub readonly skips: Size = 0,
+  pub readonly set_aside: Size = 0,  // attempts of any outcome, in runs that were set aside
+}
+
+pub Tally is store.Row
+
+pub fn Tally.new() -> Tally { Tally {} }
+
+pub fn Tally.add(edit self, attempts: [Attempt], is_set_aside: Bool) {
+  // Only a pass counts as a pass, and only a failure as a failure.
+  claim if not is_set_aside {
+    @passes == old @passes + attempts.count(attempt => attempt.outcome is :passed)
+      and @failures == old @failures + attempts.count(attempt => attempt.outcome is :failed)
+  }
+
+  // A machine's failure never counts for or against a test.
+  claim if is_set_aside { @passes == old @passes and @failures == old @failures }
+
+  if is_set_aside {
+    @set_aside += attempts.size
+    return
+  }
+
+  for attempt in attempts {
+    match attempt.outcome {
+      :passed => @passes += 1
+      :failed => @failures += 1
+      :skipped => @skips += 1
+    }
+  }
+}
+
+pub type Verdict = untested | passed | failed | flaked
+
+pub fn Tally.verdict(self) -> Verdict {
+  claim (result is :flaked) == (@passes > 0 and @failures > 0)
+  claim (result is :passed | :flaked) == (@passes > 0)
+  claim (result is :failed | :flaked) == (@failures > 0)
+
+  match (@passes > 0, @failures > 0) {
+    (false, false) => :untested
+    (true, false) => :passed
+    (false, true) => :failed
+    (true, true) => :flaked
+  }
+}
