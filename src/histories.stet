@@ -6,9 +6,49 @@ import ./access { Developer }
 import ./paging { default_page_size, PageSize }
 import ./report { Branch, Environment, Position, TestName, max_position }
 import ./state { database, State, Track }
-import ./tally { Tally, Verdict }
+import ./tally { Verdict }
+import ./timeline { Label }
 
-pub fn add_routes(edit router: http.Router<Text>) { router.read("GET /history", history) }
+pub fn add_routes(edit router: http.Router<Text>) {
+  router.read("GET /tests", list_tests)
+  router.read("GET /history", history)
+}
+
+data Status { test: Text, label: Label, last_tested_position: Int? }
+Status is Json { writes_null = true }
+
+fn status(state: State, track: Track, at: Position) -> Status {
+  recent = state.recent_timeline(track, at)
+  Status {
+    test: track.test,
+    label: timeline.label(recent),
+    last_tested_position: recent.first()?.position,
+  }
+}
+
+data TestsQuery is http.Query {
+  branch: Branch,
+  environment: Environment,
+  label: Label? = none,
+  at: Position = max_position,
+  cursor: Text = "",
+  limit: PageSize = default_page_size,
+}
+
+data TestList { tests: List<Status>, next: Text? }
+TestList is Json { writes_null = true }
+
+fn list_tests(_: Developer, request: Request, query: TestsQuery) -> TestList {
+  database.read(request, state => {
+    tracks = state.tracks.all().under((query.branch, query.environment))
+    page = tracks.page(query.cursor, query.limit, ((branch, environment, test), _) => {
+      found = status(state, Track { branch, environment, test }, query.at)
+      if query.label is none or query.label == found.label { some(found) } else { none }
+    })
+
+    TestList { tests: page.items, next: page.next }
+  })
+}
 
 data HistoryQuery is http.Query {
   branch: Branch,
@@ -29,7 +69,7 @@ data Entry {
   set_aside: Int,
 }
 
-data History { commits: List<Entry>, next: Text? }
+data History { status: Status, commits: List<Entry>, next: Text? }
 History is Json { writes_null = true }
 
 // Lists every commit that's known on the branch, so that the untested ones show too.
@@ -41,7 +81,7 @@ fn history(_: Developer, request: Request, query: HistoryQuery) -> History {
       some(entry(state, track, position, commit))
     })
 
-    History { commits: page.items, next: page.next }
+    History { status: status(state, track, query.at), commits: page.items, next: page.next }
   })
 }
 

@@ -1,5 +1,5 @@
 import server/scenarios { Reply }
-import ./helpers { dead_run_at, developer, post, run_at, token_settings }
+import ./helpers { dead_run_at, developer, post, run_at, token_settings, with_tests }
 import ./main
 import ./report { Report }
 
@@ -48,5 +48,54 @@ test "a run that's posted twice is counted once" {
   with_server(() => {
     for _ in 0..2 { _ = post(run_at("a", 1, "FF")) }
     expect login_history().int_at("commits.0.failures") == 2
+  })
+}
+
+fn login_label(more: Str = "") -> Text { login_history(more).text_at("status.label") }
+
+test "a skip never mends a test, or makes it flaky" {
+  with_server(() => {
+    _ = post(run_at("a", 1, "S"))
+    expect login_label() == "unknown"
+    _ = post(run_at("b", 2, "FS"))
+    _ = post(run_at("c", 2, "S"))
+    for position in 3..30 { _ = post(run_at("r{position}", position, "S")) }
+    expect login_label() == "broken" and login_history().int_at("status.last_tested_position") == 2
+  })
+}
+
+test "a run that was set aside doesn't make a test flaky, broken or healthy" {
+  with_server(() => {
+    _ = post(run_at("a", 1, "P"))
+    _ = post(dead_run_at("b", 1, "F"))
+    _ = post(dead_run_at("c", 2, "F"))
+    expect login_label() == "healthy"
+    _ = post(run_at("d", 3, "F"))
+    _ = post(dead_run_at("e", 3, "P"))
+    expect login_label() == "broken"
+  })
+}
+
+test "a flake is remembered for 20 tested commits" {
+  with_server(() => {
+    _ = post(run_at("a", 1, "FP"))
+    for position in 2..=21 { _ = post(run_at("r{position}", position, "P")) }
+    expect login_label("&at=20") == "flaky" and login_label() == "healthy"
+  })
+}
+
+test "tests are listed by name, with their labels" {
+  with_server(() => {
+    _ = post(with_tests(with_tests(with_tests(run_at("a", 1, "P"), 2, "FP"), 1, "F"), 1, "S"))
+    path = "/tests?branch=main&environment=linux"
+    all = developer().get(path)
+    labels = List.filled_by(5, i => all.text_at("tests.{i}.label"))
+    expect labels.join(" ") == "broken flaky flaky unknown healthy"
+
+    first = developer().get("{path}&label=flaky&limit=1")
+    second = developer().get("{path}&label=flaky&limit=1&cursor={first.text_at("next")}")
+    expect first.text_at("tests.0.test") == "FP0" and second.text_at("tests.0.test") == "FP1"
+    expect second.json_at("next") == "null"
+    expect developer().get("{path}&label=odd").status() == 400
   })
 }

@@ -1,6 +1,8 @@
 // A service that tells unreliable tests from real breakage, and from runs where the machine failed.
 //
 // NOTES.md lists what must never happen. This is what stops it:
+// - A test is called flaky without passing and failing on one commit. See `timeline.label`'s
+//   claims.
 // - A skip counts as a pass, or a run that was set aside counts at all. `Tally.add` is the only way
 //   to change a tally, and its claims rule those out.
 // - A run is changed or counted twice. `State.rules` refuses that, whichever route tries.

@@ -24,6 +24,7 @@ pub fn record(edit state: State, report: Report, now: Moment) -> Run {
 
 fn count_attempts(edit state: State, run: Run, test: TestResult) {
   track = Track { branch: run.branch, environment: run.environment, test: test.name }
+  if not state.tracks.has(track.key()) { state.tracks.insert(track.key(), ()) }
   var tally = state.tally(track, run.commit)
   tally.add(test.attempts, run.is_set_aside)
   state.tallies.put(track.tally_key(run.commit), tally)

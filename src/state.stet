@@ -5,6 +5,7 @@ import server/saved_state { Tx }
 import server/store { OnDisk, Table }
 import ./report { Branch, CommitId, Environment, Position, Report }
 import ./tally { Tally }
+import ./timeline { flake_memory, Tested }
 
 // The part of a run that's quick to list. Developers are shown all of it.
 pub data Run is Json {
@@ -54,14 +55,38 @@ pub type State {
   // or failed the test. It lets a read step over skips and untested commits, however many there
   // are.
   pub tested: Table<(Text, Text, Text, Int), Text, OnDisk> = Table(),
+
+  // Each (branch, environment, test) that a run has named, even if it only skipped it.
+  pub tracks: Table<(Text, Text, Text), (), OnDisk> = Table(),
 }
 
 pub fn State.tally(self, track: Track, commit: Str) -> Tally {
   @tallies.get(track.tally_key(commit)) else Tally()
 }
 
+// Returns a timeline from position `at` back to where it can no longer matter: past the flakes that
+// are remembered, and as far as the last pass.
+pub fn State.recent_timeline(self, track: Track, at: Position) -> List<Tested> {
+  var found = List<Tested>(), has_pass = false
+  for row in @tested.all().under(track.key()).through(track.tested_key(at)).reversed() {
+    tested = Tested {
+      position: row.key().3,
+      commit: row.value(),
+      tally: @tally(track, row.value()),
+    }
+
+    has_pass = has_pass or tested.has_passed()
+    found.push(tested)
+    if has_pass and found.size >= flake_memory { break }
+  }
+
+  found
+}
+
 // One test on one branch, in one environment. Each has a history of its own.
 pub data Track { branch: Text, environment: Text, test: Text }
+
+pub fn Track.key(self) -> (Text, Text, Text) { (@branch, @environment, @test) }
 
 pub fn Track.tally_key(self, commit: Str) -> (Text, Text, Text) { (commit, @environment, @test) }
 
@@ -77,7 +102,7 @@ pub State is saved_state.Stored {
   // This runs after every change. If a rule is broken, nothing is saved.
   fn rules(before: State, after: State, edit tx: Tx) {
     // A new table won't compile until it's listed here. Give it a rule, or write `name: _`.
-    State { reports, runs, commits, tallies: _, tested: _ } = after
+    State { reports, runs, commits, tallies: _, tested: _, tracks: _ } = after
 
     runs_are_fixed = reports.all_old_rows(before.reports, _ => false)
       and runs.all_old_rows(before.runs, _ => false)

@@ -1,0 +1,38 @@
+import ./helpers { attempts }
+
+// Each word has the attempts on one commit. The first is at position 1, and "-" is a commit that
+// wasn't tested.
+fn timeline_of(words: Str) -> List<Tested> {
+  var timeline = List<Tested>()
+  for index, word in words.words().list() {
+    if word == "-" { continue }
+    var tally = Tally()
+    tally.add(attempts(word), is_set_aside: false)
+    timeline.push(Tested { position: index + 1, commit: "c{index + 1}", tally })
+  }
+
+  timeline.reversed()
+}
+
+fn label_of(words: Str) -> Label { label(timeline_of(words)) }
+
+expect label_of("") == :unknown
+expect label_of("P") == :healthy
+expect label_of("F") == :broken
+expect label_of("P FP P") == :flaky
+expect label_of("PF") == :flaky
+
+test "passing and failing on different commits isn't flakiness" {
+  expect label_of("P F P F P") == :healthy and label_of("P F P F") == :broken
+}
+
+test "a flaky test is broken once it has failed three times since it passed" {
+  expect label_of("FP F") == :unknown and label_of("FFFP F F") == :unknown
+  expect label_of("FP FFF") == :broken and label_of("FP F FF") == :broken
+}
+
+test "a flake is forgotten after 20 tested commits" {
+  expect label_of("FP" + " P".repeat(19)) == :flaky
+  expect label_of("FP" + " P".repeat(20)) == :healthy
+  expect label_of("FP" + " -".repeat(20) + " P") == :flaky
+}
