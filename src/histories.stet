@@ -7,14 +7,15 @@ import ./paging { default_page_size, PageSize }
 import ./report { Branch, Environment, Position, TestName, max_position }
 import ./state { database, State, Track }
 import ./tally { Verdict }
-import ./timeline { Label }
+import ./timeline { Breakage, Label, Span }
 
 pub fn add_routes(edit router: http.Router<Text>) {
   router.read("GET /tests", list_tests)
   router.read("GET /history", history)
+  router.read("GET /breakages", list_breakages)
 }
 
-data Status { test: Text, label: Label, last_tested_position: Int? }
+data Status { test: Text, label: Label, last_tested_position: Int?, breakage: Span? }
 Status is Json { writes_null = true }
 
 fn status(state: State, track: Track, at: Position) -> Status {
@@ -23,6 +24,7 @@ fn status(state: State, track: Track, at: Position) -> Status {
     test: track.test,
     label: timeline.label(recent),
     last_tested_position: recent.first()?.position,
+    breakage: timeline.breakage(recent),
   }
 }
 
@@ -96,4 +98,28 @@ fn entry(state: State, track: Track, position: Int, commit: Str) -> Entry {
     skips: tally.skips,
     set_aside: tally.set_aside,
   }
+}
+
+data BreakagesQuery is http.Query {
+  branch: Branch,
+  environment: Environment,
+  test: TestName,
+  cursor: Position = max_position,  // the newest position at which a listed span may end
+  limit: PageSize = default_page_size,
+}
+
+data BreakageList { breakages: List<Breakage>, next: Text? }
+BreakageList is Json { writes_null = true }
+
+fn list_breakages(_: Developer, request: Request, query: BreakagesQuery) -> BreakageList {
+  track = Track { branch: query.branch, environment: query.environment, test: query.test }
+  database.read(request, state => {
+    found = timeline.breakages(state.whole_timeline(track))
+      .filter(breakage => breakage.span.to_position <= query.cursor)
+
+    BreakageList {
+      breakages: found.first_items(query.limit),
+      next: found.get(query.limit).map(breakage => "{breakage.span.to_position}"),
+    }
+  })
 }

@@ -99,3 +99,51 @@ test "tests are listed by name, with their labels" {
     expect developer().get("{path}&label=odd").status() == 400
   })
 }
+
+fn login_span() -> (Int, Int) {
+  reply = login_history()
+  (reply.int_at("status.breakage.from_position"), reply.int_at("status.breakage.to_position"))
+}
+
+test "a span has the commits that were skipped, set aside or never run, until results narrow it" {
+  with_server(() => {
+    _ = post(run_at("a", 10, "P"))
+    _ = post(run_at("b", 11, "S"))
+    _ = post(dead_run_at("c", 12, "P"))
+    _ = post(Report { ..run_at("d", 13, "P"), environment: "mac" })
+    _ = post(dead_run_at("e", 15, "F"))
+    _ = post(run_at("f", 16, "F"))
+    expect login_span() == (11, 16)
+    expect login_history().text_at("status.breakage.last_pass.commit") == "c10"
+
+    _ = post(run_at("g", 13, "P"))
+    _ = post(run_at("h", 14, "F"))
+    expect login_span() == (14, 14)
+  })
+}
+
+test "a span stays where it is, however long the test goes on failing" {
+  with_server(() => {
+    _ = post(run_at("a", 1, "P"))
+    for position in 3..30 { _ = post(run_at("r{position}", position, "F")) }
+    expect login_span() == (2, 3)
+  })
+}
+
+test "past breakages are listed in pages" {
+  with_server(() => {
+    for position, letters in ["F", "P", "S", "F"] {
+      _ = post(run_at("r{position}", position, letters))
+    }
+
+    path = "/breakages?branch=main&environment=linux&test=login&limit=1"
+    first = developer().get(path)
+    expect first.int_at("breakages.0.span.from_position") == 2
+    expect first.json_at("breakages.0.passed_again") == "null"
+
+    second = developer().get("{path}&cursor={first.text_at("next")}")
+    expect second.json_at("breakages.0.span.last_pass") == "null"
+    expect second.text_at("breakages.0.passed_again.commit") == "c1"
+    expect second.json_at("next") == "null"
+  })
+}

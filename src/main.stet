@@ -5,6 +5,7 @@
 //   claims.
 // - A skip counts as a pass, or a run that was set aside counts at all. `Tally.add` is the only way
 //   to change a tally, and its claims rule those out.
+// - A span leaves out a commit that could have broken the test. See `timeline.breakage`'s claims.
 // - A run is changed or counted twice. `State.rules` refuses that, whichever route tries.
 
 import cores

@@ -69,18 +69,26 @@ pub fn State.tally(self, track: Track, commit: Str) -> Tally {
 pub fn State.recent_timeline(self, track: Track, at: Position) -> List<Tested> {
   var found = List<Tested>(), has_pass = false
   for row in @tested.all().under(track.key()).through(track.tested_key(at)).reversed() {
-    tested = Tested {
-      position: row.key().3,
-      commit: row.value(),
-      tally: @tally(track, row.value()),
-    }
-
+    tested = @tested_at(track, row.key().3, row.value())
     has_pass = has_pass or tested.has_passed()
     found.push(tested)
     if has_pass and found.size >= flake_memory { break }
   }
 
   found
+}
+
+pub fn State.whole_timeline(self, track: Track) -> List<Tested> {
+  var found = List<Tested>()
+  for row in @tested.all().under(track.key()).reversed() {
+    found.push(@tested_at(track, row.key().3, row.value()))
+  }
+
+  found
+}
+
+fn State.tested_at(self, track: Track, position: Int, commit: Str) -> Tested {
+  Tested { position, commit, tally: @tally(track, commit) }
 }
 
 // One test on one branch, in one environment. Each has a history of its own.

@@ -1,6 +1,7 @@
 // What a test's results say about it. A timeline is the commits of a branch on which the test
 // passed or failed, in one environment, newest first. Skips and runs that were set aside aren't in
 // it, so they can't change any answer here.
+import json { Json }
 import ./report { Position }
 import ./tally { Tally }
 
@@ -64,4 +65,84 @@ fn failures_since_pass(timeline: [Tested]) -> Int {
   claim result >= failing_streak(timeline)
 
   timeline[..failing_streak(timeline)].sum(tested => tested.tally.failures)
+}
+
+pub data Commit { position: Int, commit: Text }
+
+fn Tested.place(self) -> Commit { Commit { position: @position, commit: @commit } }
+
+// The commits that may have broken a test, from one position to another, including both. If the
+// test has never passed on the branch, the span goes back to its start.
+pub data Span { from_position: Int, to_position: Int, last_pass: Commit?, first_failure: Commit }
+pub Span is Json { writes_null = true }
+
+// Returns the span of the breakage that the timeline ends in, or none if the test isn't broken.
+pub fn breakage(timeline: [Tested]) -> Span? {
+  spec streak = failing_streak(timeline)
+  claim (result is not none) == (label(timeline) is :broken)
+
+  // It has the first failure and all that's between that and the last pass, and nothing else.
+  claim if result is some(span) {
+    span.first_failure.position == timeline[streak - 1].position
+      and span.first_failure.commit == timeline[streak - 1].commit
+      and span.to_position == span.first_failure.position
+      and if span.last_pass is some(pass) {
+        streak < timeline.size
+          and pass.position == timeline[streak].position
+          and pass.commit == timeline[streak].commit
+          and span.from_position == pass.position + 1
+      } else {
+        streak == timeline.size and span.from_position == 0
+      }
+  }
+
+  // It never clears a commit that could have done it, whether or not that commit was tested.
+  claim every culprit: Position {
+    if result is some(span) and is_newest_first(timeline) and explains(culprit, timeline) {
+      span.from_position <= culprit <= span.to_position
+    }
+  }
+
+  if label(timeline) != :broken { return none }
+  failing = failing_streak(timeline)
+  first_failure = timeline[failing - 1].place()
+  last_pass = timeline.get(failing).map(tested => tested.place())
+  from_position = if last_pass is some(pass) { pass.position + 1 } else { 0 }
+  Span { from_position, to_position: first_failure.position, last_pass, first_failure }
+}
+
+spec fn is_newest_first(timeline: [Tested]) -> Bool {
+  every i in 0..timeline.size {
+    every j in 0..i { timeline[i].position < timeline[j].position }
+  }
+}
+
+// Whether the test could have been broken at this position: it hasn't passed there or since, and
+// the tested commit before that, if there is one, passed.
+spec fn explains(culprit: Int, timeline: [Tested]) -> Bool {
+  every i in 0..timeline.size {
+    if timeline[i].position >= culprit {
+      timeline[i].tally.passes == 0
+    } else {
+      i > 0 and (timeline[i - 1].position < culprit or timeline[i].tally.passes > 0)
+    }
+  }
+}
+
+pub data Breakage { span: Span, passed_again: Commit? }
+pub Breakage is Json { writes_null = true }
+
+// Returns each breakage that the test has had, newest first.
+pub fn breakages(timeline: [Tested]) -> List<Breakage> {
+  var found = List<Breakage>()
+  for index in 0..timeline.size {
+    following = timeline.get(index - 1)
+
+    // A streak of failures is one breakage, and is judged as it stood at its end.
+    if following is some(tested) and not tested.has_passed() { continue }
+    span = breakage(timeline[index..]) else continue
+    found.push(Breakage { span, passed_again: following.map(tested => tested.place()) })
+  }
+
+  found
 }

@@ -36,3 +36,24 @@ test "a flake is forgotten after 20 tested commits" {
   expect label_of("FP" + " P".repeat(20)) == :healthy
   expect label_of("FP" + " -".repeat(20) + " P") == :flaky
 }
+
+fn span_of(words: Str) -> (Int, Int)? {
+  breakage(timeline_of(words)).map(span => (span.from_position, span.to_position))
+}
+
+expect span_of("P F") == (2, 2)
+expect span_of("P - - F - F") == (2, 4)
+expect span_of("P F P - F") == (4, 5)
+expect span_of("P F P") is none
+
+test "a span has no start if the test has never passed" { expect span_of("- - F F") == (0, 3) }
+
+test "a flake is a pass, so a span starts after it" {
+  expect span_of("P FP - FFF") == (3, 4) and span_of("P FP - F") is none
+}
+
+test "each breakage is listed once, and a flaky test's stray failure isn't one" {
+  found = breakages(timeline_of("F P - F F FP F P FF F"))
+  spans = found.map(it => (it.span.from_position, it.span.to_position, it.passed_again?.position))
+  expect spans == [(9, 9, none), (3, 4, some(6)), (0, 1, some(2))]
+}
