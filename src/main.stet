@@ -16,12 +16,14 @@ import server/http
 import server/saved_state
 import server/saved_state_disk
 import ./access
+import ./diagnosis
 import ./histories
 import ./runs
 import ./state { database }
 
 fn add_routes(edit router: http.Router<Text>) {
   runs.add_routes(edit router)
+  diagnosis.add_routes(edit router)
   histories.add_routes(edit router)
   router.health("/healthz", () => true)
 }

@@ -23,7 +23,7 @@ pub fn record(edit state: State, report: Report, now: Moment) -> Run {
 }
 
 fn count_attempts(edit state: State, run: Run, test: TestResult) {
-  track = Track { branch: run.branch, environment: run.environment, test: test.name }
+  track = run.track(test.name)
   if not state.tracks.has(track.key()) { state.tracks.insert(track.key(), ()) }
   var tally = state.tally(track, run.commit)
   tally.add(test.attempts, run.is_set_aside)

@@ -19,6 +19,10 @@ pub data Run is Json {
   tests_failed: Size,
 }
 
+pub fn Run.track(self, test: Str) -> Track {
+  Track { branch: @branch, environment: @environment, test }
+}
+
 pub data RunIndexes {
   received: store.Index<(Text, Moment)>,   // by branch
   set_aside: store.Index<(Text, Moment)>,  // the same, for just the runs that were set aside

@@ -1,0 +1,33 @@
+// Answers "did my change do it?" for a test that failed in a run.
+import ./timeline { Tested }
+
+pub type Cause =
+  | machine         // The run was set aside.
+  | flake           // The test has also passed on this commit.
+  | this_commit     // It passed on the commit just before this one.
+  | commit_in_span  // This is its first failure, but earlier commits weren't tested.
+  | earlier_commit  // It was already failing.
+  | unclear         // It has been flaky, and hasn't yet failed often enough to tell.
+
+// The timeline ends at the run's commit.
+pub fn cause(recent: [Tested]) -> Cause {
+  require recent.size > 0 and recent[0].tally.failures > 0
+  claim (result is :flake) == (recent[0].tally.passes > 0)
+
+  // A commit takes the blame alone only if its parent passed, and it never did.
+  claim if result is :this_commit {
+    recent.size > 1
+      and recent[1].position == recent[0].position - 1
+      and recent[1].tally.passes > 0
+      and recent[0].tally.passes == 0
+  }
+
+  // It's cleared only if the test had stopped passing before it.
+  claim if result is :earlier_commit { recent.size > 1 and recent[1].tally.passes == 0 }
+
+  if recent[0].has_passed() { return :flake }
+  span = timeline.breakage(recent) else return :unclear
+  if recent.get(1) is some(previous) and not previous.has_passed() { return :earlier_commit }
+  is_alone = span.last_pass is not none and span.from_position == span.to_position
+  if is_alone { :this_commit } else { :commit_in_span }
+}

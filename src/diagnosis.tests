@@ -1,0 +1,51 @@
+import server/scenarios
+import ./helpers { dead_run_at, developer, post, run_at, token_settings, with_tests }
+import ./main
+
+with scenarios
+
+fn with_server(scene: fn()) { scenarios.run(main.main, settings: token_settings, scene) }
+
+fn cause_in(run_id: Str) -> Text {
+  developer().get("/runs/{run_id}").text_at("failures.0.cause")
+}
+
+test "a commit is blamed alone only once its parent has passed" {
+  with_server(() => {
+    _ = post(run_at("mine", 3, "F"))
+    expect cause_in("mine") == "commit_in_span"
+    _ = post(run_at("a", 1, "P"))
+    expect cause_in("mine") == "commit_in_span"
+    expect developer().get("/runs/mine").int_at("failures.0.breakage.from_position") == 2
+    _ = post(run_at("b", 2, "P"))
+    expect cause_in("mine") == "this_commit"
+
+    // A later commit's results don't matter, but a retry of this one does.
+    _ = post(run_at("later", 4, "F"))
+    expect cause_in("mine") == "this_commit" and cause_in("later") == "earlier_commit"
+    _ = post(run_at("retry", 3, "P"))
+    expect cause_in("mine") == "flake" and cause_in("later") == "unclear"
+    _ = post(run_at("later-retry", 4, "FF"))
+    expect cause_in("later") == "this_commit"
+  })
+}
+
+test "the failures of a run that was set aside are put down to the machine" {
+  with_server(() => {
+    _ = post(run_at("a", 1, "P"))
+    _ = post(dead_run_at("b", 2, "F"))
+    expect cause_in("b") == "machine"
+  })
+}
+
+test "a run's failures come in pages, without its passes" {
+  with_server(() => {
+    _ = post(with_tests(run_at("a", 1, "P"), 3, "F"))
+    first = developer().get("/runs/a?limit=2")
+    second = developer().get("/runs/a?limit=2&cursor={first.text_at("next")}")
+    expect first.int_at("failures.size") == 2 and second.text_at("failures.0.test") == "F2"
+    expect second.json_at("next") == "null"
+    expect developer().get("/runs/a?cursor=99").int_at("failures.size") == 0
+    expect developer().get("/runs/b").status() == 404
+  })
+}
