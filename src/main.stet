@@ -18,6 +18,7 @@ import server/saved_state_disk
 import ./access
 import ./diagnosis
 import ./histories
+import ./offenders
 import ./runs
 import ./state { database }
 
@@ -25,6 +26,7 @@ fn add_routes(edit router: http.Router<Text>) {
   runs.add_routes(edit router)
   diagnosis.add_routes(edit router)
   histories.add_routes(edit router)
+  offenders.add_routes(edit router)
   router.health("/healthz", () => true)
 }
 

@@ -2,6 +2,8 @@
 import error
 import ./report { Report, TestResult }
 import ./state { Run, State, Track }
+import ./tally { Tally }
+import ./waste { Waste }
 
 pub fn record(edit state: State, report: Report, now: Moment) -> Run {
   place_commit(edit state, report)
@@ -18,19 +20,45 @@ pub fn record(edit state: State, report: Report, now: Moment) -> Run {
 
   state.reports.insert(report.id, report)
   state.runs.insert(report.id, run)
-  for test in report.tests { count_attempts(edit state, run, test) }
+  for test in report.tests {
+    (before, after) = count_attempts(edit state, run, test)
+    if not run.is_set_aside { charge_test(edit state, run, test, before, after) }
+  }
+
+  if run.is_set_aside { charge_machine(edit state, run, report) }
   run
 }
 
-fn count_attempts(edit state: State, run: Run, test: TestResult) {
+// Returns the test's tally on the run's commit, before and after.
+fn count_attempts(edit state: State, run: Run, test: TestResult) -> (Tally, Tally) {
   track = run.track(test.name)
   if not state.tracks.has(track.key()) { state.tracks.insert(track.key(), ()) }
-  var tally = state.tally(track, run.commit)
-  tally.add(test.attempts, run.is_set_aside)
-  state.tallies.put(track.tally_key(run.commit), tally)
   if test.has_run() and not run.is_set_aside {
     state.tested.put(track.tested_key(run.position), run.commit)
   }
+
+  before = state.tally(track, run.commit)
+  var after = before
+  after.add(test.attempts, run.is_set_aside)
+  state.tallies.put(track.tally_key(run.commit), after)
+  (before, after)
+}
+
+fn charge_test(edit state: State, run: Run, test: TestResult, before: Tally, after: Tally) {
+  var cost = waste.of_retries(before, test.attempts)
+  if before.verdict() != :flaked and after.verdict() == :flaked { cost.flakes = 1 }
+  if cost == Waste {} { return }
+
+  key = (waste.day_of(run.received_at), test.name)
+  cost.add(state.waste.get(key) else Waste {})
+  state.waste.put(key, cost)
+}
+
+fn charge_machine(edit state: State, run: Run, report: Report) {
+  day = waste.day_of(run.received_at)
+  var total = state.set_aside_waste.get(day) else Waste {}
+  for test in report.tests { total.add(waste.of_retries(Tally(), test.attempts)) }
+  state.set_aside_waste.put(day, total)
 }
 
 // Spans are worked out from positions, so a run can't contradict an earlier one about them.

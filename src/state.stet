@@ -6,6 +6,7 @@ import server/store { OnDisk, Table }
 import ./report { Branch, CommitId, Environment, Position, Report }
 import ./tally { Tally }
 import ./timeline { flake_memory, Tested }
+import ./waste { Waste }
 
 // The part of a run that's quick to list. Developers are shown all of it.
 pub data Run is Json {
@@ -62,6 +63,10 @@ pub type State {
 
   // Each (branch, environment, test) that a run has named, even if it only skipped it.
   pub tracks: Table<(Text, Text, Text), (), OnDisk> = Table(),
+
+  // By (day, test), over all branches and environments. A test that wasted nothing has no row.
+  pub waste: Table<(Int, Text), Waste, OnDisk> = Table(),
+  pub set_aside_waste: Table<Int, Waste, OnDisk> = Table(),
 }
 
 pub fn State.tally(self, track: Track, commit: Str) -> Tally {
@@ -114,7 +119,16 @@ pub State is saved_state.Stored {
   // This runs after every change. If a rule is broken, nothing is saved.
   fn rules(before: State, after: State, edit tx: Tx) {
     // A new table won't compile until it's listed here. Give it a rule, or write `name: _`.
-    State { reports, runs, commits, tallies: _, tested: _, tracks: _ } = after
+    State {
+      reports,
+      runs,
+      commits,
+      tallies: _,
+      tested: _,
+      tracks: _,
+      waste: _,
+      set_aside_waste: _,
+    } = after
 
     runs_are_fixed = reports.all_old_rows(before.reports, _ => false)
       and runs.all_old_rows(before.runs, _ => false)

@@ -7,6 +7,7 @@ pub type Tally {
   pub readonly failures: Size = 0,
   pub readonly skips: Size = 0,
   pub readonly set_aside: Size = 0,  // attempts of any outcome, in runs that were set aside
+  pub readonly has_just_failed: Bool = false,  // whether the latest pass or failure was a failure
 }
 
 pub Tally is store.Row
@@ -34,6 +35,8 @@ pub fn Tally.add(edit self, attempts: [Attempt], is_set_aside: Bool) {
       :failed => @failures += 1
       :skipped => @skips += 1
     }
+
+    if attempt.outcome != :skipped { @has_just_failed = attempt.outcome is :failed }
   }
 }
 

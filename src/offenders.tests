@@ -1,0 +1,56 @@
+import server/scenarios { Reply, day, move_clock }
+import ./helpers { developer, post, run_at, token_settings, with_tests }
+import ./main
+
+with scenarios
+
+fn with_server(scene: fn()) { scenarios.run(main.main, settings: token_settings, scene) }
+
+fn waste_report(query: Str = "") -> Reply { developer().get("/waste?{query}") }
+
+test "tests are ranked by the time of the attempts that followed a failure" {
+  with_server(() => {
+    var report = run_at("a", 1, "FSP")
+    for letters in ["FFF", "PP", "SP", "F", "PF"] { report = with_tests(report, 1, letters) }
+    _ = post(report)
+
+    ranking = waste_report()
+    expect ranking.int_at("tests.size") == 3 and ranking.int_at("retry_ms") == 300
+    expect ranking.text_at("tests.0.test") == "FFF0" and ranking.int_at("tests.0.retries") == 2
+    expect ranking.text_at("tests.1.test") == "login" and ranking.int_at("tests.1.flakes") == 1
+    expect ranking.text_at("tests.2.test") == "PF0" and ranking.int_at("tests.2.retry_ms") == 0
+
+    top = waste_report("limit=1")
+    expect top.int_at("tests.size") == 1 and top.int_at("retry_ms") == 300
+  })
+}
+
+test "building a commit again is a retry only until the test has passed" {
+  with_server(() => {
+    for index, letters in ["F", "S", "P", "P"] { _ = post(run_at("r{index}", 1, letters)) }
+    expect waste_report().int_at("retry_ms") == 100 and waste_report().int_at("tests.0.flakes") == 1
+  })
+}
+
+test "no test is charged for a machine's failure" {
+  with_server(() => {
+    _ = post(with_tests(run_at("a", 1, "FF"), 9, "FP"))
+    _ = post(run_at("b", 1, "P"))
+    expect waste_report().int_at("set_aside_retry_ms") == 1_000
+    expect waste_report().int_at("tests.size") == 0
+  })
+}
+
+test "only the latest days count" {
+  with_server(() => {
+    _ = post(run_at("a", 1, "FP"))
+    move_clock(day * 29)
+    _ = post(run_at("b", 2, "FP"))
+    expect waste_report().int_at("retry_ms") == 200
+    expect waste_report("days=1").int_at("retry_ms") == 100
+    move_clock(day)
+    expect waste_report().int_at("retry_ms") == 100
+    expect waste_report("days={Int.max_value()}").int_at("retry_ms") == 200
+    expect waste_report("days=0").status() == 400
+  })
+}
