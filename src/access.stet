@@ -10,6 +10,7 @@ pub const maintainer_role = 2
 
 pub type Developer = http.SignedIn<Text>
 pub type Runner = verbs.HasRole<Text, runner_role>
+pub type Maintainer = http.Staff<Text>
 
 pub type Tokens { developers: config.Tokens, runners: config.Tokens, maintainers: config.Tokens }
 

@@ -18,10 +18,24 @@ data FailuresQuery is http.Query {
   limit: PageSize = default_page_size,
 }
 
-data Failure { test: Text, attempts: List<Attempt>, cause: Cause, breakage: Span? }
+data Failure {
+  test: Text,
+  attempts: List<Attempt>,
+  cause: Cause,
+  breakage: Span?,
+  is_quarantined: Bool,
+}
+
 Failure is Json { writes_null = true }
 
-data Diagnosis { id: Text, run: format.Flat<Run>, failures: List<Failure>, next: Text? }
+data Diagnosis {
+  id: Text,
+  run: format.Flat<Run>,
+  conclusion: Conclusion,
+  failures: List<Failure>,
+  next: Text?,
+}
+
 Diagnosis is Json { writes_null = true }
 
 // This uses all that's known now, so a later retry of the commit can change a cause.
@@ -34,22 +48,38 @@ fn show(_: Developer, request: Request, id: Str, query: FailuresQuery) -> Diagno
     Diagnosis {
       id,
       run: format.Flat(run),
+      conclusion: conclude(state, run, failed),
       failures: rest.first_items(query.limit).map(test => explain(state, run, test)),
       next: if rest.size > query.limit { some("{query.cursor + query.limit}") } else { none },
     }
   })
 }
 
-fn explain(state: State, run: Run, test: TestResult) -> Failure {
-  if run.is_set_aside {
-    return Failure { test: test.name, attempts: test.attempts, cause: :machine, breakage: none }
+type Conclusion = set_aside | nothing_ran | blocked | clear
+
+fn conclude(state: State, run: Run, failed: [TestResult]) -> Conclusion {
+  if run.is_set_aside { return :set_aside }
+  if run.tests_run == 0 { return :nothing_ran }
+  for test in failed {
+    is_flake = state.tally(run.track(test.name), run.commit).verdict() is :flaked
+    if not is_flake and not state.quarantine.has(test.name) { return :blocked }
   }
 
-  recent = state.recent_timeline(run.track(test.name), run.position)
-  Failure {
+  :clear
+}
+
+fn explain(state: State, run: Run, test: TestResult) -> Failure {
+  is_quarantined = state.quarantine.has(test.name)
+  failure = Failure {
     test: test.name,
     attempts: test.attempts,
-    cause: blame.cause(recent),
-    breakage: timeline.breakage(recent),
+    cause: :machine,
+    breakage: none,
+    is_quarantined,
   }
+
+  if run.is_set_aside { return failure }
+
+  recent = state.recent_timeline(run.track(test.name), run.position)
+  Failure { ..failure, cause: blame.cause(recent), breakage: timeline.breakage(recent) }
 }

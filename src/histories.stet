@@ -15,7 +15,14 @@ pub fn add_routes(edit router: http.Router<Text>) {
   router.read("GET /breakages", list_breakages)
 }
 
-data Status { test: Text, label: Label, last_tested_position: Int?, breakage: Span? }
+data Status {
+  test: Text,
+  label: Label,
+  last_tested_position: Int?,
+  breakage: Span?,
+  is_quarantined: Bool,
+}
+
 Status is Json { writes_null = true }
 
 fn status(state: State, track: Track, at: Position) -> Status {
@@ -25,6 +32,7 @@ fn status(state: State, track: Track, at: Position) -> Status {
     label: timeline.label(recent),
     last_tested_position: recent.first()?.position,
     breakage: timeline.breakage(recent),
+    is_quarantined: state.quarantine.has(track.test),
   }
 }
 

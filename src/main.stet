@@ -7,6 +7,7 @@
 //   to change a tally, and its claims rule those out.
 // - A span leaves out a commit that could have broken the test. See `timeline.breakage`'s claims.
 // - A run is changed or counted twice. `State.rules` refuses that, whichever route tries.
+// - Someone who isn't a maintainer changes the quarantine. `State.rules` refuses that too.
 
 import cores
 import settings
@@ -19,6 +20,7 @@ import ./access
 import ./diagnosis
 import ./histories
 import ./offenders
+import ./quarantine
 import ./runs
 import ./state { database }
 
@@ -27,6 +29,7 @@ fn add_routes(edit router: http.Router<Text>) {
   diagnosis.add_routes(edit router)
   histories.add_routes(edit router)
   offenders.add_routes(edit router)
+  quarantine.add_routes(edit router)
   router.health("/healthz", () => true)
 }
 
@@ -35,7 +38,7 @@ fn main() {
   host = settings.host("HOST") else "127.0.0.1"
   port = settings.port("PORT") else 8080
   tokens = access.Tokens.from_settings()
-  http_config = http.Config { max_body: 65_536 }
+  http_config = http.Config { max_body: 65_536, staff_role: access.maintainer_role }
 
   // Check the settings first, since opening the data may upgrade it, and that can't be undone.
   http_config.validate(host)

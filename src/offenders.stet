@@ -12,7 +12,7 @@ pub fn add_routes(edit router: http.Router<Text>) { router.read("GET /waste", li
 type Days = Int where it >= 1
 data WasteQuery is http.Query { days: Days = 30, limit: PageSize = default_page_size }
 
-data Offender { test: Text, retries: Int, retry_ms: Int, flakes: Int }
+data Offender { test: Text, retries: Int, retry_ms: Int, flakes: Int, is_quarantined: Bool }
 
 data WasteReport is Json {
   retry_ms: Int,            // for all tests, including those past the limit
@@ -29,7 +29,13 @@ fn list(_: Developer, request: Request, query: WasteQuery) -> WasteReport {
     }
 
     var offenders = by_test.map((test, total) => {
-      Offender { test, retries: total.retries, retry_ms: total.retry_ms, flakes: total.flakes }
+      Offender {
+        test,
+        retries: total.retries,
+        retry_ms: total.retry_ms,
+        flakes: total.flakes,
+        is_quarantined: state.quarantine.has(test),
+      }
     })
 
     offenders.sort_by(offender => (-offender.retry_ms, -offender.flakes, offender.test[..]))

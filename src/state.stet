@@ -3,6 +3,7 @@
 import json { Json }
 import server/saved_state { Tx }
 import server/store { OnDisk, Table }
+import ./access { maintainer_role }
 import ./report { Branch, CommitId, Environment, Position, Report }
 import ./tally { Tally }
 import ./timeline { flake_memory, Tested }
@@ -44,6 +45,9 @@ CommitIndexes is store.Indexes<(Text, Int), Text> {
   }
 }
 
+pub type Reason = Text where 1 <= it.size <= 2_000
+pub data Quarantine { reason: Reason, by: Text, since: Moment }
+
 pub type State {
   // Each run as it was posted, by its id.
   pub reports: Table<Text, Report, OnDisk> = Table(),
@@ -67,6 +71,9 @@ pub type State {
   // By (day, test), over all branches and environments. A test that wasted nothing has no row.
   pub waste: Table<(Int, Text), Waste, OnDisk> = Table(),
   pub set_aside_waste: Table<Int, Waste, OnDisk> = Table(),
+
+  // By test, for all branches and environments.
+  pub quarantine: Table<Text, Quarantine> = Table(),
 }
 
 pub fn State.tally(self, track: Track, commit: Str) -> Tally {
@@ -128,6 +135,7 @@ pub State is saved_state.Stored {
       tracks: _,
       waste: _,
       set_aside_waste: _,
+      quarantine,
     } = after
 
     runs_are_fixed = reports.all_old_rows(before.reports, _ => false)
@@ -138,5 +146,9 @@ pub State is saved_state.Stored {
     commits_are_fixed = commits.all_old_rows(before.commits, _ => false)
     kept_commits = tx.keeps_rule("a position keeps its commit", commits_are_fixed)
     proved require kept_commits
+
+    by_maintainer =
+      quarantine.all_changes(before.quarantine, (_, _, _) => tx.role >= maintainer_role)
+    tx.guard_rule("only a maintainer changes the quarantine", by_maintainer)
   }
 }

@@ -2,12 +2,17 @@
 // would notice if a rule were weakened or removed.
 import ./helpers { run_at }
 
+fn sample_quarantine() -> Quarantine {
+  Quarantine { reason: "slow", by: "mia", since: Moment.epoch() }
+}
+
 // Returns whether the rules allow this edit, starting from a State that has the run "a".
-fn is_allowed(make_edit: fn(edit State)) -> Bool {
+fn is_allowed(make_edit: fn(edit State), role: Int = 1) -> Bool {
   var before = State {}
   before.reports.insert("a", run_at("a", 1, "F"))
   before.commits.insert(("main", 1), "c1")
-  var after = copy before, tx = saved_state.fake_tx("ci", Moment.epoch())
+  before.quarantine.insert("login", sample_quarantine())
+  var after = copy before, tx = saved_state.fake_tx("ci", Moment.epoch(), role)
   make_edit(edit after)
   saved_state.run_rules(before, after, edit tx)
   tx.broken_rule is none
@@ -23,4 +28,11 @@ test "a position keeps its commit" {
   expect is_allowed(state => state.commits.insert(("main", 2), "c2"))
   expect not is_allowed(state => state.commits.put(("main", 1), "c2"))
   expect not is_allowed(state => state.commits.remove(("main", 1)))
+}
+
+test "only a maintainer changes the quarantine" {
+  role = each(0, 1, 2)
+  expect is_allowed(state => state.quarantine.put("search", sample_quarantine()), role)
+    == (role == 2)
+  expect is_allowed(state => state.quarantine.remove("login"), role) == (role == 2)
 }
