@@ -1,5 +1,8 @@
 // These tests run the real server on a simulated network, disk and clock.
 import json
+import tasks
+import server/access_test { Customer }
+import server/request_search
 import server/scenarios { anonymous, power_loss, start, wait }
 import ./helpers {
   dead_run_at, developer, maintainer, post, result_of, run_at, runner, token_settings,
@@ -77,5 +80,79 @@ test "runs are listed newest first, and those that were set aside can be listed 
     set_aside = developer().get("/runs?branch=main&only_set_aside=true")
     expect set_aside.int_at("runs.size") == 1 and set_aside.int_at("runs.0.tests_failed") == 21
     expect anonymous().get("/runs?branch=main").status() == 401
+  })
+}
+
+fn login_counts() -> (Int, Int) {
+  reply = developer().get("/history?branch=main&environment=linux&test=login")
+  (reply.int_at("commits.0.passes"), reply.int_at("commits.0.failures"))
+}
+
+test "runners that post at the same time are each counted once" {
+  with_server(() => {
+    reports = [run_at("a", 1, "F"), run_at("a", 1, "F"), run_at("b", 1, "P"), run_at("c", 1, "P")]
+    statuses = simulate(only: [], () => tasks.map_index(4, i => post(reports[i]).status()))
+    expect statuses.sorted() == [200, 201, 201, 201]
+    expect login_counts() == (2, 1)
+    expect developer().get("/waste").int_at("tests.0.flakes") == 1
+  })
+}
+
+test "when two commits race for a position, only one gets it" {
+  with_server(() => {
+    reports = [run_at("a", 1, "P"), Report { ..run_at("b", 1, "P"), commit: "other" }]
+    statuses = simulate(only: [], () => tasks.map_index(2, i => post(reports[i]).status()))
+    expect statuses.sorted() == [201, 409] and login_counts() == (1, 0)
+  })
+}
+
+// This runs many times, each with a crash, a power loss or a disk fault at a different write.
+test "whatever fails, an accepted run is kept, and posting it again doesn't count it twice" {
+  with_server(() => {
+    replies = simulate(() => tasks.map_index(2, i => post(run_at("r{i}", 1, "FP"))))
+    for i, reply in replies {
+      if reply.end is :status(201) { expect developer().get("/runs/r{i}").status() == 200 }
+    }
+
+    for i in 0..2 {
+      was_saved = developer().get("/runs/r{i}").status() == 200
+      expect post(run_at("r{i}", 1, "FP")).status() == if was_saved { 200 } else { 201 }
+    }
+
+    power_loss()
+    start([])
+    expect login_counts() == (2, 2) and developer().get("/waste").int_at("retry_ms") == 200
+  })
+}
+
+// Everyone shares one history, so each "customer" is the same team, with a few more runs.
+fn set_up_team(name: Str) -> Customer {
+  for position, letters in ["P", "FP", "S", "FFF"] {
+    _ = post(run_at("{name}{position}", position, letters))
+  }
+
+  _ = post(dead_run_at("{name}-dead", 3, "P"))
+  _ = maintainer().put("/quarantine?test=login", `{"reason":"times out"}`)
+  _ = maintainer().delete("/quarantine?test=login")
+  for path in ["history", "breakages"] {
+    _ = developer().get("/{path}?branch=main&environment=linux&test=login")
+  }
+
+  Customer { people: [maintainer(), runner(), developer()] }
+}
+
+test "no sequence of requests breaks a rule or causes a panic" (seed: request_search.Seed) {
+  set_time_limit(120s)
+  request_search.run(with_server, seed, set_up_team)
+}
+
+test "every route that shows data needs a token" {
+  with_server(() => {
+    _ = post(run_at("a", 1, "F"))
+    track = "branch=main&environment=linux&test=login"
+    for path in ["runs", "runs/a", "tests", "history", "breakages", "waste", "quarantine"] {
+      expect anonymous().get("/{path}?{track}").status() == 401
+      expect developer().get("/{path}?{track}").status() == 200
+    }
   })
 }
