@@ -10,7 +10,8 @@ import ./tally { Verdict }
 import ./timeline { Breakage, Label, Span }
 
 pub fn add_routes(edit router: http.Router<Text>) {
-  router.read("GET /tests", list_tests)
+  // A filter by label may have to look at every test.
+  router.with(http.Options { slow: :cut }, group => group.read("GET /tests", list_tests))
   router.read("GET /history", history)
   router.read("GET /breakages", list_breakages)
 }

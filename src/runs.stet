@@ -11,7 +11,8 @@ import ./report { Branch, Report }
 import ./state { database, Run }
 
 pub fn add_routes(edit router: http.Router<Text>) {
-  router.with(http.Options { max_body: 8 << 20, cpu: 5s }, group => {
+  // The largest run, with the longest names, takes about 400 MB to save.
+  router.with(http.Options { max_body: 8 << 20, cpu: 5s, memory: 768 << 20 }, group => {
     // allow(mass-assignment): A report is stored just as it's posted, and has nothing of the server's.
     group.write("POST /runs", post)
   })
