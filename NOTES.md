@@ -19,3 +19,25 @@
 4. A run in which nearly everything failed never counts for or against a test.
 5. A run that was accepted is never lost or changed, and posting it again doesn't count it twice.
 6. Only a maintainer can quarantine a test or release it, and that never changes its label.
+
+## Other rules
+- A commit's attempts are added up over every branch that built it, so a pass on one branch and a
+  failure on another make a flake. But it's untested on a branch until one of that branch's own runs
+  has passed or failed the test there. A branch doesn't inherit the history of the one it forked from.
+- A commit has one position on a branch. A run that gives it another is refused with 409.
+- Commits, branches, environments and test names are compared byte for byte, so runners have to
+  spell a commit the same way each time. They may have 64, 255, 255 and 1,000 bytes.
+- A run's id is 1 to 100 letters, digits, `.`, `_` or `-`, and doesn't begin with `.`.
+- A run has at least one test and names each once, with 1 to 100 attempts of at most a week each.
+- Each shard is a run of its own, and is set aside or not by itself.
+- Runs may arrive in any order. Only wasted time depends on it, since a retry is what comes later.
+- A run's causes and conclusion use what's known now, so a later retry or quarantine can change them.
+- A label doesn't expire. A test that's skipped or deleted keeps it, with its `last_tested_position`.
+- A test that no run has named is `unknown`, and not a 404.
+- A span gives positions and the commits at its ends. `/history` has the ones in it that are known.
+- A flaky test's stray failures, too few to make it broken, aren't listed as a breakage.
+- Waste is added up over all branches and environments, by the UTC day that a run arrived, and
+  `days` includes today. Retries in a run that was set aside have a total of their own.
+- A quarantine covers a test's name everywhere, and lasts until it's released. Any name can be
+  quarantined. Doing it again replaces the reason and the maintainer, and keeps the date.
+- Runs are kept forever.

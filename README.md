@@ -1,4 +1,105 @@
 # Flaky Test History
 
 An HTTP service that reads test results across commits and retries, and tells unreliable tests from
-real breakage and from runs where the machine failed.
+real breakage and from runs where the machine failed. One server keeps one repository's history.
+
+## Running it
+Build it with `stet build`. Each list of tokens is `name:token` pairs, separated by commas.
+
+    export DEVELOPER_TOKENS=ann:[REDACTED]
+    export RUNNER_TOKENS=ci:[REDACTED]
+    export MAINTAINER_TOKENS=mia:[REDACTED]
+    tmp/main
+
+It listens on `HOST` and `PORT` (127.0.0.1:8080), and keeps its data in the folder `DATA` (data).
+Set `HOSTS` to the names that it's called by. Give it 1 GB of memory or more.
+
+A runner posts each run. `position` counts commits along the branch, as
+`git rev-list --count --first-parent HEAD` does, so a commit's parent has the position before it.
+
+    curl 127.0.0.1:8080/runs -H 'Authorization: Bearer [REDACTED]' --json '{
+      "id": "build-1", "branch": "main", "commit": "a1b2c3", "position": 40, "environment": "linux",
+      "tests": [{"name": "login", "attempts": [{"outcome": "passed", "duration_ms": 900}]}]}'
+
+    curl 127.0.0.1:8080/runs -H 'Authorization: Bearer [REDACTED]' --json '{
+      "id": "build-2", "branch": "main", "commit": "d4e5f6", "position": 43, "environment": "linux",
+      "tests": [{"name": "login", "attempts": [{"outcome": "failed", "duration_ms": 950},
+                                               {"outcome": "failed", "duration_ms": 940}]}]}'
+
+A developer asks whether their change did it. Here it's one of the commits from 41 to 43.
+
+    curl 127.0.0.1:8080/runs/build-2 -H 'Authorization: Bearer [REDACTED]'
+
+A maintainer quarantines the test.
+
+    curl -X PUT '127.0.0.1:8080/quarantine?test=login' --json '{"reason": "Times out"}' \
+      -H 'Authorization: Bearer [REDACTED]'
+
+## Routes
+Any token may read. A maintainer may also post runs.
+
+| Route | Who | What it does |
+|-|-|-|
+| `POST /runs` | runner | Saves a run, with 201. The same run again gets 200, and another with its id gets 409 |
+| `GET /runs?branch=` | | Lists runs, newest first. Add `only_set_aside=true` for the machines' failures |
+| `GET /runs/ID` | | Gives the run's `conclusion`, and the `cause` of each failure |
+| `GET /tests?branch=&environment=` | | Lists each test's label, and its span if it's broken. Add `label=flaky` to filter |
+| `GET /history?branch=&environment=&test=` | | Gives the same for one test, and its results on each known commit |
+| `GET /breakages?branch=&environment=&test=` | | Lists a test's breakages, past and present, with their spans |
+| `GET /waste?days=30` | | Ranks tests by wasted retry time, worst first, and counts their flakes |
+| `GET /quarantine` | | Lists the tests in quarantine |
+| `PUT /quarantine?test=` | maintainer | Quarantines a test, with a `reason` |
+| `DELETE /quarantine?test=` | maintainer | Releases it |
+| `GET /healthz` | no token | Says that the server is up |
+
+`/tests` and `/history` take `at=POSITION`, to leave out later commits. Lists take a `limit` of up
+to 200, and all but `/waste` return a `next` to pass back as `cursor`. An attempt's `outcome` is
+`passed`, `failed` or `skipped`. A run may have 10,000 tests and 8 MiB, so post a larger suite in
+shards, each with its own id.
+
+## How it decides
+A run is **set aside** if at least 10 tests ran, and 90% of those had a failed attempt. Neither its
+results nor any skip count as evidence. A commit is *tested* if a test passed or failed there, and
+it's a *flake* if the test did both. A test has a label on each branch, in each environment:
+
+| Label | When |
+|-|-|
+| `healthy` | It passed on its newest tested commit, and its last 20 tested commits have no flake |
+| `flaky` | It passed on its newest tested commit, and its last 20 have a flake |
+| `broken` | It only failed on its newest tested commit. If its last 20 have a flake, it must also have failed three attempts since the last commit where it passed |
+| `unknown` | It has no tested commit, or it has flaked and hasn't yet failed those three attempts |
+
+A breakage's **span** runs from just after the last pass, through the first failure. With no pass,
+it goes back to position 0. Posting a run for a commit inside it narrows it.
+
+| A failure's `cause` | Means |
+|-|-|
+| `this_commit` | The test passed on the commit's parent |
+| `commit_in_span` | This commit did it, or an untested one before it |
+| `earlier_commit` | The test was already failing |
+| `flake` | The test has also passed on this commit |
+| `unclear` | The test has been flaky, so retry it |
+| `machine` | The run was set aside |
+
+A run's `conclusion` is `set_aside`, `nothing_ran`, `blocked` if it has a failure that's neither a
+flake nor quarantined, or else `clear`. **Wasted retry time** is the time of each attempt that
+follows a failure of that test on the same commit and environment, even in another run.
+
+## What's proved, and what's tested
+These are proved, for any input, of the functions that make the decisions:
+- Only a passed attempt adds to a commit's passes, so a skip never does. Attempts that are marked as
+  set aside add neither passes nor failures.
+- Whether a run is set aside follows the rule above.
+- Given a test's tested commits, its label follows the table. So it's flaky only if one of them has
+  both a pass and a failure, and it's broken if the newest three have only failures.
+- Given those commits in order, a span is just the positions after the last pass through the first
+  failure, so it has every commit that could have broken the test.
+- The cause is `this_commit` only if the parent passed and this commit never did.
+
+It's also proved that no route changes or removes a saved run, or the commit at a position. That
+only a maintainer changes the quarantine is checked on every write.
+
+The rest is only tested. That includes filing attempts under the right commit and environment,
+passing on a run's set-aside mark, and reading the tested commits back in order, which are compared
+with a plain model. It also includes past breakages, conclusions, wasted time, tokens, paging, and
+that a run is kept and counted once through races, crashes and disk faults.

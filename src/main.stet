@@ -6,7 +6,8 @@
 // - A skip counts as a pass, or a run that was set aside counts at all. `Tally.add` is the only way
 //   to change a tally, and its claims rule those out.
 // - A span leaves out a commit that could have broken the test. See `timeline.breakage`'s claims.
-// - A run is changed or counted twice. `State.rules` refuses that, whichever route tries.
+// - A run is changed. `State.rules` refuses that, whichever route tries.
+// - A run is counted twice. It's counted in the change that inserts its id, which works only once.
 // - Someone who isn't a maintainer changes the quarantine. `State.rules` refuses that too.
 
 import cores
