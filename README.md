@@ -96,8 +96,8 @@ These are proved, for any input, of the functions that make the decisions:
   failure, so it has every commit that could have broken the test.
 - The cause is `this_commit` only if the parent passed and this commit never did.
 
-It's also proved that no route changes or removes a saved run, or the commit at a position. That
-only a maintainer changes the quarantine is checked on every write.
+It's also proved that no route changes or removes a saved run, or the commit at a position, and that
+only a caller with a maintainer's role changes the quarantine.
 
 The rest is only tested. That includes filing attempts under the right commit and environment,
 passing on a run's set-aside mark, and reading the tested commits back in order, which are compared

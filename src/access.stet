@@ -1,4 +1,5 @@
 // Who may do what. Each role may also do all that the lower ones may.
+import error
 import server/auth
 import server/config
 import server/http
@@ -11,6 +12,12 @@ pub const maintainer_role = 2
 pub type Developer = http.SignedIn<Text>
 pub type Runner = verbs.HasRole<Text, runner_role>
 pub type Maintainer = http.Staff<Text>
+
+// A `Maintainer` only has the role that the server was configured to ask for. A change calls this
+// too, so that its proof doesn't depend on that setting.
+pub fn check_maintainer(role: Int) {
+  if role < maintainer_role { fail error.forbidden() }
+}
 
 pub type Tokens { developers: config.Tokens, runners: config.Tokens, maintainers: config.Tokens }
 

@@ -40,6 +40,7 @@ data NewQuarantine is Json { reason: Reason }
 
 fn add(maintainer: Maintainer, request: Request, named: Named, new: NewQuarantine) -> Response {
   database.write(request, maintainer, (state, tx) => {
+    access.check_maintainer(tx.role)
     since = state.quarantine.get(named.test)?.since else tx.now
     row = Quarantine { reason: new.reason, by: tx.user_id, since }
     state.quarantine.put(named.test, row)
@@ -48,7 +49,8 @@ fn add(maintainer: Maintainer, request: Request, named: Named, new: NewQuarantin
 }
 
 fn release(maintainer: Maintainer, request: Request, named: Named) -> Response {
-  database.write(request, maintainer, (state, _) => {
+  database.write(request, maintainer, (state, tx) => {
+    access.check_maintainer(tx.role)
     if not state.quarantine.has(named.test) {
       fail error.not_found("That test isn't in quarantine.")
     }

@@ -149,6 +149,7 @@ pub State is saved_state.Stored {
 
     by_maintainer =
       quarantine.all_changes(before.quarantine, (_, _, _) => tx.role >= maintainer_role)
-    tx.guard_rule("only a maintainer changes the quarantine", by_maintainer)
+    kept_quarantine = tx.keeps_rule("only a maintainer changes the quarantine", by_maintainer)
+    proved require kept_quarantine
   }
 }

@@ -6,10 +6,24 @@ fn sample_quarantine() -> Quarantine {
   Quarantine { reason: "slow", by: "mia", since: Moment.epoch() }
 }
 
+fn sample_run(is_set_aside: Bool) -> Run {
+  Run {
+    branch: "main",
+    commit: "c1",
+    position: 1,
+    environment: "linux",
+    received_at: Moment.epoch(),
+    is_set_aside,
+    tests_run: 1,
+    tests_failed: 1,
+  }
+}
+
 // Returns whether the rules allow this edit, starting from a State that has the run "a".
 fn is_allowed(make_edit: fn(edit State), role: Int = 1) -> Bool {
   var before = State {}
   before.reports.insert("a", run_at("a", 1, "F"))
+  before.runs.insert("a", sample_run(is_set_aside: false))
   before.commits.insert(("main", 1), "c1")
   before.quarantine.insert("login", sample_quarantine())
   var after = copy before, tx = saved_state.fake_tx("ci", Moment.epoch(), role)
@@ -22,6 +36,12 @@ test "a run is never changed or removed" {
   expect is_allowed(state => state.reports.insert("b", run_at("b", 1, "P")))
   expect not is_allowed(state => state.reports.put("a", run_at("a", 1, "P")))
   expect not is_allowed(state => state.reports.remove("a"))
+}
+
+test "a run keeps its set-aside mark, and its place in the list of runs" {
+  expect is_allowed(state => state.runs.insert("b", sample_run(is_set_aside: true)))
+  expect not is_allowed(state => state.runs.put("a", sample_run(is_set_aside: true)))
+  expect not is_allowed(state => state.runs.remove("a"))
 }
 
 test "a position keeps its commit" {
