@@ -38,6 +38,8 @@
 - A flaky test's stray failures, too few to make it broken, aren't listed as a breakage.
 - Waste is added up over all branches and environments, by the UTC day that a run arrived, and
   `days` includes today. Retries in a run that was set aside have a total of their own.
+- A skip is never a retry. In a run that was set aside, only an attempt that follows a failure in
+  that same run is a retry, and its failures don't make a retry of any later run.
 - A quarantine covers a test's name everywhere, and lasts until it's released. Any name can be
   quarantined. Doing it again replaces the reason and the maintainer, and keeps the date.
 - Runs are kept forever.

@@ -1,7 +1,7 @@
 // Clients and sample data for the tests.
 import json
 import server/scenarios { Reply, TestClient, as_user }
-import ./report { Attempt, Outcome, Report, TestResult }
+import ./report { Attempt, Report, TestResult }
 
 pub const token_settings: List<Text> = [
   "DEVELOPER_TOKENS=dev:dev-token-0123456789",
@@ -17,17 +17,14 @@ pub fn developer() -> TestClient { client("dev") }
 pub fn runner() -> TestClient { client("ci") }
 pub fn maintainer() -> TestClient { client("mia") }
 
-// Each letter is an attempt of 100 ms: P passed, F failed and S was skipped.
+// Each letter is an attempt: P passed in 100 ms, F failed in 1,000 and S was skipped in 10,000.
+// Each takes 1 ms more for every attempt before it, so a total shows which attempts were added up.
 pub fn attempts(letters: Str) -> List<Attempt> {
-  letters.bytes.map(letter => {
-    outcome: Outcome = match letter {
-      'P' => :passed
-      'F' => :failed
-      'S' => :skipped
-      else => panic("not an outcome")
-    }
-
-    Attempt { outcome, duration_ms: 100 }
+  List.filled_by(letters.size, index => match letters[index] {
+    'P' => Attempt { outcome: :passed, duration_ms: 100 + index }
+    'F' => Attempt { outcome: :failed, duration_ms: 1_000 + index }
+    'S' => Attempt { outcome: :skipped, duration_ms: 10_000 + index }
+    else => panic("not an outcome")
   })
 }
 

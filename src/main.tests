@@ -121,7 +121,7 @@ test "whatever fails, an accepted run is kept, and posting it again doesn't coun
 
     power_loss()
     start([])
-    expect login_counts() == (2, 2) and developer().get("/waste").int_at("retry_ms") == 200
+    expect login_counts() == (2, 2) and developer().get("/waste").int_at("retry_ms") == 202
   })
 }
 

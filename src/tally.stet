@@ -21,8 +21,15 @@ pub fn Tally.add(edit self, attempts: [Attempt], is_set_aside: Bool) {
       and @failures == old @failures + attempts.count(attempt => attempt.outcome is :failed)
   }
 
+  claim if not is_set_aside {
+    @skips == old @skips + attempts.count(attempt => attempt.outcome is :skipped)
+      and @set_aside == old @set_aside
+      and @has_just_failed == ends_in_failure(old self, attempts)
+  }
+
   // A machine's failure never counts for or against a test.
-  claim if is_set_aside { @passes == old @passes and @failures == old @failures }
+  claim if is_set_aside { self == Tally { ..old self, set_aside: @set_aside } }
+  claim if is_set_aside { @set_aside == old @set_aside + attempts.size }
 
   if is_set_aside {
     @set_aside += attempts.size
@@ -37,6 +44,17 @@ pub fn Tally.add(edit self, attempts: [Attempt], is_set_aside: Bool) {
     }
 
     if attempt.outcome != :skipped { @has_just_failed = attempt.outcome is :failed }
+  }
+}
+
+// Whether the latest pass or failure is a failure, once these attempts have followed those
+// `before`.
+pub spec fn ends_in_failure(before: Tally, attempts: [Attempt]) -> Bool {
+  last = attempts.last() else return before.has_just_failed
+  match last.outcome {
+    :passed => false
+    :failed => true
+    :skipped => ends_in_failure(before, attempts[..attempts.size - 1])
   }
 }
 
