@@ -12,18 +12,26 @@ pub type Cause =
 // The timeline ends at the run's commit.
 pub fn cause(recent: [Tested]) -> Cause {
   require recent.size > 0 and recent[0].tally.failures > 0
+  spec is_broken = timeline.label(recent) is :broken
+  spec was_failing = recent.size > 1 and recent[1].tally.passes == 0
+  spec parent_passed =
+    recent.size > 1 and recent[1].position == recent[0].position - 1 and recent[1].tally.passes > 0
+
+  claim result is not :machine
   claim (result is :flake) == (recent[0].tally.passes > 0)
+  claim (result is :unclear) == (recent[0].tally.passes == 0 and not is_broken)
+  claim (result is :this_commit) == (is_broken and parent_passed)
+  claim (result is :earlier_commit) == (is_broken and was_failing)
+  claim (result is :commit_in_span) == (is_broken and not parent_passed and not was_failing)
 
   // A commit takes the blame alone only if its parent passed, and it never did.
-  claim if result is :this_commit {
-    recent.size > 1
-      and recent[1].position == recent[0].position - 1
-      and recent[1].tally.passes > 0
-      and recent[0].tally.passes == 0
-  }
+  claim if result is :this_commit { parent_passed and recent[0].tally.passes == 0 }
 
-  // It's cleared only if the test had stopped passing before it.
-  claim if result is :earlier_commit { recent.size > 1 and recent[1].tally.passes == 0 }
+  // Nobody is told to retry a test that has never flaked, or that has failed three times here.
+  claim if result is :unclear {
+    recent[0].tally.failures < 3
+      and any tested in recent { tested.tally.passes > 0 and tested.tally.failures > 0 }
+  }
 
   if recent[0].has_passed() { return :flake }
   span = timeline.breakage(recent) else return :unclear

@@ -48,7 +48,7 @@ fn show(_: Developer, request: Request, id: Str, query: FailuresQuery) -> Diagno
     Diagnosis {
       id,
       run: format.Flat(run),
-      conclusion: conclude(state, run, failed),
+      conclusion: conclude(state, run, report.tests),
       failures: rest.first_items(query.limit).map(test => explain(state, run, test)),
       next: if rest.size > query.limit { some("{query.cursor + query.limit}") } else { none },
     }
@@ -57,10 +57,35 @@ fn show(_: Developer, request: Request, id: Str, query: FailuresQuery) -> Diagno
 
 type Conclusion = set_aside | nothing_ran | blocked | clear
 
-fn conclude(state: State, run: Run, failed: [TestResult]) -> Conclusion {
+// Whether a failure of this test, in this run, is one that its commit has to answer for.
+spec fn blocks(state: State, run: Run, test: TestResult) -> Bool {
+  tally = state.tally_at(run.commit, run.environment, test.name)
+  test.attempts.any(attempt => attempt.outcome is :failed)
+    and not (tally.passes > 0 and tally.failures > 0)
+    and state.quarantine.row(test.name) is none
+}
+
+fn conclude(state: State, run: Run, tests: [TestResult]) -> Conclusion {
+  spec shows_something = not run.is_set_aside and run.tests_run > 0
+  spec is_blocked = any test in tests { blocks(state, run, test) }
+  claim (result is :set_aside) == run.is_set_aside
+  claim (result is :blocked) == (shows_something and is_blocked)
+  claim (result is :clear) == (shows_something and not is_blocked)
+
+  // A change never gets through with a failing test that has never passed on it, unless a
+  // maintainer has quarantined that test.
+  claim if result is :clear {
+    every test in tests {
+      if test.has_failed() and state.quarantine.row(test.name) is none {
+        state.tally_at(run.commit, run.environment, test.name).passes > 0
+      }
+    }
+  }
+
   if run.is_set_aside { return :set_aside }
   if run.tests_run == 0 { return :nothing_ran }
-  for test in failed {
+  for test in tests {
+    if not test.has_failed() { continue }
     is_flake = state.tally(run.track(test.name), run.commit).verdict() is :flaked
     if not is_flake and not state.quarantine.has(test.name) { return :blocked }
   }

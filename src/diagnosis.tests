@@ -1,6 +1,7 @@
 import server/scenarios
 import ./helpers { dead_run_at, developer, post, run_at, token_settings, with_tests }
 import ./main
+import ./report { Report }
 
 with scenarios
 
@@ -47,5 +48,20 @@ test "a run's failures come in pages, without its passes" {
     expect second.json_at("next") == "null"
     expect developer().get("/runs/a?cursor=99").int_at("failures.size") == 0
     expect developer().get("/runs/b").status() == 404
+  })
+}
+
+test "a pass in another environment, on another commit or on a dead machine doesn't clear a run" {
+  with_server(() => {
+    _ = post(with_tests(run_at("mine", 2, "F"), 1, "FP"))
+    _ = post(Report { ..run_at("a", 2, "P"), environment: "mac" })
+    for report in [run_at("b", 1, "FP"), run_at("c", 3, "P"), dead_run_at("d", 2, "P")] {
+      _ = post(report)
+    }
+
+    _ = post(run_at("e", 2, "S"))
+    expect developer().get("/runs/mine").text_at("conclusion") == "blocked"
+    _ = post(run_at("retry", 2, "P"))
+    expect developer().get("/runs/mine").text_at("conclusion") == "clear"
   })
 }

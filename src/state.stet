@@ -76,7 +76,13 @@ pub type State {
   pub quarantine: Table<Text, Quarantine> = Table(),
 }
 
+pub spec fn State.tally_at(self, commit: Text, environment: Text, test: Text) -> Tally {
+  @tallies.row((commit, environment, test)) else Tally()
+}
+
 pub fn State.tally(self, track: Track, commit: Str) -> Tally {
+  claim result == @tally_at(commit, track.environment, track.test)
+
   @tallies.get(track.tally_key(commit)) else Tally()
 }
 
