@@ -1,10 +1,12 @@
 // The stored data, and the rules that it follows. Each change is synced to disk before its response
 // is sent. A history keeps growing, so its tables are on disk and needn't fit in memory.
+part reading
+
 import json { Json }
 import server/saved_state { Tx }
 import server/store { OnDisk, Table }
 import ./access { maintainer_role }
-import ./report { Branch, CommitId, Environment, Position, Report }
+import ./report { Branch, CommitId, Environment, Position, Report, max_position }
 import ./tally { Tally }
 import ./timeline { flake_memory, Tested }
 import ./waste { Waste }
@@ -84,33 +86,6 @@ pub fn State.tally(self, track: Track, commit: Str) -> Tally {
   claim result == @tally_at(commit, track.environment, track.test)
 
   @tallies.get(track.tally_key(commit)) else Tally()
-}
-
-// Returns a timeline from position `at` back to where it can no longer matter: past the flakes that
-// are remembered, and as far as the last pass.
-pub fn State.recent_timeline(self, track: Track, at: Position) -> List<Tested> {
-  var found = List<Tested>(), has_pass = false
-  for row in @tested.all().under(track.key()).through(track.tested_key(at)).reversed() {
-    tested = @tested_at(track, row.key().3, row.value())
-    has_pass = has_pass or tested.has_passed()
-    found.push(tested)
-    if has_pass and found.size >= flake_memory { break }
-  }
-
-  found
-}
-
-pub fn State.whole_timeline(self, track: Track) -> List<Tested> {
-  var found = List<Tested>()
-  for row in @tested.all().under(track.key()).reversed() {
-    found.push(@tested_at(track, row.key().3, row.value()))
-  }
-
-  found
-}
-
-fn State.tested_at(self, track: Track, position: Int, commit: Str) -> Tested {
-  Tested { position, commit, tally: @tally(track, commit) }
 }
 
 // One test on one branch, in one environment. Each has a history of its own.

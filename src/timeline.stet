@@ -16,6 +16,11 @@ pub const flake_memory = 20
 // A flaky test fails now and then anyway, so it takes this many failures in a row to be broken.
 const failures_to_break_flaky = 3
 
+// Whether a timeline goes back far enough that older commits can't matter.
+pub spec fn is_long_enough(timeline: [Tested]) -> Bool {
+  timeline.size >= 20 and any tested in timeline { tested.tally.passes > 0 }
+}
+
 pub type Label = healthy | flaky | broken | unknown
 
 pub fn label(timeline: [Tested]) -> Label {
@@ -111,7 +116,7 @@ pub fn breakage(timeline: [Tested]) -> Span? {
   Span { from_position, to_position: first_failure.position, last_pass, first_failure }
 }
 
-spec fn is_newest_first(timeline: [Tested]) -> Bool {
+pub spec fn is_newest_first(timeline: [Tested]) -> Bool {
   every i in 0..timeline.size {
     every j in 0..i { timeline[i].position < timeline[j].position }
   }
@@ -127,6 +132,18 @@ spec fn explains(culprit: Int, timeline: [Tested]) -> Bool {
       i > 0 and (timeline[i - 1].position < culprit or timeline[i].tally.passes > 0)
     }
   }
+}
+
+// A read can stop once it has a timeline that's long enough, and get the same answers.
+pub proof fn older_commits_change_nothing(recent: [Tested], whole: [Tested]) {
+  require recent.is_prefix_of(whole) and is_long_enough(recent)
+  claim label(recent) == label(whole)
+  claim breakage(recent) == breakage(whole)
+
+  prove failing_streak(recent) < recent.size
+  prove failing_streak(recent) == failing_streak(whole)
+  prove recent[..failing_streak(recent)] == whole[..failing_streak(whole)]
+  prove failures_since_pass(recent) == failures_since_pass(whole)
 }
 
 pub data Breakage { span: Span, passed_again: Commit? }

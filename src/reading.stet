@@ -1,0 +1,166 @@
+// Reading a test's timeline back from the tables.
+part of state
+
+pub spec fn State.tested_commit(self, track: Track, position: Position) -> Text? {
+  @tested.row((track.branch, track.environment, track.test, position))
+}
+
+// Whether these are the newest tested commits up to position `at`, in order, each with its own
+// tally, and with none left out between them.
+pub spec fn State.begins_with(self, track: Track, at: Position, found: [Tested]) -> Bool {
+  timeline.is_newest_first(found)
+    and (every tested in found {
+      tested.position <= at
+        and @tested_commit(track, tested.position) == tested.commit
+        and tested.tally == @tally_at(tested.commit, track.environment, track.test)
+    })
+    and (every position: Position {
+      if position <= at and @tested_commit(track, position) is not none {
+        is_older(position, found) or any tested in found { tested.position == position }
+      }
+    })
+}
+
+// Whether the test has no tested commit up to `at` that's older than these.
+pub spec fn State.ends_with(self, track: Track, at: Position, found: [Tested]) -> Bool {
+  every position: Position {
+    if position <= at and is_older(position, found) { @tested_commit(track, position) is none }
+  }
+}
+
+spec fn is_older(position: Int, found: [Tested]) -> Bool {
+  found.size == 0 or position < found[found.size - 1].position
+}
+
+// Returns a timeline from position `at` back to where it can no longer matter: past the flakes that
+// are remembered, and as far as the last pass.
+pub fn State.recent_timeline(self, track: Track, at: Position) -> List<Tested> {
+  claim @begins_with(track, at, result)
+  claim @ends_with(track, at, result) or timeline.is_long_enough(result)
+
+  @read_timeline(track, at, stops_early: true)
+}
+
+pub fn State.whole_timeline(self, track: Track) -> List<Tested> {
+  claim @begins_with(track, max_position, result) and @ends_with(track, max_position, result)
+
+  @read_timeline(track, max_position, stops_early: false)
+}
+
+fn State.read_timeline(self, track: Track, at: Position, stops_early: Bool) -> List<Tested> {
+  claim @begins_with(track, at, result)
+  claim @ends_with(track, at, result) or (stops_early and timeline.is_long_enough(result))
+
+  newest: TestedPrefix = track.tested_key(at)
+  prove every position: Position { is_in_order(newest, track, at, position) } by {
+    keys_are_in_order(track, at, position)
+  }
+
+  var found = List<Tested>(), has_pass = false
+  for row in @tested.all().under(track.key()).through(newest).reversed() {
+    invariant @begins_with(track, at, found)
+    invariant has_pass == any tested in found { tested.tally.passes > 0 }
+    invariant every position: Position {
+      (_rest.rows_left().get((track.branch, track.environment, track.test, position)) is not none)
+        == (position <= at
+          and is_older(position, found)
+          and @tested_commit(track, position) is not none)
+    }
+
+    tested = @tested_at(track, row.key().3, row.value())
+    spec key = row.key()
+    prove key.0 == track.branch and key.1 == track.environment and key.2 == track.test
+    prove @tested_commit(track, tested.position) == tested.commit
+    prove tested.position <= at and is_older(tested.position, found)
+    has_pass = has_pass or tested.has_passed()
+    proof one_older(self, track, at, found, tested)
+    found.push(tested)
+    if stops_early and has_pass and found.size >= flake_memory { break }
+  }
+
+  found
+}
+
+type TestedPrefix = store.Prefix<(Text, Text, Text, Int)>
+
+spec fn is_in_order(newest: TestedPrefix, track: Track, at: Int, position: Position) -> Bool {
+  key = (track.branch, track.environment, track.test, position)
+  newest.covers(key) == (position == at) and newest.follows(key) == (position < at)
+}
+
+proof fn keys_are_in_order(track: Track, at: Position, position: Position) {
+  claim is_in_order(track.tested_key(at), track, at, position)
+}
+
+proof fn one_older(state: State, track: Track, at: Position, found: [Tested], next: Tested) {
+  require state.begins_with(track, at, found)
+  require next.position <= at and is_older(next.position, found)
+  require state.tested_commit(track, next.position) == next.commit
+  require next.tally == state.tally_at(next.commit, track.environment, track.test)
+  require every position: Position {
+    if next.position < position <= at and is_older(position, found) {
+      state.tested_commit(track, position) is none
+    }
+  }
+
+  claim state.begins_with(track, at, found + [next])
+}
+
+fn State.tested_at(self, track: Track, position: Int, commit: Str) -> Tested {
+  Tested { position, commit, tally: @tally(track, commit) }
+}
+
+// What `recent_timeline` leaves unread would change neither the label nor the span.
+pub proof fn recent_is_enough(
+  state: State,
+  track: Track,
+  at: Position,
+  recent: [Tested],
+  whole: [Tested],
+) {
+  require state.begins_with(track, at, recent)
+  require state.ends_with(track, at, recent) or timeline.is_long_enough(recent)
+  require state.begins_with(track, at, whole) and state.ends_with(track, at, whole)
+  claim timeline.label(recent) == timeline.label(whole)
+  claim timeline.breakage(recent) == timeline.breakage(whole)
+
+  reads_agree(state, track, at, recent, whole, recent.size)
+  if timeline.is_long_enough(recent) {
+    timeline.older_commits_change_nothing(recent, whole)
+  } else {
+    reads_agree(state, track, at, whole, recent, whole.size)
+    prove recent == whole
+  }
+}
+
+// Any read of a timeline gives the same first `count` commits as a read that goes to its end.
+proof fn reads_agree(
+  state: State,
+  track: Track,
+  at: Position,
+  part: [Tested],
+  whole: [Tested],
+  count: Int,
+) {
+  require state.begins_with(track, at, part) and 0 <= count <= part.size
+  require state.begins_with(track, at, whole) and state.ends_with(track, at, whole)
+  claim count <= whole.size and part[..count] == whole[..count]
+  decreases count
+
+  if count > 0 {
+    last = count - 1
+    reads_agree(state, track, at, part, whole, last)
+    prove state.tested_commit(track, part[last].position) is not none
+    prove any tested in whole { tested.position == part[last].position }
+    prove every i in 0..last {
+      whole[i] == part[i] and part[i].position > part[last].position
+    }
+
+    prove last < whole.size and whole[last].position >= part[last].position
+    prove state.tested_commit(track, whole[last].position) is not none
+    prove not is_older(whole[last].position, part)
+    prove any tested in part { tested.position == whole[last].position }
+    prove whole[last].position == part[last].position
+    prove whole[last] == part[last]
+  }
+}
