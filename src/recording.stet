@@ -1,11 +1,15 @@
 // Adding a run to the stored history.
 import error
-import ./report { Report, TestResult }
+import ./integrity
+import ./report { has_distinct_names, Report, TestResult }
 import ./state { Run, State, Track }
 import ./tally { Tally }
 import ./waste { Waste }
 
 pub fn record(edit state: State, report: Report, now: Moment) -> Run {
+  proved require has_distinct_names(report.tests)
+  claim if succeeds { integrity.adds_run(old state, state, report, result) }
+
   place_commit(edit state, report)
   run = Run {
     branch: report.branch,
@@ -20,7 +24,11 @@ pub fn record(edit state: State, report: Report, now: Moment) -> Run {
 
   state.reports.insert(report.id, report)
   state.runs.insert(report.id, run)
-  for test in report.tests {
+  for done, test in report.tests {
+    invariant integrity.adds_to_tallies(old state, state, run, report.tests[..done])
+    invariant integrity.adds_to_tested(old state, state, run, report.tests[..done])
+    invariant integrity.adds_to_tracks(old state, state, run, report.tests[..done])
+
     (before, after) = count_attempts(edit state, run, test)
     if not run.is_set_aside { charge_test(edit state, run, test, before, after) }
   }

@@ -41,9 +41,25 @@ fn is_plain_id(id: Str) -> Bool {
     and id.bytes.all(byte => byte.is_letter() or byte.is_digit() or byte is '.' | '_' | '-')
 }
 
+pub spec fn has_distinct_names(tests: [TestResult]) -> Bool {
+  every i in 0..tests.size {
+    every j in 0..i { tests[i].name != tests[j].name }
+  }
+}
+
 pub fn Report.names_a_test_twice(self) -> Bool {
+  claim result == not has_distinct_names(@tests)
+
   var names = Set<Text>()
-  for test in @tests { names.add(test.name) }
+  for done, test in @tests {
+    invariant names.size <= done and (names.size == done) == has_distinct_names(@tests[..done])
+    invariant every name: Text {
+      names.has(name) == any i in 0..done { @tests[i].name == name }
+    }
+
+    names.add(test.name)
+  }
+
   names.size < @tests.size
 }
 

@@ -6,6 +6,7 @@ import json { Json }
 import server/saved_state { Tx }
 import server/store { OnDisk, Table }
 import ./access { maintainer_role }
+import ./integrity
 import ./report { Branch, CommitId, Environment, Position, Report, max_position }
 import ./tally { Tally }
 import ./timeline { flake_memory, Tested }
@@ -132,5 +133,10 @@ pub State is saved_state.Stored {
       quarantine.all_changes(before.quarantine, (_, _, _) => tx.role >= maintainer_role)
     kept_quarantine = tx.keeps_rule("only a maintainer changes the quarantine", by_maintainer)
     proved require kept_quarantine
+
+    // This is proved, and isn't checked as the server runs, which would double the work of a post.
+    if not tx.skips_proof {
+      proved require integrity.is_allowed(before, after)
+    }
   }
 }

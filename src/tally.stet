@@ -21,15 +21,10 @@ pub fn Tally.add(edit self, attempts: [Attempt], is_set_aside: Bool) {
       and @failures == old @failures + attempts.count(attempt => attempt.outcome is :failed)
   }
 
-  claim if not is_set_aside {
-    @skips == old @skips + attempts.count(attempt => attempt.outcome is :skipped)
-      and @set_aside == old @set_aside
-      and @has_just_failed == ends_in_failure(old self, attempts)
-  }
-
   // A machine's failure never counts for or against a test.
-  claim if is_set_aside { self == Tally { ..old self, set_aside: @set_aside } }
-  claim if is_set_aside { @set_aside == old @set_aside + attempts.size }
+  claim if is_set_aside { @passes == old @passes and @failures == old @failures }
+
+  claim @has_added(old self, attempts, is_set_aside)
 
   if is_set_aside {
     @set_aside += attempts.size
@@ -44,6 +39,20 @@ pub fn Tally.add(edit self, attempts: [Attempt], is_set_aside: Bool) {
     }
 
     if attempt.outcome != :skipped { @has_just_failed = attempt.outcome is :failed }
+  }
+}
+
+// Whether this is the tally `before`, with just these attempts counted, once each.
+pub spec fn Tally.has_added(self, before: Tally, attempts: [Attempt], is_set_aside: Bool) -> Bool {
+  if is_set_aside {
+    self == Tally { ..before, set_aside: @set_aside }
+      and @set_aside == before.set_aside + attempts.size
+  } else {
+    @passes == before.passes + attempts.count(attempt => attempt.outcome is :passed)
+      and @failures == before.failures + attempts.count(attempt => attempt.outcome is :failed)
+      and @skips == before.skips + attempts.count(attempt => attempt.outcome is :skipped)
+      and @set_aside == before.set_aside
+      and @has_just_failed == ends_in_failure(before, attempts)
   }
 }
 

@@ -1,0 +1,98 @@
+// What a change may do to the history. `State.rules` has this proved of every route, so the tables
+// that labels are read from only ever hold what the saved runs put there. None of it runs.
+import ./report { has_distinct_names, Report, TestResult }
+import ./state { Run, State }
+
+// A change either leaves the history alone, or adds one run to it.
+pub spec fn is_allowed(before: State, after: State) -> Bool {
+  has_same_history(before, after) or any id: Text {
+    after.reports.row(id) is some(report)
+      and after.runs.row(id) is some(run)
+      and report.id == id
+      and adds_run(before, after, report, run)
+  }
+}
+
+spec fn has_same_history(before: State, after: State) -> Bool {
+  identical(after.reports, before.reports)
+    and identical(after.runs, before.runs)
+    and identical(after.commits, before.commits)
+    and identical(after.tallies, before.tallies)
+    and identical(after.tested, before.tested)
+    and identical(after.tracks, before.tracks)
+}
+
+pub spec fn adds_run(before: State, after: State, report: Report, run: Run) -> Bool {
+  describes(run, report)
+    and has_distinct_names(report.tests)
+    and saves(before, after, report, run)
+    and adds_to_tallies(before, after, run, report.tests)
+    and adds_to_tested(before, after, run, report.tests)
+    and adds_to_tracks(before, after, run, report.tests)
+}
+
+pub spec fn describes(run: Run, report: Report) -> Bool {
+  run.branch == report.branch
+    and run.commit == report.commit
+    and run.position == report.position
+    and run.environment == report.environment
+    and run.is_set_aside == report.is_machine_failure()
+    and run.tests_run == report.tests.count(test => test.has_run())
+    and run.tests_failed == report.tests.count(test => test.has_failed())
+}
+
+// The run's id is new, so it can't be counted twice, and its position has no other commit.
+spec fn saves(before: State, after: State, report: Report, run: Run) -> Bool {
+  place = (report.branch, report.position)
+  before.reports.row(report.id) is none
+    and after.reports.row(report.id) == report
+    and after.reports.differs_only_at(before.reports, report.id)
+    and before.runs.row(report.id) is none
+    and after.runs.row(report.id) == run
+    and after.runs.differs_only_at(before.runs, report.id)
+    and (before.commits.row(place) is none or before.commits.row(place) == report.commit)
+    and after.commits.row(place) == report.commit
+    and after.commits.differs_only_at(before.commits, place)
+}
+
+// Each test's attempts are counted under the run's commit and environment, and nowhere else.
+pub spec fn adds_to_tallies(before: State, after: State, run: Run, tests: [TestResult]) -> Bool {
+  (every test in tests {
+    after.tally_at(run.commit, run.environment, test.name).has_added(
+      before.tally_at(run.commit, run.environment, test.name),
+      test.attempts,
+      run.is_set_aside,
+    )
+  })
+    and every key: (Text, Text, Text) {
+      (commit, environment, name) = key
+      is_in_run = commit == run.commit
+        and environment == run.environment
+        and any test in tests { test.name == name }
+      is_in_run or after.tallies.row(key) == before.tallies.row(key)
+    }
+}
+
+// The run's commit becomes tested for just the tests that it passed or failed, unless it's set
+// aside.
+pub spec fn adds_to_tested(before: State, after: State, run: Run, tests: [TestResult]) -> Bool {
+  every key: (Text, Text, Text, Int) {
+    (branch, environment, name, position) = key
+    is_tested = not run.is_set_aside
+      and branch == run.branch
+      and environment == run.environment
+      and position == run.position
+      and any test in tests { test.name == name and test.has_run() }
+    after.tested.row(key) == if is_tested { some(run.commit) } else { before.tested.row(key) }
+  }
+}
+
+pub spec fn adds_to_tracks(before: State, after: State, run: Run, tests: [TestResult]) -> Bool {
+  every key: (Text, Text, Text) {
+    (branch, environment, name) = key
+    is_named = branch == run.branch
+      and environment == run.environment
+      and any test in tests { test.name == name }
+    (after.tracks.row(key) is not none) == (is_named or before.tracks.row(key) is not none)
+  }
+}
