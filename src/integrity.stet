@@ -2,13 +2,16 @@
 // that labels are read from only ever hold what the saved runs put there. None of it runs.
 import ./report { has_distinct_names, Report, TestResult }
 import ./state { Run, State }
+import ./tally { Tally }
+import ./waste { retries_among, Waste }
 
 // A change either leaves the history alone, or adds one run to it.
-pub spec fn is_allowed(before: State, after: State) -> Bool {
+pub spec fn is_allowed(before: State, after: State, now: Moment) -> Bool {
   has_same_history(before, after) or any id: Text {
     after.reports.row(id) is some(report)
       and after.runs.row(id) is some(run)
       and report.id == id
+      and run.received_at == now
       and adds_run(before, after, report, run)
   }
 }
@@ -20,6 +23,8 @@ spec fn has_same_history(before: State, after: State) -> Bool {
     and identical(after.tallies, before.tallies)
     and identical(after.tested, before.tested)
     and identical(after.tracks, before.tracks)
+    and identical(after.waste, before.waste)
+    and identical(after.set_aside_waste, before.set_aside_waste)
 }
 
 pub spec fn adds_run(before: State, after: State, report: Report, run: Run) -> Bool {
@@ -29,6 +34,8 @@ pub spec fn adds_run(before: State, after: State, report: Report, run: Run) -> B
     and adds_to_tallies(before, after, run, report.tests)
     and adds_to_tested(before, after, run, report.tests)
     and adds_to_tracks(before, after, run, report.tests)
+    and charges_tests(before, after, run, report.tests)
+    and charges_machine(before, after, run, report.tests)
 }
 
 pub spec fn describes(run: Run, report: Report) -> Bool {
@@ -95,4 +102,50 @@ pub spec fn adds_to_tracks(before: State, after: State, run: Run, tests: [TestRe
       and any test in tests { test.name == name }
     (after.tracks.row(key) is not none) == (is_named or before.tracks.row(key) is not none)
   }
+}
+
+// Each test is charged for its own retries, on the day that the run arrived, unless it's set aside.
+pub spec fn charges_tests(before: State, after: State, run: Run, tests: [TestResult]) -> Bool {
+  today = waste.day_of(run.received_at)
+  (run.is_set_aside or every test in tests {
+    is_charged(
+      before.waste.row((today, test.name)) else Waste {},
+      after.waste.row((today, test.name)) else Waste {},
+      before.tally_at(run.commit, run.environment, test.name),
+      test,
+    )
+  })
+    and every key: (Int, Text) {
+      (day, name) = key
+      is_in_run = not run.is_set_aside and day == today and any test in tests { test.name == name }
+      is_in_run or after.waste.row(key) == before.waste.row(key)
+    }
+}
+
+// A commit counts as one flake, in the run that first gives it both a pass and a failure.
+pub spec fn is_charged(before: Waste, after: Waste, earlier: Tally, test: TestResult) -> Bool {
+  retries = retries_among(earlier, test.attempts)
+  passes = earlier.passes + test.attempts.count(attempt => attempt.outcome is :passed)
+  failures = earlier.failures + test.attempts.count(attempt => attempt.outcome is :failed)
+  is_new_flake = passes > 0 and failures > 0 and (earlier.passes == 0 or earlier.failures == 0)
+  after.retries == before.retries + retries.size
+    and after.retry_ms == before.retry_ms + retries.sum(retry => retry.duration_ms)
+    and after.flakes == before.flakes + if is_new_flake { 1 } else { 0 }
+}
+
+// The retries within a run that was set aside go to a total of their own.
+pub spec fn charges_machine(before: State, after: State, run: Run, tests: [TestResult]) -> Bool {
+  if not run.is_set_aside {
+    return identical(after.set_aside_waste, before.set_aside_waste)
+  }
+
+  today = waste.day_of(run.received_at)
+  earlier = before.set_aside_waste.row(today) else Waste {}
+  after.set_aside_waste.differs_only_at(before.set_aside_waste, today)
+    and after.set_aside_waste.row(today) is some(total)
+    and total.retry_ms == earlier.retry_ms + tests.sum(test => retry_ms_within(test))
+}
+
+pub spec fn retry_ms_within(test: TestResult) -> Int {
+  retries_among(Tally(), test.attempts).sum(retry => retry.duration_ms)
 }

@@ -8,7 +8,9 @@ import ./waste { Waste }
 
 pub fn record(edit state: State, report: Report, now: Moment) -> Run {
   proved require has_distinct_names(report.tests)
-  claim if succeeds { integrity.adds_run(old state, state, report, result) }
+  claim if succeeds {
+    integrity.adds_run(old state, state, report, result) and result.received_at == now
+  }
 
   place_commit(edit state, report)
   run = Run {
@@ -28,6 +30,7 @@ pub fn record(edit state: State, report: Report, now: Moment) -> Run {
     invariant integrity.adds_to_tallies(old state, state, run, report.tests[..done])
     invariant integrity.adds_to_tested(old state, state, run, report.tests[..done])
     invariant integrity.adds_to_tracks(old state, state, run, report.tests[..done])
+    invariant integrity.charges_tests(old state, state, run, report.tests[..done])
 
     (before, after) = count_attempts(edit state, run, test)
     if not run.is_set_aside { charge_test(edit state, run, test, before, after) }
@@ -53,6 +56,16 @@ fn count_attempts(edit state: State, run: Run, test: TestResult) -> (Tally, Tall
 }
 
 fn charge_test(edit state: State, run: Run, test: TestResult, before: Tally, after: Tally) {
+  spec charged = (waste.day_of(run.received_at), test.name)
+  proved require after.has_added(before, test.attempts, is_set_aside: false)
+  claim state.waste.differs_only_at(old state.waste, charged)
+  claim integrity.is_charged(
+    (old state).waste.row(charged) else Waste {},
+    state.waste.row(charged) else Waste {},
+    before,
+    test,
+  )
+
   var cost = waste.of_retries(before, test.attempts)
   if before.verdict() != :flaked and after.verdict() == :flaked { cost.flakes = 1 }
   if cost == Waste {} { return }
@@ -63,9 +76,19 @@ fn charge_test(edit state: State, run: Run, test: TestResult, before: Tally, aft
 }
 
 fn charge_machine(edit state: State, run: Run, report: Report) {
+  proved require run.is_set_aside
+  claim integrity.charges_machine(old state, state, run, report.tests)
+
   day = waste.day_of(run.received_at)
   var total = state.set_aside_waste.get(day) else Waste {}
-  for test in report.tests { total.add(waste.of_retries(Tally(), test.attempts)) }
+  spec earlier = total.retry_ms
+  for done, test in report.tests {
+    invariant total.retry_ms
+      == earlier + report.tests[..done].sum(it => integrity.retry_ms_within(it))
+
+    total.add(waste.of_retries(Tally(), test.attempts))
+  }
+
   state.set_aside_waste.put(day, total)
 }
 

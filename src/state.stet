@@ -136,7 +136,7 @@ pub State is saved_state.Stored {
 
     // This is proved, and isn't checked as the server runs, which would double the work of a post.
     if not tx.skips_proof {
-      proved require integrity.is_allowed(before, after)
+      proved require integrity.is_allowed(before, after, tx.now)
     }
   }
 }

@@ -12,7 +12,12 @@ pub type Tally {
 
 pub Tally is store.Row
 
-pub fn Tally.new() -> Tally { Tally {} }
+pub fn Tally.new() -> Tally {
+  claim result.passes == 0 and result.failures == 0 and result.skips == 0 and result.set_aside == 0
+  claim not result.has_just_failed
+
+  Tally {}
+}
 
 pub fn Tally.add(edit self, attempts: [Attempt], is_set_aside: Bool) {
   // Only a pass counts as a pass, and only a failure as a failure.

@@ -63,4 +63,8 @@ pub fn of_retries(before: Tally, attempts: [Attempt]) -> Waste {
 }
 
 // Waste is added up by the UTC day on which its run arrived, counted from 1970.
-pub fn day_of(moment: Moment) -> Int { moment.seconds().floor_div(86_400) }
+pub fn day_of(moment: Moment) -> Int {
+  claim result * 86_400 <= moment.seconds() < (result + 1) * 86_400
+
+  moment.seconds().floor_div(86_400)
+}
