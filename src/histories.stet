@@ -3,11 +3,12 @@ import json { Json }
 import server/http { Request }
 import server/verbs { Verbs }
 import ./access { Developer }
+import ./evidence
 import ./paging { default_page_size, PageSize }
 import ./report { Branch, Environment, Position, TestName, max_position }
-import ./state { database, State, Track }
+import ./state { database, recent_is_enough, State, Track }
 import ./tally { Verdict }
-import ./timeline { Breakage, Label, Span }
+import ./timeline { Breakage, Label, Span, Tested }
 
 pub fn add_routes(edit router: http.Router<Text>) {
   // A filter by label may have to look at every test.
@@ -27,14 +28,72 @@ data Status {
 Status is Json { writes_null = true }
 
 fn status(state: State, track: Track, at: Position) -> Status {
+  spec is_valid = evidence.is_valid(state)
+
+  // These depend on the test's whole timeline and nothing else, so a quarantine can't change them.
+  claim every whole: List<Tested> {
+    if state.begins_with(track, at, whole)
+        and state.ends_with(track, at, whole)
+        and timeline.label(whole) returns label
+        and timeline.breakage(whole) returns span {
+      result.label == label and result.breakage == span
+    }
+  }
+
+  // Nobody's test is called flaky unless saved runs have passed and failed it on one commit.
+  claim if is_valid and result.label is :flaky { evidence.has_flaked(state, track) }
+
+  // A test only looks well if it really passed on the newest commit that tested it.
+  claim if is_valid and result.label is :healthy | :flaky {
+    result.last_tested_position is some(last)
+      and Position.of(last) is some(newest)
+      and newest <= at
+      and evidence.has_passed_at(state, track, newest)
+      and every position: Position {
+        if newest < position <= at { not evidence.was_tested(state, track, position) }
+      }
+  }
+
+  // A test that has been tested, and has never flaked, always gets an answer.
+  claim if is_valid and result.label is :unknown and not evidence.has_flaked(state, track) {
+    every position: Position {
+      if position <= at { not evidence.was_tested(state, track, position) }
+    }
+  }
+
+  claim (result.label is :broken) == (result.breakage is not none)
+  claim if is_valid and result.breakage is some(span) {
+    evidence.is_true_span(state, track, at, span)
+  }
+
   recent = state.recent_timeline(track, at)
-  Status {
+  found = Status {
     test: track.test,
     label: timeline.label(recent),
     last_tested_position: recent.first()?.position,
     breakage: timeline.breakage(recent),
     is_quarantined: state.quarantine.has(track.test),
   }
+
+  prove every whole: List<Tested> {
+    if state.begins_with(track, at, whole)
+        and state.ends_with(track, at, whole)
+        and timeline.label(whole) returns label
+        and timeline.breakage(whole) returns span {
+      found.label == label and found.breakage == span
+    }
+  } by {
+    recent_is_enough(state, track, at, recent, whole)
+  }
+
+  proof {
+    if is_valid {
+      evidence.read_is_faithful(state, track, at, recent)
+      evidence.span_is_true(state, track, at, recent)
+    }
+  }
+
+  found
 }
 
 data TestsQuery is http.Query {

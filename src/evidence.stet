@@ -1,0 +1,253 @@
+// What the saved runs show, in terms of the runs as they were posted, and the proof that the other
+// tables always agree with them. The routes' claims are worded with these. None of it runs.
+import ./integrity
+import ./report { Outcome, Position, Report }
+import ./state { Run, State, Track }
+import ./timeline { Span, Tested }
+
+// Whether a run that wasn't set aside has an attempt of this test with this outcome.
+pub spec fn shows(report: Report, name: Text, outcome: Outcome) -> Bool {
+  not report.is_machine_failure() and any test in report.tests {
+    test.name == name and any attempt in test.attempts { attempt.outcome == outcome }
+  }
+}
+
+// Whether a saved run of this commit, in this environment, shows the test with this outcome.
+pub spec fn was_seen(
+  state: State,
+  commit: Text,
+  environment: Text,
+  test: Text,
+  outcome: Outcome,
+) -> Bool {
+  any id: Text {
+    state.reports.row(id) is some(report)
+      and report.commit == commit
+      and report.environment == environment
+      and shows(report, test, outcome)
+  }
+}
+
+// Whether one of the branch's own runs passed or failed the test at this position.
+pub spec fn was_tested(state: State, track: Track, position: Position) -> Bool {
+  any id: Text {
+    state.reports.row(id) is some(report) and tests_at(report, track, position)
+  }
+}
+
+spec fn tests_at(report: Report, track: Track, position: Position) -> Bool {
+  report.branch == track.branch
+    and report.environment == track.environment
+    and report.position == position
+    and (shows(report, track.test, :passed) or shows(report, track.test, :failed))
+}
+
+// Whether the test was tested at this position, and has passed on the commit that's there.
+pub spec fn has_passed_at(state: State, track: Track, position: Position) -> Bool {
+  was_tested(state, track, position)
+    and state.commits.row((track.branch, position)) is some(commit)
+    and was_seen(state, commit, track.environment, track.test, :passed)
+}
+
+// Whether the test has both passed and failed on one commit, in its environment.
+pub spec fn has_flaked(state: State, track: Track) -> Bool {
+  any commit: Text {
+    was_seen(state, commit, track.environment, track.test, :passed)
+      and was_seen(state, commit, track.environment, track.test, :failed)
+  }
+}
+
+// Whether the span is all that's between the last pass and the first failure, as of position `at`.
+pub spec fn is_true_span(state: State, track: Track, at: Position, span: Span) -> Bool {
+  Position.of(span.to_position) is some(to)
+    and span.from_position <= to <= at
+    and was_tested(state, track, to)
+    and (every position: Position {
+      if span.from_position <= position <= at and was_tested(state, track, position) {
+        position >= to and not has_passed_at(state, track, position)
+      }
+    })
+    and (span.from_position == 0
+      or (Position.of(span.from_position - 1) is some(pass) and has_passed_at(state, track, pass)))
+}
+
+pub spec fn is_valid(state: State) -> Bool {
+  runs_agree(state) and tallies_agree(state) and tested_agrees(state)
+}
+
+spec fn runs_agree(state: State) -> Bool {
+  every id: Text {
+    if state.reports.row(id) is some(report) {
+      state.runs.row(id) is some(run)
+        and integrity.describes(run, report)
+        and state.commits.row((report.branch, report.position)) == report.commit
+    } else {
+      state.runs.row(id) is none
+    }
+  }
+}
+
+spec fn tallies_agree(state: State) -> Bool {
+  every key: (Text, Text, Text) { tally_agrees(state, key.0, key.1, key.2) }
+}
+
+spec fn tally_agrees(state: State, commit: Text, environment: Text, test: Text) -> Bool {
+  tally = state.tally_at(commit, environment, test)
+  (tally.passes > 0) == was_seen(state, commit, environment, test, :passed)
+    and (tally.failures > 0) == was_seen(state, commit, environment, test, :failed)
+}
+
+spec fn tested_agrees(state: State) -> Bool {
+  every track: Track {
+    every position: Position { place_agrees(state, track, position) }
+  }
+}
+
+spec fn place_agrees(state: State, track: Track, position: Position) -> Bool {
+  if was_tested(state, track, position) {
+    state.tested_commit(track, position) == state.commits.row((track.branch, position))
+  } else {
+    state.tested_commit(track, position) is none
+  }
+}
+
+pub proof fn new_state_is_valid() { claim is_valid(State {}) }
+
+// `State.rules` proves that every change is allowed, so this covers them all.
+pub proof fn stays_valid(before: State, after: State, now: Moment) {
+  require is_valid(before) and integrity.is_allowed(before, after, now)
+  claim is_valid(after)
+
+  prove every id: Text {
+    if after.reports.row(id) is some(report)
+        and after.runs.row(id) is some(run)
+        and integrity.adds_run(before, after, report, run) {
+      is_valid(after)
+    }
+  } by {
+    if after.reports.row(id) is some(report) and after.runs.row(id) is some(run) {
+      run_keeps_valid(before, after, report, run)
+    }
+  }
+}
+
+proof fn run_keeps_valid(before: State, after: State, report: Report, run: Run) {
+  require is_valid(before) and integrity.adds_run(before, after, report, run)
+  claim is_valid(after)
+
+  prove runs_agree(after)
+  prove every key: (Text, Text, Text) { tally_agrees(after, key.0, key.1, key.2) } by {
+    run_keeps_tally(before, after, report, run, key.0, key.1, key.2)
+  }
+
+  prove every track: Track {
+    every position: Position { place_agrees(after, track, position) }
+  } by {
+    run_keeps_place(before, after, report, run, track, position)
+  }
+}
+
+proof fn run_keeps_tally(
+  before: State,
+  after: State,
+  report: Report,
+  run: Run,
+  commit: Text,
+  environment: Text,
+  name: Text,
+) {
+  require integrity.adds_run(before, after, report, run)
+  require tally_agrees(before, commit, environment, name)
+  claim tally_agrees(after, commit, environment, name)
+
+  is_here = report.commit == commit and report.environment == environment
+  prove every outcome: Outcome {
+    was_seen(after, commit, environment, name, outcome)
+      == (was_seen(before, commit, environment, name, outcome)
+        or (is_here and shows(report, name, outcome)))
+  }
+
+  earlier = before.tally_at(commit, environment, name)
+  tally = after.tally_at(commit, environment, name)
+  if is_here and report.tests.first_where(test => test.name == name) is some(test) {
+    prove tally.has_added(earlier, test.attempts, run.is_set_aside)
+    prove shows(report, name, :passed)
+      == (not run.is_set_aside and test.attempts.count(it => it.outcome is :passed) > 0)
+    prove shows(report, name, :failed)
+      == (not run.is_set_aside and test.attempts.count(it => it.outcome is :failed) > 0)
+  } else {
+    prove after.tallies.row((commit, environment, name))
+      == before.tallies.row((commit, environment, name))
+  }
+}
+
+proof fn run_keeps_place(
+  before: State,
+  after: State,
+  report: Report,
+  run: Run,
+  track: Track,
+  position: Position,
+) {
+  require integrity.adds_run(before, after, report, run)
+  require runs_agree(before) and place_agrees(before, track, position)
+  claim place_agrees(after, track, position)
+
+  prove was_tested(after, track, position)
+    == (was_tested(before, track, position) or tests_at(report, track, position))
+  prove after.tested_commit(track, position)
+    == if tests_at(report, track, position) {
+      some(report.commit)
+    } else {
+      before.tested_commit(track, position)
+    }
+
+  prove if was_tested(before, track, position) {
+    before.commits.row((track.branch, position)) is not none
+  }
+}
+
+// Whether a timeline has just what the saved runs show, back to its oldest commit.
+pub spec fn is_faithful(state: State, track: Track, found: [Tested]) -> Bool {
+  (every tested in found {
+    was_tested(state, track, tested.position)
+      and state.commits.row((track.branch, tested.position)) == tested.commit
+      and (tested.tally.passes > 0)
+        == was_seen(state, tested.commit, track.environment, track.test, :passed)
+      and (tested.tally.failures > 0)
+        == was_seen(state, tested.commit, track.environment, track.test, :failed)
+  })
+    and every position: Position {
+      was_tested(state, track, position) == (state.tested_commit(track, position) is not none)
+    }
+}
+
+pub proof fn read_is_faithful(state: State, track: Track, at: Position, found: [Tested]) {
+  require is_valid(state) and state.begins_with(track, at, found)
+  claim is_faithful(state, track, found)
+
+  prove every position: Position { place_agrees(state, track, position) }
+  prove every position: Position {
+    if was_tested(state, track, position) {
+      state.commits.row((track.branch, position)) is not none
+    }
+  }
+
+  prove every tested in found {
+    tally_agrees(state, tested.commit, track.environment, track.test)
+  } by {
+    key = (tested.commit, track.environment, track.test)
+    prove tally_agrees(state, key.0, key.1, key.2)
+  }
+}
+
+pub proof fn span_is_true(state: State, track: Track, at: Position, recent: [Tested]) {
+  require is_valid(state) and state.begins_with(track, at, recent)
+  require state.ends_with(track, at, recent) or timeline.is_long_enough(recent)
+  claim if timeline.breakage(recent) is some(span) { is_true_span(state, track, at, span) }
+
+  read_is_faithful(state, track, at, recent)
+  prove every tested in recent {
+    (tested.tally.passes > 0) == has_passed_at(state, track, tested.position)
+  }
+}
