@@ -6,9 +6,10 @@ import server/http { Request }
 import server/verbs { Verbs }
 import ./access { Developer }
 import ./blame { Cause }
+import ./evidence
 import ./paging { default_page_size, PageSize }
 import ./report { Attempt, TestResult }
-import ./state { database, Run, State }
+import ./state { database, Run, State, Track }
 import ./timeline { Span }
 
 pub fn add_routes(edit router: http.Router<Text>) { router.read("GET /runs/:id", show) }
@@ -38,21 +39,40 @@ data Diagnosis {
 
 Diagnosis is Json { writes_null = true }
 
-// This uses all that's known now, so a later retry of the commit can change a cause.
 fn show(_: Developer, request: Request, id: Str, query: FailuresQuery) -> Diagnosis {
-  database.read(request, state => {
-    run = error.found(state.runs.get(id))
-    report = state.reports.get(id) else panic("a run is saved with its report")
-    failed = report.tests.filter(test => test.has_failed())
-    rest = failed[min(query.cursor, failed.size)..]
-    Diagnosis {
-      id,
-      run: format.Flat(run),
-      conclusion: conclude(state, run, report.tests),
-      failures: rest.first_items(query.limit).map(test => explain(state, run, test)),
-      next: if rest.size > query.limit { some("{query.cursor + query.limit}") } else { none },
-    }
-  })
+  database.read(request, state => diagnose(state, id, query))
+}
+
+// This uses all that's known now, so a later retry of the commit can change a cause.
+fn diagnose(state: State, id: Text, query: FailuresQuery) -> Diagnosis {
+  // A run is only clear if it tested something, on a sound machine, and each test that failed in it
+  // is in quarantine or has passed on the same commit, in the same environment.
+  claim if succeeds and evidence.is_valid(state) and result.conclusion is :clear {
+    state.reports.row(id) is some(report)
+      and not report.is_machine_failure()
+      and (any test in report.tests { test.has_run() })
+      and every test in report.tests {
+        if test.has_failed() and state.quarantine.row(test.name) is none {
+          evidence.was_seen(state, report.commit, report.environment, test.name, :passed)
+        }
+      }
+  }
+
+  run = error.found(state.runs.get(id))
+  report = state.reports.get(id) else panic("a run is saved with its report")
+  failed = report.tests.filter(test => test.has_failed())
+  rest = failed[min(query.cursor, failed.size)..]
+  proof {
+    if evidence.is_valid(state) { evidence.run_is_counted(state, id, run, report) }
+  }
+
+  Diagnosis {
+    id,
+    run: format.Flat(run),
+    conclusion: conclude(state, run, report.tests),
+    failures: rest.first_items(query.limit).map(test => explain(state, run, test)),
+    next: if rest.size > query.limit { some("{query.cursor + query.limit}") } else { none },
+  }
 }
 
 type Conclusion = set_aside | nothing_ran | blocked | clear
@@ -94,6 +114,26 @@ fn conclude(state: State, run: Run, tests: [TestResult]) -> Conclusion {
 }
 
 fn explain(state: State, run: Run, test: TestResult) -> Failure {
+  spec track = Track { branch: run.branch, environment: run.environment, test: test.name }
+  spec is_known = evidence.is_valid(state) and not run.is_set_aside
+  spec has_passed = evidence.was_seen(state, run.commit, run.environment, test.name, :passed)
+  spec parent_passed = run.position > 0 and evidence.has_passed_at(state, track, run.position - 1)
+  proved require if is_known { evidence.is_placed(state, run, test.name) }
+  claim (result.cause is :machine) == run.is_set_aside
+  claim if is_known { (result.cause is :flake) == has_passed }
+  claim if is_known and result.cause is :unclear { evidence.has_flaked(state, track) }
+  claim if is_known and result.breakage is some(span) {
+    evidence.is_true_span(state, track, run.position, span)
+  }
+
+  // A commit is blamed alone only if saved runs show that its parent passed, and it never did.
+  claim if is_known and result.cause is :this_commit { parent_passed and not has_passed }
+
+  // It's cleared only if the breakage's span ends before it.
+  claim if is_known and result.cause is :earlier_commit {
+    result.breakage is some(span) and span.to_position < run.position
+  }
+
   is_quarantined = state.quarantine.has(test.name)
   failure = Failure {
     test: test.name,
@@ -106,5 +146,15 @@ fn explain(state: State, run: Run, test: TestResult) -> Failure {
   if run.is_set_aside { return failure }
 
   recent = state.recent_timeline(run.track(test.name), run.position)
+  proof {
+    if is_known {
+      evidence.read_is_faithful(state, track, run.position, recent)
+      evidence.span_is_true(state, track, run.position, recent)
+      prove recent.size > 0
+        and recent[0].position == run.position
+        and recent[0].commit == run.commit
+    }
+  }
+
   Failure { ..failure, cause: blame.cause(recent), breakage: timeline.breakage(recent) }
 }

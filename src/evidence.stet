@@ -71,6 +71,12 @@ pub spec fn is_true_span(state: State, track: Track, at: Position, span: Span) -
       or (Position.of(span.from_position - 1) is some(pass) and has_passed_at(state, track, pass)))
 }
 
+// Whether the run's commit is a tested one for this test, on the run's branch.
+pub spec fn is_placed(state: State, run: Run, test: Text) -> Bool {
+  track = Track { branch: run.branch, environment: run.environment, test }
+  state.tested_commit(track, run.position) == run.commit
+}
+
 pub spec fn is_valid(state: State) -> Bool {
   runs_agree(state) and tallies_agree(state) and tested_agrees(state)
 }
@@ -249,5 +255,25 @@ pub proof fn span_is_true(state: State, track: Track, at: Position, recent: [Tes
   read_is_faithful(state, track, at, recent)
   prove every tested in recent {
     (tested.tally.passes > 0) == has_passed_at(state, track, tested.position)
+  }
+}
+
+pub proof fn run_is_counted(state: State, id: Text, run: Run, report: Report) {
+  require is_valid(state) and state.runs.row(id) == run and state.reports.row(id) == report
+  claim integrity.describes(run, report)
+  claim every test in report.tests {
+    (state.tally_at(run.commit, run.environment, test.name).passes > 0)
+      == was_seen(state, run.commit, run.environment, test.name, :passed)
+  } by {
+    key = (run.commit, run.environment, test.name)
+    prove tally_agrees(state, key.0, key.1, key.2)
+  }
+
+  claim every test in report.tests {
+    if test.has_failed() and not run.is_set_aside { is_placed(state, run, test.name) }
+  } by {
+    track = Track { branch: run.branch, environment: run.environment, test: test.name }
+    prove tests_at(report, track, run.position)
+    prove place_agrees(state, track, run.position)
   }
 }
