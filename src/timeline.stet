@@ -149,10 +149,42 @@ pub proof fn older_commits_change_nothing(recent: [Tested], whole: [Tested]) {
 pub data Breakage { span: Span, passed_again: Commit? }
 pub Breakage is Json { writes_null = true }
 
+// Whether this is a breakage whose newest failure is at `index`. It's the one that the test would
+// have had then, and it ends at the next tested commit, where the test passed.
+spec fn ends_at(item: Breakage, timeline: [Tested], index: Int) -> Bool {
+  0 <= index < timeline.size
+    and breakage(timeline[index..]) == item.span
+    and if item.passed_again is some(pass) {
+      index > 0
+        and timeline[index - 1].tally.passes > 0
+        and pass.position == timeline[index - 1].position
+        and pass.commit == timeline[index - 1].commit
+    } else {
+      index == 0
+    }
+}
+
+// Whether these are the breakages that end in the newest `count` commits, and no others.
+spec fn lists_breakages(found: [Breakage], timeline: [Tested], count: Int) -> Bool {
+  (every item in found {
+    any index in 0..count { ends_at(item, timeline, index) }
+  })
+    and every index in 0..min(count, timeline.size) {
+      is_last_of_streak = index == 0 or timeline[index - 1].tally.passes > 0
+      if is_last_of_streak and breakage(timeline[index..]) is not none {
+        any item in found { ends_at(item, timeline, index) }
+      }
+    }
+}
+
 // Returns each breakage that the test has had, newest first.
 pub fn breakages(timeline: [Tested]) -> List<Breakage> {
+  claim lists_breakages(result, timeline, timeline.size)
+
   var found = List<Breakage>()
   for index in 0..timeline.size {
+    invariant lists_breakages(found, timeline, index)
+
     following = timeline.get(index - 1)
 
     // A streak of failures is one breakage, and is judged as it stood at its end.
