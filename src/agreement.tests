@@ -1,0 +1,125 @@
+// Takes the server and the plain model in model.tests through the same steps, and compares them.
+import json { Json }
+import server/scenarios { kill, start }
+import ./helpers { developer, post, result_of, token_settings, with_tests }
+import ./main
+import ./model { BreakageList, History, Model, TestList, Track }
+import ./report { Report }
+
+with scenarios
+
+// There are few of each, so that runs often meet on a commit.
+type Line = trunk | fix
+type Machine = linux | mac
+type Name = login | search
+type Place = Int where 0 <= it <= 5
+
+table Tries   | letters: Str {
+  passes      | "P"
+  fails_once  | "F"
+  fails_twice | "FF"
+  flakes      | "FP"
+  skips       | "S"
+  gives_up    | "FS"
+  relapses    | "PSF"
+}
+
+data Posted {
+  place: Place,
+  login: Tries,
+  search: Tries? = none,
+  line: Line = :trunk,
+  machine: Machine = :linux,
+  is_dead: Bool = false,
+}
+
+type Runs = List<Posted> where it.size <= 24
+
+// A long history has this many more commits between places 2 and 3. So whether a flake is among the
+// last 20 tested commits, and whether a read stops before the last pass, depends on the runs.
+const stretch = 18
+const newest_position = 5 + stretch + 1
+
+fn commit_number(place: Place, is_long: Bool) -> Int {
+  if is_long and place >= 3 { place + stretch } else { place }
+}
+
+// Both branches have the same commits, but at different positions.
+fn report_of(id: Str, number: Int, run: Posted) -> Report {
+  var report = Report {
+    id,
+    branch: run.line.name,
+    commit: "c{number}",
+    position: if run.line == :fix { number + 1 } else { number },
+    environment: run.machine.name,
+    tests: [result_of("login", run.login.letters)],
+  }
+
+  if run.search is some(tries) { report.tests.push(result_of("search", tries.letters)) }
+  with_tests(report, if run.is_dead { 20 } else { 0 }, "F")
+}
+
+fn post_to_both(edit model: Model, report: Report) {
+  expect post(report).status() == 201
+  model.runs.push(report)
+}
+
+fn served<T: Json + Owned>(path: Str) -> T { json.decode<T>(developer().get(path).body) }
+
+fn compare_histories(model: Model, branch: Str, environment: Str, at: Int) {
+  scope = "branch={branch}&environment={environment}"
+  expect served<TestList>("/tests?{scope}&at={at}") == model.tests(branch, environment, at)
+  for name in Name.all {
+    track = Track { branch, environment, test: name.name }
+    query = "{scope}&test={name.name}"
+    expect served<History>("/history?{query}&at={at}") == model.history(track, at)
+    expect served<History>("/history?{query}") == model.history(track, newest_position)
+    expect served<BreakageList>("/breakages?{query}") == model.breakages(track, newest_position)
+  }
+}
+
+fn compare(runs: [Posted], is_long: Bool, at: Place) {
+  scenarios.run(main.main, settings: token_settings, () => {
+    var model = Model {}
+    if is_long {
+      for number in 3..3 + stretch {
+        run = Posted { place: 0, login: :passes, search: :fails_once }
+        post_to_both(edit model, report_of("s{number}", number, run))
+      }
+    }
+
+    for index, run in runs {
+      post_to_both(edit model, report_of("r{index}", commit_number(run.place, is_long), run))
+    }
+
+    kill()
+    start([])
+    for line in Line.all {
+      for machine in Machine.all {
+        compare_histories(model, line.name, machine.name, commit_number(at, is_long))
+      }
+    }
+  })
+}
+
+test "the server agrees with the model, in any order of runs" (
+  runs: Runs,
+  is_long: Bool,
+  at: Place,
+) {
+  set_time_limit(120s)
+  compare(runs, is_long, at)
+}
+
+// The flakes are the 20th tested commit from place 3, and the 21st from place 4.
+test "the server agrees with the model where a flake is forgotten" {
+  runs = [
+    Posted { place: 0, login: :fails_once, search: :fails_once },
+    Posted { place: 2, login: :flakes, search: :flakes },
+    Posted { place: 3, login: :passes, search: :fails_once },
+    Posted { place: 4, login: :fails_once, search: :fails_once },
+    Posted { place: 5, login: :passes, search: :fails_once },
+  ]
+
+  compare(runs, is_long: true, at: each(2, 3, 4))
+}
