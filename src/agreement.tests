@@ -1,9 +1,9 @@
 // Takes the server and the plain model in model.tests through the same steps, and compares them.
 import json { Json }
-import server/scenarios { kill, start }
-import ./helpers { developer, post, result_of, token_settings, with_tests }
+import server/scenarios { day, kill, move_clock, start }
+import ./helpers { developer, maintainer, post, result_of, token_settings, with_tests }
 import ./main
-import ./model { BreakageList, History, Model, TestList, Track }
+import ./model { BreakageList, Diagnosis, History, Model, TestList, Track, WasteReport }
 import ./report { Report }
 
 with scenarios
@@ -31,7 +31,11 @@ data Posted {
   line: Line = :trunk,
   machine: Machine = :linux,
   is_dead: Bool = false,
+  then: Event = :nothing,
 }
+
+// What happens after a run is posted.
+type Event = nothing | post_again | next_day | quarantine(Name) | release(Name)
 
 type Runs = List<Posted> where it.size <= 24
 
@@ -62,6 +66,27 @@ fn report_of(id: Str, number: Int, run: Posted) -> Report {
 fn post_to_both(edit model: Model, report: Report) {
   expect post(report).status() == 201
   model.runs.push(report)
+  model.days[report.id] = model.today
+}
+
+fn apply_to_both(edit model: Model, event: Event) {
+  match event {
+    :nothing => {}
+    :post_again => expect post(model.runs[model.runs.size / 2]).status() == 200
+    :next_day => {
+      move_clock(day)
+      model.today += 1
+    }
+    :quarantine(test) => {
+      expect maintainer().put("/quarantine?test={test.name}", `{"reason":"slow"}`).status() == 200
+      model.quarantine.add(test.name)
+    }
+    :release(test) => {
+      status = maintainer().delete("/quarantine?test={test.name}").status()
+      expect status == if model.quarantine.has(test.name) { 204 } else { 404 }
+      model.quarantine.retain(name => name != test.name)
+    }
+  }
 }
 
 fn served<T: Json + Owned>(path: Str) -> T { json.decode<T>(developer().get(path).body) }
@@ -90,6 +115,7 @@ fn compare(runs: [Posted], is_long: Bool, at: Place) {
 
     for index, run in runs {
       post_to_both(edit model, report_of("r{index}", commit_number(run.place, is_long), run))
+      apply_to_both(edit model, run.then)
     }
 
     kill()
@@ -98,6 +124,14 @@ fn compare(runs: [Posted], is_long: Bool, at: Place) {
       for machine in Machine.all {
         compare_histories(model, line.name, machine.name, commit_number(at, is_long))
       }
+    }
+
+    for run in model.runs {
+      expect served<Diagnosis>("/runs/{run.id}") == model.diagnosis(run)
+    }
+
+    for days in [1, 2, 30] {
+      expect served<WasteReport>("/waste?days={days}") == model.waste(days)
     }
   })
 }

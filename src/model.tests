@@ -8,7 +8,15 @@ pub data Track { branch: Text, environment: Text, test: Text }
 // These are the parts of the server's replies that the model predicts.
 pub data Commit { position: Int, commit: Text }
 pub data Span { from_position: Int, to_position: Int, last_pass: Commit?, first_failure: Commit }
-pub data Status { test: Text, label: Text, last_tested_position: Int?, breakage: Span? }
+
+pub data Status {
+  test: Text,
+  label: Text,
+  last_tested_position: Int?,
+  breakage: Span?,
+  is_quarantined: Bool = false,
+}
+
 pub data TestList is Json { tests: List<Status> }
 
 pub data Entry {
@@ -24,8 +32,25 @@ pub data Entry {
 pub data History is Json { status: Status, commits: List<Entry> }
 pub data Breakage { span: Span, passed_again: Commit? }
 pub data BreakageList is Json { breakages: List<Breakage> }
+pub data Failure { test: Text, cause: Text, breakage: Span?, is_quarantined: Bool }
+pub data Diagnosis is Json { is_set_aside: Bool, conclusion: Text, failures: List<Failure> }
 
-pub data Model { runs: List<Report> = [] }
+pub data Offender {
+  test: Text,
+  retries: Int = 0,
+  retry_ms: Int = 0,
+  flakes: Int = 0,
+  is_quarantined: Bool,
+}
+
+pub data WasteReport is Json { retry_ms: Int, set_aside_retry_ms: Int, tests: List<Offender> }
+
+pub data Model {
+  runs: List<Report> = [],       // in the order that they arrived
+  days: Map<Text, Int> = Map(),  // the day that each of them arrived, by its id
+  today: Int = 0,
+  quarantine: Set<Text> = Set(),
+}
 
 fn is_set_aside(run: Report) -> Bool {
   ran = run.tests.count(test => test.attempts.any(attempt => attempt.outcome != :skipped))
@@ -120,7 +145,9 @@ fn judge(test: Str, tested: [Entry]) -> Status {
   Status { ..unknown, label: "broken", breakage: span }
 }
 
-pub fn Model.status(self, track: Track, at: Int) -> Status { judge(track.test, @tested(track, at)) }
+pub fn Model.status(self, track: Track, at: Int) -> Status {
+  Status { ..judge(track.test, @tested(track, at)), is_quarantined: @quarantine.has(track.test) }
+}
 
 pub fn Model.history(self, track: Track, at: Int) -> History {
   History { status: @status(track, at), commits: @entries(track, at).reversed() }
@@ -150,4 +177,88 @@ pub fn Model.breakages(self, track: Track, newest: Int) -> BreakageList {
   }
 
   BreakageList { breakages }
+}
+
+fn Model.failure(self, run: Report, test: Str) -> Failure {
+  is_quarantined = @quarantine.has(test)
+  if is_set_aside(run) {
+    return Failure { test, cause: "machine", breakage: none, is_quarantined }
+  }
+
+  track = Track { branch: run.branch, environment: run.environment, test }
+  breakage = @status(track, run.position).breakage
+  cause = if evidence(@runs, track, run.commit).any(attempt => attempt.outcome == :passed) {
+    "flake"
+  } else {
+    match breakage {
+      none => "unclear"
+      some(span) if span.to_position < run.position => "earlier_commit"
+      some(span) if span.last_pass?.position == run.position - 1 => "this_commit"
+      some(_) => "commit_in_span"
+    }
+  }
+
+  Failure { test, cause, breakage, is_quarantined }
+}
+
+pub fn Model.diagnosis(self, run: Report) -> Diagnosis {
+  failures = run.tests
+    .filter(test => test.attempts.any(attempt => attempt.outcome == :failed))
+    .map(test => @failure(run, test.name))
+  conclusion = if is_set_aside(run) {
+    "set_aside"
+  } else if run.tests.all(test => test.attempts.all(attempt => attempt.outcome == :skipped)) {
+    "nothing_ran"
+  } else if failures.all(failure => failure.cause == "flake" or failure.is_quarantined) {
+    "clear"
+  } else {
+    "blocked"
+  }
+
+  Diagnosis { is_set_aside: is_set_aside(run), conclusion, failures }
+}
+
+// Returns the attempts from `first` on that come straight after a failure. There are no skips.
+fn retries(attempts: [Attempt], first: Int) -> List<Attempt> {
+  var found = List<Attempt>()
+  for index in max(first, 1)..attempts.size {
+    if attempts[index - 1].outcome == :failed { found.push(attempts[index]) }
+  }
+
+  found
+}
+
+fn is_flake(attempts: [Attempt]) -> Bool {
+  attempts.any(attempt => attempt.outcome != attempts[0].outcome)
+}
+
+pub fn Model.waste(self, days: Int) -> WasteReport {
+  var offenders = Map<Text, Offender>(), set_aside_retry_ms = 0
+  for index, run in @runs {
+    if @today - (@days.get(run.id) else panic("each run has a day")) >= days { continue }
+    for test in run.tests {
+      if is_set_aside(run) {
+        own = test.attempts.filter(attempt => attempt.outcome != :skipped)
+        set_aside_retry_ms += retries(own, 0).sum(retry => retry.duration_ms)
+        continue
+      }
+
+      track = Track { branch: run.branch, environment: run.environment, test: test.name }
+      before = evidence(@runs[..index], track, run.commit)
+      after = evidence(@runs[..index + 1], track, run.commit)
+      fresh = Offender { test: test.name, is_quarantined: @quarantine.has(test.name) }
+      edit offender = offenders.get_or_insert(test.name, fresh)
+      for retry in retries(after, before.size) {
+        offender.retries += 1
+        offender.retry_ms += retry.duration_ms
+      }
+
+      if is_flake(after) and not is_flake(before) { offender.flakes += 1 }
+    }
+  }
+
+  tests = offenders.values()
+    .filter(offender => offender.retries > 0 or offender.flakes > 0)
+    .sorted_by(offender => (-offender.retry_ms, -offender.flakes, offender.test[..]))
+  WasteReport { retry_ms: tests.sum(offender => offender.retry_ms), set_aside_retry_ms, tests }
 }
