@@ -23,6 +23,24 @@ test "a run outlasts a power loss, and its id can't be given to another" {
   })
 }
 
+test "a run that differs from a saved one in any way isn't taken for a repeat of it" {
+  with_server(() => {
+    saved = run_at("a", 1, "P")
+    _ = post(saved)
+    var slower = saved
+    slower.tests[0].attempts[0].duration_ms += 1
+    for other in [
+      slower,
+      Report { ..saved, branch: "fix" },
+      Report { ..saved, commit: "c2" },
+      Report { ..saved, position: 2 },
+      Report { ..saved, environment: "mac" },
+    ] {
+      expect post(other).text_at("error") == "id_taken"
+    }
+  })
+}
+
 test "only runners and maintainers can post a run" {
   with_server(() => {
     body = json.encode(run_at("a", 1, "P"))
@@ -45,6 +63,7 @@ test "a malformed run is refused" {
       (`"passed"`, `"errored"`),
       (`:100`, `:-100`),
       (`[{"outcome":"passed","duration_ms":100}]`, `[]`),
+      (`[{"name":"login","attempts":[{"outcome":"passed","duration_ms":100}]}]`, `[]`),
     ] {
       expect runner().post("/runs", body.replace(good, bad)).status() == 400
     }
@@ -53,6 +72,26 @@ test "a malformed run is refused" {
     expect post(Report { ..run_at("a", 1, "P"), tests: copy tests[..] }).text_at("error")
       == "repeated_test"
     expect runner().post("/runs", body).status() == 201
+  })
+}
+
+test "a run may reach each limit, but not pass it" {
+  with_server(() => {
+    body = json.encode(run_at("a", 1, "P"))
+    attempt = `{"outcome":"passed","duration_ms":100}`
+    past = each(1, 0)
+    (sample, at_limit) = each(
+      (`"a"`, json.quote("a".repeat(100 + past))),
+      (`"main"`, json.quote("b".repeat(255 + past))),
+      (`"c1"`, json.quote("c".repeat(64 + past))),
+      (`"linux"`, json.quote("e".repeat(255 + past))),
+      (`"login"`, json.quote("t".repeat(1_000 + past))),
+      (`"duration_ms":100`, `"duration_ms":` + "{604_800_000 + past}"),
+      (attempt, List.filled(100 + past, copy attempt).join(",")),
+    )
+
+    expect runner().post("/runs", body.replace(sample, at_limit)).status()
+      == if past == 0 { 201 } else { 400 }
   })
 }
 
@@ -68,6 +107,7 @@ test "a commit has one position on a branch, and a position has one commit" {
 
 test "runs are listed newest first, and those that were set aside can be listed alone" {
   with_server(() => {
+    for branch in ["fix", "main2"] { _ = post(Report { ..dead_run_at(branch, 1, "F"), branch }) }
     expect post(dead_run_at("z", 1, "F")).json_at("is_set_aside") == "true"
     wait(1s)
     expect post(run_at("a", 1, "F")).json_at("is_set_aside") == "false"

@@ -76,3 +76,20 @@ test "only the latest days count" {
     expect waste_report("days=0").status() == 400
   })
 }
+
+test "a day ends at midnight UTC, for the machines' waste too" {
+  with_server(() => {
+    // A scene starts just after 09:00.
+    move_clock(14h + 58m)
+    _ = post(run_at("a", 1, "FP"))
+    _ = post(dead_run_at("b", 1, "FP"))
+    move_clock(1m)
+    today = waste_report("days=1")
+    expect today.int_at("retry_ms") == 101 and today.int_at("set_aside_retry_ms") == 101
+
+    move_clock(1m)
+    tomorrow = waste_report("days=1")
+    expect tomorrow.int_at("retry_ms") == 0 and tomorrow.int_at("set_aside_retry_ms") == 0
+    expect waste_report("days=2").int_at("set_aside_retry_ms") == 101
+  })
+}

@@ -68,3 +68,21 @@ test "a flake doesn't block a run, but a run that showed nothing isn't clear" {
     expect conclusion_of("b") == "nothing_ran" and conclusion_of("c") == "set_aside"
   })
 }
+
+test "quarantining a test again replaces the reason" {
+  with_server(() => {
+    _ = put_in_quarantine(maintainer(), "login")
+    _ = maintainer().put("/quarantine?test=login", `{"reason":"needs a network"}`)
+    expect developer().get("/quarantine").text_at("tests.0.reason") == "needs a network"
+  })
+}
+
+test "the quarantine is listed by name, in pages" {
+  with_server(() => {
+    for name in ["search", "login"] { _ = put_in_quarantine(maintainer(), name) }
+    first = developer().get("/quarantine?limit=1")
+    second = developer().get("/quarantine?limit=1&cursor={first.text_at("next")}")
+    expect first.text_at("tests.0.test") == "login" and second.text_at("tests.0.test") == "search"
+    expect second.json_at("next") == "null"
+  })
+}
