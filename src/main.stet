@@ -26,6 +26,11 @@ import ./runs
 import ./state { database }
 
 fn add_routes(edit router: http.Router<Text>) {
+  // Every route but the health check asks for a token.
+  claim before http.Router.adds(_, route, _) {
+    route.entry is :credential | :staff or route.text == "GET /healthz"
+  }
+
   runs.add_routes(edit router)
   diagnosis.add_routes(edit router)
   histories.add_routes(edit router)

@@ -25,11 +25,14 @@ data RunView is Json { id: Text, run: format.Flat<Run> }
 fn view(id: Str, run: Run) -> RunView { RunView { id, run: format.Flat(run) } }
 
 fn post(runner: Runner, request: Request, report: Report) -> Response {
-  if report.names_a_test_twice() {
-    fail error.bad_request("List each test once, with all of its attempts.", code: "repeated_test")
-  }
-
   database.write(request, runner.caller, (state, tx) => {
+    if report.names_a_test_twice() {
+      fail error.bad_request(
+        "List each test once, with all of its attempts.",
+        code: "repeated_test",
+      )
+    }
+
     // A runner that got no reply posts the same run again.
     if state.runs.get(report.id) is some(run) {
       if state.reports.get(report.id) != report {
