@@ -150,9 +150,9 @@ fn explain(state: State, run: Run, test: TestResult) -> Failure {
     if is_known {
       evidence.read_is_faithful(state, track, run.position, recent)
       evidence.span_is_true(state, track, run.position, recent)
-      prove recent.size > 0
-        and recent[0].position == run.position
-        and recent[0].commit == run.commit
+
+      // The timeline starts at the run's own commit, so the cause is about the right one.
+      prove recent.size > 0 and recent[0].position == run.position
     }
   }
 

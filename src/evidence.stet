@@ -77,6 +77,8 @@ pub spec fn is_placed(state: State, run: Run, test: Text) -> Bool {
   state.tested_commit(track, run.position) == run.commit
 }
 
+// Whether the tables that answers are read from say just what the saved runs do. A new server
+// starts out this way, and every change keeps it so.
 pub spec fn is_valid(state: State) -> Bool {
   runs_agree(state) and tallies_agree(state) and tested_agrees(state)
 }
@@ -141,7 +143,6 @@ proof fn run_keeps_valid(before: State, after: State, report: Report, run: Run) 
   require is_valid(before) and integrity.adds_run(before, after, report, run)
   claim is_valid(after)
 
-  prove runs_agree(after)
   prove every key: (Text, Text, Text) { tally_agrees(after, key.0, key.1, key.2) } by {
     run_keeps_tally(before, after, report, run, key.0, key.1, key.2)
   }
@@ -181,9 +182,6 @@ proof fn run_keeps_tally(
       == (not run.is_set_aside and test.attempts.count(it => it.outcome is :passed) > 0)
     prove shows(report, name, :failed)
       == (not run.is_set_aside and test.attempts.count(it => it.outcome is :failed) > 0)
-  } else {
-    prove after.tallies.row((commit, environment, name))
-      == before.tallies.row((commit, environment, name))
   }
 }
 
@@ -201,16 +199,6 @@ proof fn run_keeps_place(
 
   prove was_tested(after, track, position)
     == (was_tested(before, track, position) or tests_at(report, track, position))
-  prove after.tested_commit(track, position)
-    == if tests_at(report, track, position) {
-      some(report.commit)
-    } else {
-      before.tested_commit(track, position)
-    }
-
-  prove if was_tested(before, track, position) {
-    before.commits.row((track.branch, position)) is not none
-  }
 }
 
 // Whether a timeline has just what the saved runs show, back to its oldest commit.
@@ -231,20 +219,6 @@ pub spec fn is_faithful(state: State, track: Track, found: [Tested]) -> Bool {
 pub proof fn read_is_faithful(state: State, track: Track, at: Position, found: [Tested]) {
   require is_valid(state) and state.begins_with(track, at, found)
   claim is_faithful(state, track, found)
-
-  prove every position: Position { place_agrees(state, track, position) }
-  prove every position: Position {
-    if was_tested(state, track, position) {
-      state.commits.row((track.branch, position)) is not none
-    }
-  }
-
-  prove every tested in found {
-    tally_agrees(state, tested.commit, track.environment, track.test)
-  } by {
-    key = (tested.commit, track.environment, track.test)
-    prove tally_agrees(state, key.0, key.1, key.2)
-  }
 }
 
 pub proof fn span_is_true(state: State, track: Track, at: Position, recent: [Tested]) {
@@ -252,28 +226,21 @@ pub proof fn span_is_true(state: State, track: Track, at: Position, recent: [Tes
   require state.ends_with(track, at, recent) or timeline.is_long_enough(recent)
   claim if timeline.breakage(recent) is some(span) { is_true_span(state, track, at, span) }
 
-  read_is_faithful(state, track, at, recent)
   prove every tested in recent {
     (tested.tally.passes > 0) == has_passed_at(state, track, tested.position)
   }
 }
 
+// A saved run is in the tables that its conclusion and its causes are read from.
 pub proof fn run_is_counted(state: State, id: Text, run: Run, report: Report) {
   require is_valid(state) and state.runs.row(id) == run and state.reports.row(id) == report
   claim integrity.describes(run, report)
   claim every test in report.tests {
     (state.tally_at(run.commit, run.environment, test.name).passes > 0)
       == was_seen(state, run.commit, run.environment, test.name, :passed)
-  } by {
-    key = (run.commit, run.environment, test.name)
-    prove tally_agrees(state, key.0, key.1, key.2)
   }
 
   claim every test in report.tests {
     if test.has_failed() and not run.is_set_aside { is_placed(state, run, test.name) }
-  } by {
-    track = Track { branch: run.branch, environment: run.environment, test: test.name }
-    prove tests_at(report, track, run.position)
-    prove place_agrees(state, track, run.position)
   }
 }

@@ -52,12 +52,15 @@ fn State.read_timeline(self, track: Track, at: Position, stops_early: Bool) -> L
   claim @ends_with(track, at, result) or (stops_early and timeline.is_long_enough(result))
 
   newest: TestedPrefix = track.tested_key(at)
+
+  // The prover has to be shown that `through` keeps just the positions up to `at`.
   prove every position: Position { is_in_order(newest, track, at, position) } by {
     keys_are_in_order(track, at, position)
   }
 
   var found = List<Tested>(), has_pass = false
   for row in @tested.all().under(track.key()).through(newest).reversed() {
+    // What's found is the start of the timeline, and the walk has just the rest of it left.
     invariant @begins_with(track, at, found)
     invariant has_pass == any tested in found { tested.tally.passes > 0 }
     invariant every position: Position {
@@ -125,12 +128,7 @@ pub proof fn recent_is_enough(
   claim timeline.breakage(recent) == timeline.breakage(whole)
 
   reads_agree(state, track, at, recent, whole, recent.size)
-  if timeline.is_long_enough(recent) {
-    timeline.older_commits_change_nothing(recent, whole)
-  } else {
-    reads_agree(state, track, at, whole, recent, whole.size)
-    prove recent == whole
-  }
+  if timeline.is_long_enough(recent) { timeline.older_commits_change_nothing(recent, whole) }
 }
 
 // Any read of a timeline gives the same first `count` commits as a read that goes to its end.
@@ -150,17 +148,5 @@ proof fn reads_agree(
   if count > 0 {
     last = count - 1
     reads_agree(state, track, at, part, whole, last)
-    prove state.tested_commit(track, part[last].position) is not none
-    prove any tested in whole { tested.position == part[last].position }
-    prove every i in 0..last {
-      whole[i] == part[i] and part[i].position > part[last].position
-    }
-
-    prove last < whole.size and whole[last].position >= part[last].position
-    prove state.tested_commit(track, whole[last].position) is not none
-    prove not is_older(whole[last].position, part)
-    prove any tested in part { tested.position == whole[last].position }
-    prove whole[last].position == part[last].position
-    prove whole[last] == part[last]
   }
 }

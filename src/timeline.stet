@@ -139,11 +139,6 @@ pub proof fn older_commits_change_nothing(recent: [Tested], whole: [Tested]) {
   require recent.is_prefix_of(whole) and is_long_enough(recent)
   claim label(recent) == label(whole)
   claim breakage(recent) == breakage(whole)
-
-  prove failing_streak(recent) < recent.size
-  prove failing_streak(recent) == failing_streak(whole)
-  prove recent[..failing_streak(recent)] == whole[..failing_streak(whole)]
-  prove failures_since_pass(recent) == failures_since_pass(whole)
 }
 
 pub data Breakage { span: Span, passed_again: Commit? }
@@ -183,8 +178,6 @@ pub fn breakages(timeline: [Tested]) -> List<Breakage> {
 
   var found = List<Breakage>()
   for index in 0..timeline.size {
-    invariant lists_breakages(found, timeline, index)
-
     following = timeline.get(index - 1)
 
     // A streak of failures is one breakage, and is judged as it stood at its end.

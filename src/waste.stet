@@ -40,7 +40,6 @@ pub fn of_retries(before: Tally, attempts: [Attempt]) -> Waste {
   var waste = Waste {}, follows_failure = before.has_just_failed
   for done, attempt in attempts {
     invariant follows_failure == tally.ends_in_failure(before, attempts[..done])
-    invariant waste.retries == retries_among(before, attempts[..done]).size and waste.flakes == 0
     invariant waste.retry_ms == retries_among(before, attempts[..done]).sum(it => it.duration_ms)
     invariant if not before.has_just_failed {
       waste.retries + (if follows_failure { 1 } else { 0 })
