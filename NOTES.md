@@ -8,6 +8,8 @@
 - **What's a flaky test that has only failed on its newest commit?** Calling it flaky could hide a
   breakage, and calling it broken could blame the wrong change. It's unknown until it has failed
   three times since it last passed, and then it's broken.
+- **Is building a commit again after a machine's failure wasted retry time?** It isn't counted, for
+  the test or the machine, so `set_aside_retry_ms` may be well under what dead machines really cost.
 - **The spec gives no numbers.** "Nearly everything" is 90% of at least 10 tests that ran, and a
   flake is remembered for 20 tested commits. Should a project be able to set these?
 
@@ -19,6 +21,8 @@
 4. A run in which nearly everything failed never counts for or against a test.
 5. A run that was accepted is never lost or changed, and posting it again doesn't count it twice.
 6. Only a maintainer can quarantine a test or release it, and that never changes its label.
+7. A run is never called clear if it was set aside, or if a test failed in it that isn't in quarantine
+   and has never passed on that commit, in that environment.
 
 ## Other rules
 - A commit's attempts are added up over every branch that built it, so a pass on one branch and a

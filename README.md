@@ -83,23 +83,47 @@ it goes back to position 0. Posting a run for a commit inside it narrows it.
 
 A run's `conclusion` is `set_aside`, `nothing_ran`, `blocked` if it has a failure that's neither a
 flake nor quarantined, or else `clear`. **Wasted retry time** is the time of each attempt that
-follows a failure of that test on the same commit and environment, even in another run.
+follows a failure of that test on the same commit and environment, even in another run, if neither
+run was set aside.
 
 ## What's proved, and what's tested
-These are proved, for any input, of the functions that make the decisions:
-- Only a passed attempt adds to a commit's passes, so a skip never does. Attempts that are marked as
-  set aside add neither passes nor failures.
-- Whether a run is set aside follows the rule above.
-- Given a test's tested commits, its label follows the table. So it's flaky only if one of them has
-  both a pass and a failure, and it's broken if the newest three have only failures.
-- Given those commits in order, a span is just the positions after the last pass through the first
-  failure, so it has every commit that could have broken the test.
-- The cause is `this_commit` only if the parent passed and this commit never did.
+**Proved of every change that any route makes to the stored data:**
+- A saved run never changes or goes away, and nor does its set-aside mark or the commit at a position.
+- Only a caller with a maintainer's role changes the quarantine.
+- A change either leaves the history alone or adds one run, with a new id. That run is set aside by
+  the rule above, and each of its attempts is counted once, under its own commit, environment and
+  test. Only a passed attempt counts as a pass, and a run that's set aside adds no pass or failure.
+- A test's wasted time goes up by just the time of that run's retries, on the day that it arrived.
+  A run that's set aside charges no test, and its own retries go to the machines' total.
 
-It's also proved that no route changes or removes a saved run, or the commit at a position, and that
-only a caller with a maintainer's role changes the quarantine.
+The first two are also checked on every write. The last two aren't, so they cover data that this
+program saved, and not data that was edited some other way.
 
-The rest is only tested. That includes filing attempts under the right commit and environment,
-passing on a run's set-aside mark, and reading the tested commits back in order, which are compared
-with a plain model. It also includes past breakages, conclusions, wasted time, tokens, paging, and
-that a run is kept and counted once through races, crashes and disk faults.
+**Proved of the answers, for any history that those changes can build:**
+- A test's tested commits are read back newest first, with none left out. Its label follows the table
+  above, and is the one that its whole history gives, though a read may stop after 20 commits.
+  Quarantine has no part in it.
+- A test is flaky only if saved runs that weren't set aside have both passed and failed it on one
+  commit, in one environment. It's healthy or flaky only if it passed on its newest tested commit.
+- A broken test's span is just the positions after its last pass, through its first failure since,
+  so it has every untested commit between them.
+- Given a test's tested commits, the list of its breakages has each one, and no others.
+- A failure's cause is `this_commit` if the test is broken there and passed on the commit's parent,
+  and only then. The other causes follow their table just as exactly, so `unclear` needs a flake.
+- A run is `clear` if it wasn't set aside, it ran something, and each test that failed in it is in
+  quarantine or has passed on the same commit and environment. No other run is.
+
+It's also proved that every route but `/healthz` asks for a token.
+
+**Where the proofs stop.** They take the store's word for what its tables do. They cover the calls
+that return, so they don't show that a request is accepted, or that it doesn't panic. And they end at
+the functions that work out an answer. These are only tested:
+- Reading a request, passing its branch, environment, test and position on to those functions, and
+  writing their answer as JSON. So are the limits on a run, and which role a token has.
+- Which tests `/tests` lists, which failures `/runs/ID` lists, each commit's line in `/history`, the
+  order of `/breakages`, and adding up and ranking the days in `/waste`. These are compared with a
+  plain model, as are labels, spans, causes and conclusions. It's tried on two branches, two
+  environments and two tests, with histories of up to 24 commits.
+- Filters, paging, the lists of runs and of the quarantine, and telling a repeated run from another
+  with its id.
+- That an accepted run is kept through races, crashes and disk faults.

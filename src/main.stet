@@ -1,14 +1,17 @@
 // A service that tells unreliable tests from real breakage, and from runs where the machine failed.
 //
 // NOTES.md lists what must never happen. This is what stops it:
-// - A test is called flaky without passing and failing on one commit. See `timeline.label`'s
-//   claims.
-// - A skip counts as a pass, or a run that was set aside counts at all. `Tally.add` is the only way
-//   to change a tally, and its claims rule those out.
-// - A span leaves out a commit that could have broken the test. See `timeline.breakage`'s claims.
+// - A test is called flaky without passing and failing on one commit. See the claims on `status` in
+//   histories.stet, which are about the saved runs, and on `timeline.label`.
+// - A skip counts as a pass, or a run that was set aside counts at all. `State.rules` has every
+//   change keep to integrity.stet, and evidence.stet proves that the tables then match the runs.
+// - A span leaves out a commit that could have broken the test. See the claims on `status` and on
+//   `timeline.breakage`.
 // - A run is changed. `State.rules` refuses that, whichever route tries.
-// - A run is counted twice. It's counted in the change that inserts its id, which works only once.
+// - A run is counted twice. By integrity.stet, it's only counted in the change that adds its id.
 // - Someone who isn't a maintainer changes the quarantine. `State.rules` refuses that too.
+// - A run is called clear despite a real failure. See the claims on `diagnose` and `conclude` in
+//   diagnosis.stet.
 
 import cores
 import settings
