@@ -148,6 +148,7 @@ test "when two commits race for a position, only one gets it" {
 
 // This runs many times, each with a crash, a power loss or a disk fault at a different write.
 test "whatever fails, an accepted run is kept, and posting it again doesn't count it twice" {
+  set_time_limit(120s)
   with_server(() => {
     replies = simulate(() => tasks.map_index(2, i => post(run_at("r{i}", 1, "FP"))))
     for i, reply in replies {
