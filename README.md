@@ -108,8 +108,8 @@ program saved, and not data that was edited some other way.
 - A broken test's span is just the positions after its last pass, through its first failure since,
   so it has every untested commit between them.
 - Given a test's tested commits, the list of its breakages has each one, and no others.
-- A failure's cause is `this_commit` if the test is broken there and passed on the commit's parent,
-  and only then. The other causes follow their table just as exactly, so `unclear` needs a flake.
+- Given those commits, a failure's cause follows its table exactly. It's `this_commit` only if saved
+  runs show that the parent passed and this commit never did, and `unclear` only if they show a flake.
 - A run is `clear` if it wasn't set aside, it ran something, and each test that failed in it is in
   quarantine or has passed on the same commit and environment. No other run is.
 

@@ -8,7 +8,7 @@ import ./access { Developer }
 import ./blame { Cause }
 import ./evidence
 import ./paging { default_page_size, PageSize }
-import ./report { Attempt, TestResult }
+import ./report { Attempt, Report, TestResult }
 import ./state { database, Run, State, Track }
 import ./timeline { Span }
 
@@ -43,19 +43,23 @@ fn show(_: Developer, request: Request, id: Str, query: FailuresQuery) -> Diagno
   database.read(request, state => diagnose(state, id, query))
 }
 
+// Whether a run tested something, on a sound machine, and each test that failed in it is in
+// quarantine or has passed on the same commit, in the same environment.
+spec fn is_clear(state: State, report: Report) -> Bool {
+  not report.is_machine_failure()
+    and (any test in report.tests { test.has_run() })
+    and every test in report.tests {
+      if test.has_failed() and state.quarantine.row(test.name) is none {
+        evidence.was_seen(state, report.commit, report.environment, test.name, :passed)
+      }
+    }
+}
+
 // This uses all that's known now, so a later retry of the commit can change a cause.
 fn diagnose(state: State, id: Text, query: FailuresQuery) -> Diagnosis {
-  // A run is only clear if it tested something, on a sound machine, and each test that failed in it
-  // is in quarantine or has passed on the same commit, in the same environment.
-  claim if succeeds and evidence.is_valid(state) and result.conclusion is :clear {
+  claim if succeeds and evidence.is_valid(state) {
     state.reports.row(id) is some(report)
-      and not report.is_machine_failure()
-      and (any test in report.tests { test.has_run() })
-      and every test in report.tests {
-        if test.has_failed() and state.quarantine.row(test.name) is none {
-          evidence.was_seen(state, report.commit, report.environment, test.name, :passed)
-        }
-      }
+      and (result.conclusion is :clear) == is_clear(state, report)
   }
 
   run = error.found(state.runs.get(id))

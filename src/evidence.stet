@@ -241,6 +241,9 @@ pub proof fn run_is_counted(state: State, id: Text, run: Run, report: Report) {
   }
 
   claim every test in report.tests {
-    if test.has_failed() and not run.is_set_aside { is_placed(state, run, test.name) }
+    if test.has_failed() and not run.is_set_aside {
+      is_placed(state, run, test.name)
+        and state.tally_at(run.commit, run.environment, test.name).failures > 0
+    }
   }
 }
