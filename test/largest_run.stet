@@ -3,6 +3,7 @@
 import exec
 import json
 import settings
+import tasks
 import web
 import ../src/report { Attempt, Outcome, Report, TestResult }
 
@@ -19,6 +20,7 @@ fn start() -> exec.Child {
       exec.EnvVar { name: "DEVELOPER_TOKENS", value: "dev:an-unused-developer-token" },
       exec.EnvVar { name: "RUNNER_TOKENS", value: "ci:a-token-for-this-script" },
       exec.EnvVar { name: "MAINTAINER_TOKENS", value: "mia:an-unused-maintainer-token" },
+      exec.EnvVar { name: "STET_MEMORY", value: "1G" },  // the least that README.md asks for
     ],
   }
 
@@ -65,6 +67,10 @@ fn main() {
     _ = api.post_json<json.RawJson>("/runs", json.encode(run))
   }
 
+  // A suite's shards all finish at about the same time.
+  shards = List.filled_by(16, i => json.encode(large_run("shard{i}", 730, 1)))
+  _ = tasks.map(shards, shard => api.post_json<json.RawJson>("/runs", shard))
+
   _ = exec.stop(server, :kill, 0s)
   server = start()
   (branch, environment) = ("b".repeat(255), "e".repeat(255))
@@ -76,6 +82,6 @@ fn main() {
   check(api, "/tests?branch={branch}&environment={environment}&label=broken", "tests", 0)
 
   waste = json.parse(api.get("/waste").body)
-  if waste.at("retry_ms").int() != 3 * 8_000 * 100 { panic("a run was lost") }
+  if waste.at("retry_ms").int() != (3 + shards.size) * 8_000 * 100 { panic("a run was lost") }
   if exec.stop(server, :term, 10s) is not :exited(0) { panic("the server didn't stop cleanly") }
 }
