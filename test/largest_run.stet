@@ -1,52 +1,10 @@
 // Posts the largest runs that the limits allow to the built server, and reads them back after a
-// kill. It starts in an empty folder, with the program's path in PROGRAM and its address in URL.
+// kill.
 import exec
 import json
-import settings
 import tasks
 import web
-import ../src/report { Attempt, Outcome, Report, TestResult }
-
-const token = "a-token-for-this-script"
-
-// Starts the server, and waits until it says that it's ready.
-fn start() -> exec.Child {
-  program = settings.program("PROGRAM") else panic("PROGRAM isn't set")
-  options = exec.Start {
-    output: :pipe,
-    error: :inherit,
-    overrides: exec.any_environment(),
-    settings: [
-      exec.EnvVar { name: "DEVELOPER_TOKENS", value: "dev:an-unused-developer-token" },
-      exec.EnvVar { name: "RUNNER_TOKENS", value: "ci:a-token-for-this-script" },
-      exec.EnvVar { name: "MAINTAINER_TOKENS", value: "mia:an-unused-maintainer-token" },
-      exec.EnvVar { name: "STET_MEMORY", value: "1G" },  // the least that README.md asks for
-    ],
-  }
-
-  :started(server) = exec.start(program, options) else panic("the server didn't start")
-  if Exec.stream(server, :output)?.next() is none { panic("the server didn't start") }
-  server
-}
-
-// Each run has 10,000 tests, of which the first 8,000 flake.
-fn large_run(id: Str, name_size: Int, passes: Int) -> Report {
-  tests = List.filled_by(10_000, i => {
-    first: Outcome = if i < 8_000 { :failed } else { :passed }
-    var attempts = List.filled(1 + passes, Attempt { outcome: :passed, duration_ms: 100 })
-    attempts[0].outcome = first
-    TestResult { name: i.zero_pad(name_size), attempts }
-  })
-
-  Report {
-    id,
-    branch: "b".repeat(255),
-    commit: "c".repeat(64),
-    position: 1,
-    environment: "e".repeat(255),
-    tests,
-  }
-}
+import ./built { large_run, retry_ms_per_run, start }
 
 fn check(api: web.Client, path: Url, list: Str, size: Int) {
   reply = json.parse(api.get(path).body)
@@ -54,8 +12,7 @@ fn check(api: web.Client, path: Url, list: Str, size: Int) {
 }
 
 fn main() {
-  url = settings.url("URL") else panic("URL isn't set")
-  api = web.Client { site: web.site(url), auth: web.bearer_from_secret(token, url), timeout: 60s }
+  api = built.runner()
   var server = start()
 
   // Each is just under 8 MiB: two with long names, on the same commit, and one with many attempts.
@@ -82,6 +39,6 @@ fn main() {
   check(api, "/tests?branch={branch}&environment={environment}&label=broken", "tests", 0)
 
   waste = json.parse(api.get("/waste").body)
-  if waste.at("retry_ms").int() != (3 + shards.size) * 8_000 * 100 { panic("a run was lost") }
-  if exec.stop(server, :term, 10s) is not :exited(0) { panic("the server didn't stop cleanly") }
+  if waste.at("retry_ms").int() != (3 + shards.size) * retry_ms_per_run { panic("a run was lost") }
+  built.stop(server)
 }
