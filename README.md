@@ -12,7 +12,7 @@ Build it with `stet build`. Each list of tokens is `name:token` pairs, separated
     tmp/main
 
 It listens on `HOST` and `PORT` (127.0.0.1:8080), and keeps its data in the folder `DATA` (data).
-Set `HOSTS` to the names that it's called by. Give it 1 GB of memory or more.
+Set `HOSTS` to the names that it's called by. Give it 2 GB of memory or more.
 
 A runner posts each run. `position` counts commits along the branch, as
 `git rev-list --count --first-parent HEAD` does, so a commit's parent has the position before it.
@@ -55,7 +55,8 @@ Any token may read. A maintainer may also post runs.
 `/tests` and `/history` take `at=POSITION`, to leave out later commits. Lists take a `limit` of up
 to 200, and all but `/waste` return a `next` to pass back as `cursor`. An attempt's `outcome` is
 `passed`, `failed` or `skipped`. A run may have 10,000 tests and 8 MiB, so post a larger suite in
-shards, each with its own id.
+shards, each with its own id. Runs are saved one at a time, so a post may wait for its turn. A runner
+that gets a 5xx, or no reply, should post the same run again.
 
 ## How it decides
 A run is **set aside** if at least 10 tests ran, and 90% of those had a failed attempt. Neither its

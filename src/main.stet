@@ -14,6 +14,7 @@
 //   diagnosis.stet.
 
 import cores
+import semaphore { Semaphore }
 import settings
 import system
 import server/config
@@ -47,11 +48,15 @@ fn main() {
   host = settings.host("HOST") else "127.0.0.1"
   port = settings.port("PORT") else 8080
   tokens = access.Tokens.from_settings()
-  http_config = http.Config { max_body: 65_536, staff_role: access.maintainer_role }
+  http_config = http.Config {
+    max_body: 65_536,
+    max_body_memory: 256 << 20,  // so that the runs that are waiting leave room to save one
+    staff_role: access.maintainer_role,
+  }
 
   // Check the settings first, since opening the data may upgrade it, and that can't be undone.
   http_config.validate(host)
-  with saved_state.Store = saved_state_disk.open(database) {
+  with saved_state.Store = saved_state_disk.open(database), runs.Turns = Semaphore.new(1) {
     cores.each(config.core_count(port), _ => {
       http.serve(
         host,

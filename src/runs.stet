@@ -2,6 +2,8 @@
 import error
 import format
 import json { Json }
+import semaphore { Semaphore }
+import tasks
 import server/http { Request, Response }
 import server/verbs { Verbs }
 import ./access { Developer, Runner }
@@ -10,13 +12,13 @@ import ./recording
 import ./report { Branch, Report }
 import ./state { database, Run }
 
-pub fn add_routes(edit router: http.Router<Text>) {
-  // The largest run, with the longest names, takes about 400 MB to save.
-  router.with(http.Options { max_body: 8 << 20, cpu: 5s, memory: 768 << 20 }, group => {
-    // allow(mass-assignment): A report is stored just as it's posted, and has nothing of the server's.
-    group.write("POST /runs", post)
-  })
+// The largest run, with the longest names, takes about 400 MB to save, so runs take turns.
+pub locked port Turns = Semaphore
 
+pub fn add_routes(edit router: http.Router<Text>) {
+  // The time limit includes the wait for a turn.
+  options = http.Options { max_body: 8 << 20, cpu: 5s, memory: 768 << 20, time_limit: 5m }
+  router.with(options, group => group.write("POST /runs", post))
   router.read("GET /runs", list)
 }
 
@@ -24,7 +26,17 @@ data RunView is Json { id: Text, run: format.Flat<Run> }
 
 fn view(id: Str, run: Run) -> RunView { RunView { id, run: format.Flat(run) } }
 
-fn post(runner: Runner, request: Request, report: Report) -> Response {
+// A run isn't parsed until its turn, so one that's waiting takes no more memory than its body.
+fn post(runner: Runner, request: Request, body: http.Later<Report>) -> Response {
+  semaphore.with_permit(Turns, () => {
+    // allow(mass-assignment): A report is stored just as it's posted, and has nothing of the server's.
+    save(runner, request, body.read())
+  }) catch tasks.CancelReason(_) {
+    fail error.unavailable("a run didn't get its turn to be saved")
+  }
+}
+
+fn save(runner: Runner, request: Request, report: Report) -> Response {
   database.write(request, runner.caller, (state, tx) => {
     if report.names_a_test_twice() {
       fail error.bad_request(

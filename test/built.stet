@@ -18,7 +18,7 @@ pub fn start() -> exec.Child {
       exec.EnvVar { name: "DEVELOPER_TOKENS", value: "dev:an-unused-developer-token" },
       exec.EnvVar { name: "RUNNER_TOKENS", value: "ci:a-token-for-this-script" },
       exec.EnvVar { name: "MAINTAINER_TOKENS", value: "mia:an-unused-maintainer-token" },
-      exec.EnvVar { name: "STET_MEMORY", value: "1G" },  // the least that README.md asks for
+      exec.EnvVar { name: "STET_MEMORY", value: "2G" },  // the least that README.md asks for
     ],
   }
 
