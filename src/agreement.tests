@@ -1,7 +1,7 @@
 // Takes the server and the plain model in model.tests through the same steps, and compares them.
 import json { Json }
 import server/scenarios { day, kill, move_clock, start }
-import ./helpers { developer, maintainer, post, result_of, token_settings, with_tests }
+import ./helpers { developer, maintainer, post, result_of, run_at, token_settings, with_tests }
 import ./main
 import ./model { BreakageList, Diagnosis, History, Model, TestList, Track, WasteReport }
 import ./report { Report }
@@ -156,4 +156,32 @@ test "the server agrees with the model where a flake is forgotten" {
   ]
 
   compare(runs, is_long: true, at: each(2, 3, 4))
+}
+
+// A run of one test, which is retried for this long. There are few choices, so that tests often
+// tie.
+data Retried { test: Few, retry_ms: Few, passes: Bool, is_last_of_day: Bool }
+type Few = Int where 1 <= it <= 6
+type Retries = List<Retried> where it.size <= 24
+
+test "the server's worst offenders are the model's, for any days and limit" (
+  retries: Retries,
+  days: Few,
+) {
+  set_time_limit(120s)
+  scenarios.run(main.main, settings: token_settings, () => {
+    var model = Model {}
+    for index, retried in retries {
+      var result = result_of("t{retried.test}", if retried.passes { "FP" } else { "FF" })
+      result.attempts[1].duration_ms = retried.retry_ms
+      post_to_both(edit model, Report { ..run_at("r{index}", index, "P"), tests: [result] })
+      if retried.is_last_of_day { apply_to_both(edit model, :next_day) }
+    }
+
+    whole = model.waste(days)
+    for limit in 1..=6 {
+      expect served<WasteReport>("/waste?days={days}&limit={limit}")
+        == WasteReport { ..whole, tests: copy whole.tests.first_items(limit) }
+    }
+  })
 }

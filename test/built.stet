@@ -1,6 +1,7 @@
 // What the scripts in test/ and slow/ share. Each starts in an empty folder, with the built
 // program's path in PROGRAM and its address in URL.
 import exec
+import json
 import settings
 import web
 import ../src/report { Attempt, Outcome, Report, TestResult }
@@ -34,6 +35,12 @@ pub fn stop(server: exec.Child) {
 pub fn runner() -> web.Client {
   url = settings.url("URL") else panic("URL isn't set")
   web.Client { site: web.site(url), auth: web.bearer_from_secret(token, url), timeout: 5m }
+}
+
+// Panics unless the reply has a list of this size.
+pub fn check(api: web.Client, path: Url, list: Str, size: Int) {
+  reply = json.parse(api.get(path).body)
+  if reply.at(list).items().count() != size { panic("a list has the wrong size") }
 }
 
 // Each run has 10,000 tests, of which the first 8,000 flake.

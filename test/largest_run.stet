@@ -3,13 +3,7 @@
 import exec
 import json
 import tasks
-import web
-import ./built { large_run, retry_ms_per_run, start }
-
-fn check(api: web.Client, path: Url, list: Str, size: Int) {
-  reply = json.parse(api.get(path).body)
-  if reply.at(list).items().count() != size { panic("a list has the wrong size") }
-}
+import ./built { check, large_run, retry_ms_per_run, start }
 
 fn main() {
   api = built.runner()

@@ -1,6 +1,7 @@
-// Has the built server rank more tests than it could hold in one request's memory.
+// Gives the built server more tests than fit in one request's memory. Every route that reads them
+// still has to answer.
 import json
-import ./built { large_run, retry_ms_per_run }
+import ./built { check, large_run, retry_ms_per_run }
 
 const shard_count = 24
 
@@ -13,6 +14,23 @@ fn main() {
     _ = api.post_json<json.RawJson>("/runs", json.encode(run))
   }
 
+  (branch, environment, name) = ("b".repeat(255), "e".repeat(255), 0.zero_pad(730))
+  for (route, list, size) in [
+    ("runs", "runs", shard_count),
+    ("tests", "tests", 200),
+    ("history", "commits", 1),
+    ("breakages", "breakages", 0),
+    ("waste", "tests", 200),
+  ] {
+    check(
+      api,
+      "/{route}?branch={branch}&environment={environment}&test={name}&limit=200",
+      list,
+      size,
+    )
+  }
+
+  check(api, "/runs/shard0?limit=200", "failures", 200)
   waste = json.parse(api.get("/waste?limit=200").body)
   if waste.at("retry_ms").int() != shard_count * retry_ms_per_run { panic("the total is wrong") }
 
