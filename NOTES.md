@@ -1,24 +1,40 @@
 # Notes
 
 ## Open questions
-- **What if a branch is rewritten?** A position keeps the first commit that was posted for it, and a
-  run that disagrees is refused. After a force push, runners have to post under a new branch name.
+- **What if a branch is rewritten?** After a force push, runners have to post under a new branch
+  name. If they don't, an amended commit's run is refused, since its position is taken. A rebased
+  one at a new position is accepted and compared with the old commits, so it may be blamed wrongly.
+  Runs could name their parent commit instead.
+- **Should a branch use what other branches have shown?** A new branch has no history, so a test
+  that's flaky or broken on main is `broken` there at its first failure, with a span from 0. And say
+  main fails at 3, skips the test at 4 and fails at 5, while commit 4 passed on a merge queue's
+  branch. Then 5 is told `earlier_commit`, though `/history` shows the pass at 4. Using such results
+  would take a write to every branch that has the commit, or slower reads.
 - **What if a commit really does break nearly every test?** Its results look like a machine's
-  failure, so its runs are set aside. They're never called clear, but nor is the commit blamed.
+  failure, so its runs are set aside. They're never called clear, but nor is the commit blamed, and
+  its tests stay `healthy`. The same goes for a run that retries just 10 or more real failures, or
+  stops after its first 10 and skips the rest. Runners could say when a run is partial.
 - **What's a flaky test that has only failed on its newest commit?** Calling it flaky could hide a
   breakage, and calling it broken could blame the wrong change. It's unknown until it has failed
-  three times since it last passed, and then it's broken.
+  three times since it last passed, and then it's broken. If the first of those was a stray failure,
+  the span ends there, and a later commit that really broke it is told `earlier_commit`. The span
+  could run on to the third failure instead.
+- **Should skipping a broken test unblock a run?** A run that skips it and passes any other test is
+  `clear`, though the test stays `broken`. So a skip does for a run what a quarantine does.
 - **Is building a commit again after a machine's failure wasted retry time?** It isn't counted, for
   the test or the machine, so `set_aside_retry_ms` may be well under what dead machines really cost.
 - **The spec gives no numbers.** "Nearly everything" is 90% of at least 10 tests that ran, and a
-  flake is remembered for 20 tested commits. Should a project be able to set these?
+  flake is remembered for 20 tested commits. So a dead machine that fails all 9 tests of a small
+  shard makes them flaky or broken. Should a project be able to set these?
+- **How long may a test stay broken?** Its span is found by reading back to its last pass. A run
+  with 50 tests that have failed for 10,000 commits takes 1.4 s to explain, and dozens of such reads
+  at once are refused. Saving where each breakage began would avoid that.
 
 ## Rules that must always hold
 1. My test is only called flaky once it has both passed and failed on one commit, in one environment.
 2. Skipping a test never counts as passing it.
-3. A breakage's span has every untested commit between the last pass and the first failure, so it
-   never clears the commit that did it.
-4. A run in which nearly everything failed never counts for or against a test.
+3. A breakage's span has every untested commit between the last pass and the first failure.
+4. A run in which nearly all of 10 or more tests failed never counts for or against a test.
 5. A run that was accepted is never lost or changed, and posting it again doesn't count it twice.
 6. Only a maintainer can quarantine a test or release it, and that never changes its label.
 7. A run is never called clear if it was set aside, or if a test failed in it that isn't in quarantine
@@ -46,4 +62,7 @@
   that same run is a retry, and its failures don't make a retry of any later run.
 - A quarantine covers a test's name everywhere, and lasts until it's released. Any name can be
   quarantined. Doing it again replaces the reason and the maintainer, and keeps the date.
+- Runs that arrive in the same millisecond are listed by id.
+- A day's total of wasted time holds about 2 million years. A run that would pass that gets 500.
+- While dozens of the largest runs wait for their turn, a post or a reply of over 64 KiB may get 503.
 - Runs are kept forever.

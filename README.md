@@ -55,13 +55,15 @@ Any token may read. A maintainer may also post runs.
 `/tests` and `/history` take `at=POSITION`, to leave out later commits. Lists take a `limit` of up
 to 200, and all but `/waste` return a `next` to pass back as `cursor`. An attempt's `outcome` is
 `passed`, `failed` or `skipped`. A run may have 10,000 tests and 8 MiB, so post a larger suite in
-shards, each with its own id. Runs are saved one at a time, so a post may wait for its turn. A runner
-that gets a 5xx, or no reply, should post the same run again.
+shards, each with its own id. Runs are saved one at a time, so a post may wait for its turn. A
+runner that gets a 5xx, or no reply, should post the same run again.
 
 ## How it decides
 A run is **set aside** if at least 10 tests ran, and 90% of those had a failed attempt. Neither its
-results nor any skip count as evidence. A commit is *tested* if a test passed or failed there, and
-it's a *flake* if the test did both. A test has a label on each branch, in each environment:
+results nor any skip count as evidence. A commit is *tested* on a branch once one of that branch's
+own runs has passed or failed the test there, and it's a *flake* if the test did both, on any
+branch. Labels, spans and causes look only at tested commits. A test has a label on each branch, in
+each environment:
 
 | Label | When |
 |-|-|
@@ -117,10 +119,11 @@ program saved, and not data that was edited some other way.
 It's also proved that every route but `/healthz` asks for a token.
 
 **Where the proofs stop.** They take the store's word for what its tables do. They cover the calls
-that return, so they don't show that a request is accepted, or that it doesn't panic. And they end at
-the functions that work out an answer. These are only tested:
+that return, so they don't show that a request is accepted, or that it doesn't panic. They take a
+runner's word for positions, so a commit's "parent" is whatever has the position before it. And they
+end at the functions that work out an answer. These are only tested:
 - Reading a request, passing its branch, environment, test and position on to those functions, and
-  writing their answer as JSON. So are the limits on a run, and which role a token has.
+  writing their answer as JSON. So are the limits on a run, which role a token has, and who may post.
 - Which tests `/tests` lists, which failures `/runs/ID` lists, each commit's line in `/history`, the
   order of `/breakages`, and adding up and ranking the days in `/waste`. These are compared with a
   plain model, as are labels, spans, causes and conclusions. It's tried on two branches, two
@@ -128,3 +131,4 @@ the functions that work out an answer. These are only tested:
 - Filters, paging, the lists of runs and of the quarantine, and telling a repeated run from another
   with its id.
 - That an accepted run is kept through races, crashes and disk faults.
+- That 2 GB is enough to save a crowd of the largest runs, and to rank about 200,000 retried tests.
