@@ -1,5 +1,7 @@
 import server/scenarios
-import ./helpers { dead_run_at, developer, post, run_at, token_settings, with_tests }
+import ./helpers {
+  dead_run_at, developer, post, post_series, run_at, token_settings, told, with_tests,
+}
 import ./main
 import ./report { Report }
 
@@ -63,5 +65,41 @@ test "a pass in another environment, on another commit or on a dead machine does
     expect developer().get("/runs/mine").text_at("conclusion") == "blocked"
     _ = post(run_at("retry", 2, "P"))
     expect developer().get("/runs/mine").text_at("conclusion") == "clear"
+  })
+}
+
+test "a flaky test's stray failure doesn't clear the commit that then breaks it" {
+  with_server(() => {
+    post_series("P FP P F FFF F")
+    expect told("r3") == "unclear, no span"
+    expect told("r4") == "commit_in_span, 3 to 4"
+    expect told("r5") == "earlier_commit, 3 to 4"
+  })
+}
+
+test "retrying a stray failure narrows the span" {
+  with_server(() => {
+    post_series("P FP P F FFF F")
+    (retry, at_3, at_4) = each(
+      ("FF", "this_commit, 3 to 3", "earlier_commit, 3 to 3"),
+      ("P", "flake, no span", "this_commit, 4 to 4"),
+    )
+
+    _ = post(run_at("retry", 3, retry))
+    expect told("r3") == at_3 and told("r4") == at_4
+  })
+}
+
+test "a span ends where a flake is forgotten, if the test is failing by then" {
+  with_server(() => {
+    post_series("FP" + " P".repeat(18) + " F F")
+    expect told("r19") == "unclear, no span" and told("r20") == "commit_in_span, 19 to 20"
+  })
+}
+
+test "the span of a test that hasn't flaked ends at its first failure" {
+  with_server(() => {
+    post_series("P F F")
+    expect told("r1") == "this_commit, 1 to 1" and told("r2") == "earlier_commit, 1 to 1"
   })
 }

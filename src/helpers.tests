@@ -56,3 +56,23 @@ pub fn dead_run_at(id: Str, position: Int, letters: Str) -> Report {
 }
 
 pub fn post(report: Report) -> Reply { runner().post("/runs", json.encode(report)) }
+
+// Posts a run for each word's attempts, from position `first` on. The run at position 7 is "r7".
+pub fn post_series(words: Str, first: Int = 0) {
+  for index, letters in words.words().list() {
+    expect post(run_at("r{first + index}", first + index, letters)).status() == 201
+  }
+}
+
+// Returns the span that's at `path` in a reply, as in "3 to 4".
+pub fn span_at(reply: Reply, path: Str) -> Text {
+  if reply.json_at(path) == "null" { return "no span" }
+  (from, to) = (reply.int_at("{path}.from_position"), reply.int_at("{path}.to_position"))
+  "{from} to {to}"
+}
+
+// Returns what a run is told of one of its failures, as in "commit_in_span, 3 to 4".
+pub fn told(run_id: Str, failure: Int = 0) -> Text {
+  reply = developer().get("/runs/{run_id}?cursor={failure}&limit=1")
+  reply.text_at("failures.0.cause") + ", " + span_at(reply, "failures.0.breakage")
+}

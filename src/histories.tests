@@ -1,5 +1,7 @@
 import server/scenarios { Reply }
-import ./helpers { dead_run_at, developer, post, run_at, token_settings, with_tests }
+import ./helpers {
+  dead_run_at, developer, post, post_series, run_at, span_at, token_settings, with_tests,
+}
 import ./main
 import ./report { Report }
 
@@ -145,5 +147,24 @@ test "past breakages are listed in pages" {
     expect second.json_at("breakages.0.span.last_pass") == "null"
     expect second.text_at("breakages.0.passed_again.commit") == "c1"
     expect second.json_at("next") == "null"
+  })
+}
+
+test "every route gives a span that ends where the test is first broken, whatever fails later" {
+  with_server(() => {
+    post_series("P FP P F FFF F" + each("", " F".repeat(25)))
+    track = "branch=main&environment=linux&test=login"
+    for (route, path) in [
+      ("runs/r4", "failures.0.breakage"),
+      ("runs/r5", "failures.0.breakage"),
+      ("tests", "tests.0.breakage"),
+      ("history", "status.breakage"),
+      ("breakages", "breakages.0.span"),
+    ] {
+      reply = developer().get("/{route}?{track}")
+      expect span_at(reply, path) == "3 to 4"
+      expect reply.int_at("{path}.last_pass.position") == 2
+      expect reply.int_at("{path}.first_failure.position") == 3
+    }
   })
 }
