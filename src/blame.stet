@@ -27,6 +27,9 @@ pub fn cause(recent: [Tested]) -> Cause {
   // A commit takes the blame alone only if its parent passed, and it never did.
   claim if result is :this_commit { parent_passed and recent[0].tally.passes == 0 }
 
+  // A commit is cleared only if the test was already broken on the tested commit before it.
+  claim if result is :earlier_commit { timeline.label(recent[1..]) is :broken }
+
   // Nobody is told to retry a test that has never flaked, or that has failed three times here.
   claim if result is :unclear {
     recent[0].tally.failures < 3

@@ -113,36 +113,38 @@ fn Model.tested(self, track: Track, at: Int) -> List<Entry> {
 
 fn Entry.place(self) -> Commit { Commit { position: @position, commit: @commit } }
 
-// Goes through all the tested commits, oldest first.
+// Goes through all the tested commits, oldest first, and labels the test at each.
 fn judge(test: Str, tested: [Entry]) -> Status {
-  var last_pass: Commit? = none, first_failure: Commit? = none, failures = 0
-  for entry in tested {
+  var label = "unknown", last_pass: Commit? = none, failures = 0
+  var first_failure: Commit? = none, breakage: Span? = none
+  for index, entry in tested {
+    has_flaked = tested[..index + 1].last_items(20).any(it => it.verdict == "flaked")
     if entry.passes > 0 {
+      label = if has_flaked { "flaky" } else { "healthy" }
       last_pass = entry.place()
-      first_failure = none
       failures = 0
-    } else {
-      if first_failure is none { first_failure = entry.place() }
-      failures += entry.failures
+      first_failure = none
+      breakage = none
+      continue
     }
+
+    failures += entry.failures
+    label = if has_flaked and failures < 3 { "unknown" } else { "broken" }
+    first = first_failure else entry.place()
+    if label == "broken" and breakage is none {
+      from_position = (last_pass?.position else -1) + 1
+      breakage = Span {
+        from_position,
+        to_position: entry.position,
+        last_pass,
+        first_failure: first,
+      }
+    }
+
+    first_failure = first
   }
 
-  has_flaked = tested.last_items(20).any(entry => entry.verdict == "flaked")
-  unknown = Status {
-    test,
-    label: "unknown",
-    last_tested_position: tested.last()?.position,
-    breakage: none,
-  }
-
-  if tested.is_empty() { return unknown }
-  first = first_failure
-    else return Status { ..unknown, label: if has_flaked { "flaky" } else { "healthy" } }
-
-  if has_flaked and failures < 3 { return unknown }
-  from_position = (last_pass?.position else -1) + 1
-  span = Span { from_position, to_position: first.position, last_pass, first_failure: first }
-  Status { ..unknown, label: "broken", breakage: span }
+  Status { test, label, last_tested_position: tested.last()?.position, breakage }
 }
 
 pub fn Model.status(self, track: Track, at: Int) -> Status {

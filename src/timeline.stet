@@ -108,6 +108,13 @@ pub fn breakage(timeline: [Tested]) -> Span? {
     }
   }
 
+  // Nor does it end while the failures could still be stray ones.
+  claim if result is some(span) {
+    any i in 0..streak {
+      timeline[i].position == span.to_position and label(timeline[i..]) is :broken
+    }
+  }
+
   if label(timeline) != :broken { return none }
   failing = failing_streak(timeline)
   first_failure = timeline[failing - 1].place()
