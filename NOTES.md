@@ -14,11 +14,6 @@
   failure, so its runs are set aside. They're never called clear, but nor is the commit blamed, and
   its tests stay `healthy`. The same goes for a run that retries just 10 or more real failures, or
   stops after its first 10 and skips the rest. Runners could say when a run is partial.
-- **What's a flaky test that has only failed on its newest commit?** Calling it flaky could hide a
-  breakage, and calling it broken could blame the wrong change. It's unknown until it has failed
-  three times since it last passed, and then it's broken. If the first of those was a stray failure,
-  the span ends there, and a later commit that really broke it is told `earlier_commit`. The span
-  could run on to the third failure instead.
 - **Should skipping a broken test unblock a run?** A run that skips it and passes any other test is
   `clear`, though the test stays `broken`. So a skip does for a run what a quarantine does.
 - **Is building a commit again after a machine's failure wasted retry time?** It isn't counted, for
@@ -33,7 +28,8 @@
 ## Rules that must always hold
 1. My test is only called flaky once it has both passed and failed on one commit, in one environment.
 2. Skipping a test never counts as passing it.
-3. A breakage's span has every untested commit between the last pass and the first failure.
+3. A breakage's span never clears the commit that did it: it has every commit after the last pass,
+   through the first where the test is broken. None of them is told `earlier_commit`.
 4. A run in which nearly all of 10 or more tests failed never counts for or against a test.
 5. A run that was accepted is never lost or changed, and posting it again doesn't count it twice.
 6. Only a maintainer can quarantine a test or release it, and that never changes its label.

@@ -72,16 +72,18 @@ each environment:
 | `broken` | It only failed on its newest tested commit. If its last 20 have a flake, it must also have failed three attempts since the last commit where it passed |
 | `unknown` | It has no tested commit, or it has flaked and hasn't yet failed those three attempts |
 
-A breakage's **span** runs from just after the last pass, through the first failure. With no pass,
-it goes back to position 0. Posting a run for a commit inside it narrows it.
+A breakage's **span** runs from just after the last pass, through the first commit since then where
+the test is `broken`, as `at=` that position would label it. So a flaky test's `first_failure` may
+come before `to_position`, and failures on later commits never move the end. With no pass, the span
+goes back to position 0. Posting a run for a commit inside it narrows it.
 
 | A failure's `cause` | Means |
 |-|-|
-| `this_commit` | The test passed on the commit's parent |
-| `commit_in_span` | This commit did it, or an untested one before it |
-| `earlier_commit` | The test was already failing |
+| `this_commit` | The span ends here, and the test passed on the commit's parent |
+| `commit_in_span` | The span ends here, so this commit did it, or an untested or `unclear` one before it |
+| `earlier_commit` | The span ends before this commit |
 | `flake` | The test has also passed on this commit |
-| `unclear` | The test has been flaky, so retry it |
+| `unclear` | The test has been flaky and isn't yet `broken` here, so retry it |
 | `machine` | The run was set aside |
 
 A run's `conclusion` is `set_aside`, `nothing_ran`, `blocked` if it has a failure that's neither a
@@ -104,12 +106,12 @@ program saved, and not data that was edited some other way.
 
 **Proved of the answers, for any history that those changes can build:**
 - A test's tested commits are read back newest first, with none left out. Its label follows the table
-  above, and is the one that its whole history gives, though a read may stop after 20 commits.
-  Quarantine has no part in it.
+  above, and is the one that its whole history gives, though a read may stop 20 commits from
+  the last pass. Quarantine has no part in it.
 - A test is flaky only if saved runs that weren't set aside have both passed and failed it on one
   commit, in one environment. It's healthy or flaky only if it passed on its newest tested commit.
-- A broken test's span is just the positions after its last pass, through its first failure since,
-  so it has every untested commit between them.
+- A broken test's span is just the positions after its last pass, through the first where it's
+  broken, tested or not. None of them is told `earlier_commit`, and later failures don't move it.
 - Given a test's tested commits, the list of its breakages has each one, and no others.
 - Given those commits, a failure's cause follows its table exactly. It's `this_commit` only if saved
   runs show that the parent passed and this commit never did, and `unclear` only if they show a flake.

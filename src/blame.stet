@@ -5,15 +5,16 @@ pub type Cause =
   | machine         // The run was set aside.
   | flake           // The test has also passed on this commit.
   | this_commit     // It passed on the commit just before this one.
-  | commit_in_span  // This is its first failure, but earlier commits weren't tested.
-  | earlier_commit  // It was already failing.
+  | commit_in_span  // It's first broken here, but earlier commits were untested or unclear.
+  | earlier_commit  // It was already broken.
   | unclear         // It has been flaky, and hasn't yet failed often enough to tell.
 
 // The timeline ends at the run's commit.
 pub fn cause(recent: [Tested]) -> Cause {
   require recent.size > 0 and recent[0].tally.failures > 0
-  spec is_broken = timeline.label(recent) is :broken
-  spec was_failing = recent.size > 1 and recent[1].tally.passes == 0
+  proved require timeline.is_newest_first(recent)
+  spec is_broken = timeline.is_broken(recent)
+  spec was_broken = timeline.is_broken(recent[1..])
   spec parent_passed =
     recent.size > 1 and recent[1].position == recent[0].position - 1 and recent[1].tally.passes > 0
 
@@ -21,14 +22,11 @@ pub fn cause(recent: [Tested]) -> Cause {
   claim (result is :flake) == (recent[0].tally.passes > 0)
   claim (result is :unclear) == (recent[0].tally.passes == 0 and not is_broken)
   claim (result is :this_commit) == (is_broken and parent_passed)
-  claim (result is :earlier_commit) == (is_broken and was_failing)
-  claim (result is :commit_in_span) == (is_broken and not parent_passed and not was_failing)
+  claim (result is :earlier_commit) == (is_broken and was_broken)
+  claim (result is :commit_in_span) == (is_broken and not parent_passed and not was_broken)
 
   // A commit takes the blame alone only if its parent passed, and it never did.
   claim if result is :this_commit { parent_passed and recent[0].tally.passes == 0 }
-
-  // A commit is cleared only if the test was already broken on the tested commit before it.
-  claim if result is :earlier_commit { timeline.label(recent[1..]) is :broken }
 
   // Nobody is told to retry a test that has never flaked, or that has failed three times here.
   claim if result is :unclear {
@@ -38,7 +36,17 @@ pub fn cause(recent: [Tested]) -> Cause {
 
   if recent[0].has_passed() { return :flake }
   span = timeline.breakage(recent) else return :unclear
-  if recent.get(1) is some(previous) and not previous.has_passed() { return :earlier_commit }
+  if span.to_position < recent[0].position { return :earlier_commit }
   is_alone = span.last_pass is not none and span.from_position == span.to_position
   if is_alone { :this_commit } else { :commit_in_span }
+}
+
+// No commit in a span is cleared, however long after that commit the span is read.
+pub proof fn span_clears_none_of_its_commits(later: [Tested], index: Int) {
+  require timeline.is_newest_first(later)
+  require 0 <= index < later.size and later[index].tally.failures > 0
+  claim if timeline.breakage(later) is some(span)
+      and span.from_position <= later[index].position <= span.to_position {
+    cause(later[index..]) is not :earlier_commit
+  }
 }

@@ -9,8 +9,8 @@ import ./blame { Cause }
 import ./evidence
 import ./paging { default_page_size, PageSize }
 import ./report { Attempt, Report, TestResult }
-import ./state { database, Run, State, Track }
-import ./timeline { Span }
+import ./state { database, recent_is_enough, Run, State, Track }
+import ./timeline { Span, Tested }
 
 pub fn add_routes(edit router: http.Router<Text>) { router.read("GET /runs/:id", show) }
 
@@ -130,6 +130,16 @@ fn explain(state: State, run: Run, test: TestResult) -> Failure {
     evidence.is_true_span(state, track, run.position, span)
   }
 
+  // The span is the one that the test's whole timeline gives, up to the run's commit.
+  claim every whole: List<Tested> {
+    if is_known
+        and state.begins_with(track, run.position, whole)
+        and state.ends_with(track, run.position, whole)
+        and timeline.breakage(whole) returns span {
+      result.breakage == span
+    }
+  }
+
   // A commit is blamed alone only if saved runs show that its parent passed, and it never did.
   claim if is_known and result.cause is :this_commit { parent_passed and not has_passed }
 
@@ -160,5 +170,16 @@ fn explain(state: State, run: Run, test: TestResult) -> Failure {
     }
   }
 
-  Failure { ..failure, cause: blame.cause(recent), breakage: timeline.breakage(recent) }
+  breakage = timeline.breakage(recent)
+  prove every whole: List<Tested> {
+    if state.begins_with(track, run.position, whole)
+        and state.ends_with(track, run.position, whole)
+        and timeline.breakage(whole) returns span {
+      breakage == span
+    }
+  } by {
+    recent_is_enough(state, track, run.position, recent, whole)
+  }
+
+  Failure { ..failure, cause: blame.cause(recent), breakage }
 }

@@ -57,14 +57,18 @@ pub spec fn has_flaked(state: State, track: Track) -> Bool {
   }
 }
 
-// Whether the span is all that's between the last pass and the first failure, as of position `at`.
+// Whether, as of position `at`, the span starts just after the last pass, and runs through the
+// first failure since then to a commit that has only failed. `timeline.breakage` says which one
+// that is.
 pub spec fn is_true_span(state: State, track: Track, at: Position, span: Span) -> Bool {
-  Position.of(span.to_position) is some(to)
-    and span.from_position <= to <= at
+  Position.of(span.first_failure.position) is some(first)
+    and Position.of(span.to_position) is some(to)
+    and span.from_position <= first <= to <= at
+    and was_tested(state, track, first)
     and was_tested(state, track, to)
     and (every position: Position {
       if span.from_position <= position <= at and was_tested(state, track, position) {
-        position >= to and not has_passed_at(state, track, position)
+        position >= first and not has_passed_at(state, track, position)
       }
     })
     and (span.from_position == 0

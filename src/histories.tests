@@ -168,3 +168,12 @@ test "every route gives a span that ends where the test is first broken, whateve
     }
   })
 }
+
+// The flake is the 20th tested commit from the first failure, or the 21st.
+test "a span's end depends on a flake that has long been forgotten" {
+  with_server(() => {
+    (passes, span) = each((18, (19, 20)), (19, (20, 20)))
+    post_series("FP" + " P".repeat(passes) + " F".repeat(25))
+    expect login_span() == span
+  })
+}

@@ -5,8 +5,8 @@
 //   histories.stet, which are about the saved runs, and on `timeline.label`.
 // - A skip counts as a pass, or a run that was set aside counts at all. `State.rules` has every
 //   change keep to integrity.stet, and evidence.stet proves that the tables then match the runs.
-// - A span leaves out a commit that could have broken the test. See the claims on `status` and on
-//   `timeline.breakage`.
+// - A span leaves out a commit that could have broken the test, or one in it is cleared. See the
+//   claims on `status` and on `timeline.breakage`, and `blame.span_clears_none_of_its_commits`.
 // - A run is changed. `State.rules` refuses that, whichever route tries.
 // - A run is counted twice. By integrity.stet, it's only counted in the change that adds its id.
 // - Someone who isn't a maintainer changes the quarantine. `State.rules` refuses that too.

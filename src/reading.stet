@@ -32,8 +32,8 @@ spec fn is_older(position: Int, found: [Tested]) -> Bool {
   found.size == 0 or position < found[found.size - 1].position
 }
 
-// Returns a timeline from position `at` back to where it can no longer matter: past the flakes that
-// are remembered, and as far as the last pass.
+// Returns a timeline from position `at` back to where it can no longer matter: as far as the last
+// pass, and past the flakes that were remembered there.
 pub fn State.recent_timeline(self, track: Track, at: Position) -> List<Tested> {
   claim @begins_with(track, at, result)
   claim @ends_with(track, at, result) or timeline.is_long_enough(result)
@@ -58,11 +58,12 @@ fn State.read_timeline(self, track: Track, at: Position, stops_early: Bool) -> L
     keys_are_in_order(track, at, position)
   }
 
-  var found = List<Tested>(), has_pass = false
+  var found = List<Tested>(), from_last_pass = 0
   for row in @tested.all().under(track.key()).through(newest).reversed() {
     // What's found is the start of the timeline, and the walk has just the rest of it left.
     invariant @begins_with(track, at, found)
-    invariant has_pass == any tested in found { tested.tally.passes > 0 }
+    invariant 0 <= from_last_pass <= found.size
+    invariant if from_last_pass > 0 { found[found.size - from_last_pass].tally.passes > 0 }
     invariant every position: Position {
       (_rest.rows_left().get((track.branch, track.environment, track.test, position)) is not none)
         == (position <= at
@@ -75,10 +76,10 @@ fn State.read_timeline(self, track: Track, at: Position, stops_early: Bool) -> L
     prove key.0 == track.branch and key.1 == track.environment and key.2 == track.test
     prove @tested_commit(track, tested.position) == tested.commit
     prove tested.position <= at and is_older(tested.position, found)
-    has_pass = has_pass or tested.has_passed()
+    if from_last_pass > 0 or tested.has_passed() { from_last_pass += 1 }
     proof one_older(self, track, at, found, tested)
     found.push(tested)
-    if stops_early and has_pass and found.size >= flake_memory { break }
+    if stops_early and from_last_pass >= flake_memory { break }
   }
 
   found

@@ -16,24 +16,32 @@ pub const flake_memory = 20
 // A flaky test fails now and then anyway, so it takes this many failures in a row to be broken.
 const failures_to_break_flaky = 3
 
-// Whether a timeline goes back far enough that older commits can't matter.
+// Whether a timeline goes back far enough that older commits can't matter. A span depends on the
+// test's label at each commit since its last pass, so the 20 commits are counted from there.
 pub spec fn is_long_enough(timeline: [Tested]) -> Bool {
-  timeline.size >= 20 and any tested in timeline { tested.tally.passes > 0 }
+  any i in 0..timeline.size { timeline[i].tally.passes > 0 and i + 20 <= timeline.size }
 }
 
 pub type Label = healthy | flaky | broken | unknown
 
-pub fn label(timeline: [Tested]) -> Label {
-  spec passes_now = timeline.size > 0 and timeline[0].tally.passes > 0
-  spec fails_now = timeline.size > 0 and timeline[0].tally.passes == 0
-  spec has_flaked = any i in 0..min(timeline.size, 20) {
+spec fn has_flaked(timeline: [Tested]) -> Bool {
+  any i in 0..min(timeline.size, 20) {
     timeline[i].tally.passes > 0 and timeline[i].tally.failures > 0
   }
+}
 
-  claim (result is :healthy) == (passes_now and not has_flaked)
-  claim (result is :flaky) == (passes_now and has_flaked)
-  claim (result is :broken)
-    == (fails_now and (not has_flaked or failures_since_pass(timeline) >= 3))
+pub spec fn is_broken(timeline: [Tested]) -> Bool {
+  failures = timeline[..failing_streak(timeline)].sum(tested => tested.tally.failures)
+  timeline.size > 0
+    and timeline[0].tally.passes == 0
+    and (not has_flaked(timeline) or failures >= 3)
+}
+
+pub fn label(timeline: [Tested]) -> Label {
+  spec passes_now = timeline.size > 0 and timeline[0].tally.passes > 0
+  claim (result is :healthy) == (passes_now and not has_flaked(timeline))
+  claim (result is :flaky) == (passes_now and has_flaked(timeline))
+  claim (result is :broken) == is_broken(timeline)
 
   // Nobody's test is called flaky unless one commit has both passed and failed it.
   claim if result is :flaky {
@@ -86,11 +94,10 @@ pub fn breakage(timeline: [Tested]) -> Span? {
   spec streak = failing_streak(timeline)
   claim (result is not none) == (label(timeline) is :broken)
 
-  // It has the first failure and all that's between that and the last pass, and nothing else.
+  // It starts just after the last pass, and names the first failure since then.
   claim if result is some(span) {
     span.first_failure.position == timeline[streak - 1].position
       and span.first_failure.commit == timeline[streak - 1].commit
-      and span.to_position == span.first_failure.position
       and if span.last_pass is some(pass) {
         streak < timeline.size
           and pass.position == timeline[streak].position
@@ -101,6 +108,18 @@ pub fn breakage(timeline: [Tested]) -> Span? {
       }
   }
 
+  // It ends at the first commit since that pass where the test is broken.
+  claim if result is some(span) {
+    any end in 0..streak {
+      timeline[end].position == span.to_position and breaks_at(timeline, end)
+    }
+  }
+
+  // It ends before the newest commit only if the test was already broken on the one before.
+  claim if result is some(span) and is_newest_first(timeline) {
+    (span.to_position < timeline[0].position) == is_broken(timeline[1..])
+  }
+
   // It never clears a commit that could have done it, whether or not that commit was tested.
   claim every culprit: Position {
     if result is some(span) and is_newest_first(timeline) and explains(culprit, timeline) {
@@ -108,19 +127,32 @@ pub fn breakage(timeline: [Tested]) -> Span? {
     }
   }
 
-  // Nor does it end while the failures could still be stray ones.
-  claim if result is some(span) {
-    any i in 0..streak {
-      timeline[i].position == span.to_position and label(timeline[i..]) is :broken
-    }
-  }
-
   if label(timeline) != :broken { return none }
   failing = failing_streak(timeline)
-  first_failure = timeline[failing - 1].place()
   last_pass = timeline.get(failing).map(tested => tested.place())
-  from_position = if last_pass is some(pass) { pass.position + 1 } else { 0 }
-  Span { from_position, to_position: first_failure.position, last_pass, first_failure }
+  Span {
+    from_position: if last_pass is some(pass) { pass.position + 1 } else { 0 },
+    to_position: timeline[first_broken(timeline)].position,
+    last_pass,
+    first_failure: timeline[failing - 1].place(),
+  }
+}
+
+// Whether the test is broken at this index, and at no older one since its last pass.
+spec fn breaks_at(timeline: [Tested], index: Int) -> Bool {
+  0 <= index < failing_streak(timeline)
+    and is_broken(timeline[index..])
+    and every i in index + 1..failing_streak(timeline) { not is_broken(timeline[i..]) }
+}
+
+// Returns the index of the first commit since its last pass where a broken test was broken.
+fn first_broken(timeline: [Tested]) -> Size {
+  proved require is_broken(timeline)
+  claim breaks_at(timeline, result)
+
+  var index = failing_streak(timeline) - 1
+  while label(timeline[index..]) != :broken { index -= 1 }
+  index
 }
 
 pub spec fn is_newest_first(timeline: [Tested]) -> Bool {
@@ -139,6 +171,12 @@ spec fn explains(culprit: Int, timeline: [Tested]) -> Bool {
       i > 0 and (timeline[i - 1].position < culprit or timeline[i].tally.passes > 0)
     }
   }
+}
+
+// Once a test is broken, its later failures leave it so, with the same span.
+pub proof fn later_failures_change_nothing(timeline: [Tested]) {
+  require timeline.size > 0 and timeline[0].tally.passes == 0
+  claim if breakage(timeline[1..]) is some(span) { breakage(timeline) == span }
 }
 
 // A read can stop once it has a timeline that's long enough, and get the same answers.

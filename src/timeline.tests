@@ -52,8 +52,12 @@ test "a flake is a pass, so a span starts after it" {
   expect span_of("P FP - FFF") == (3, 4) and span_of("P FP - F") is none
 }
 
+test "a flaky test's span runs on to the commit with its third failure" {
+  expect span_of("FP F - F F F") == (2, 5) and span_of("FP FF F F") == (2, 3)
+}
+
 test "each breakage is listed once, and a flaky test's stray failure isn't one" {
   found = breakages(timeline_of("F P - F F FP F P FF F"))
   spans = found.map(it => (it.span.from_position, it.span.to_position, it.passed_again?.position))
-  expect spans == [(9, 9, none), (3, 4, some(6)), (0, 1, some(2))]
+  expect spans == [(9, 10, none), (3, 4, some(6)), (0, 1, some(2))]
 }
