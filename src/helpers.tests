@@ -76,3 +76,8 @@ pub fn told(run_id: Str, failure: Int = 0) -> Text {
   reply = developer().get("/runs/{run_id}?cursor={failure}&limit=1")
   reply.text_at("failures.0.cause") + ", " + span_at(reply, "failures.0.breakage")
 }
+
+// A run of main's commit at this position, on a merge queue's branch.
+pub fn queued(position: Int, letters: Str) -> Report {
+  Report { ..run_at("queued{position}", position, letters), branch: "queue" }
+}

@@ -1,6 +1,7 @@
 import server/scenarios { Reply }
 import ./helpers {
-  dead_run_at, developer, post, post_series, run_at, span_at, token_settings, with_tests,
+  dead_run_at, developer, post, post_series, queued, result_of, run_at, span_at, token_settings,
+  told, with_tests,
 }
 import ./main
 import ./report { Report }
@@ -175,5 +176,46 @@ test "a span's end depends on a flake that has long been forgotten" {
     (passes, span) = each((18, (19, 20)), (19, (20, 20)))
     post_series("FP" + " P".repeat(passes) + " F".repeat(25))
     expect login_span() == span
+  })
+}
+
+test "a pass on another branch counts, whether it arrives first or last" {
+  with_server(() => {
+    is_first = each(true, false)
+    queue_run = Report { ..queued(4, "P"), position: each(4, 0, 40) }
+    if is_first { _ = post(queue_run) }
+    post_series("P F S F", first: 2)
+    if not is_first { _ = post(queue_run) }
+    expect told("r5") == "this_commit, 5 to 5" and verdicts() == "failed passed failed passed"
+
+    list = developer().get("/breakages?branch=main&environment=linux&test=login")
+    expect list.int_at("breakages.size") == 2 and span_at(list, "breakages.0.span") == "5 to 5"
+    expect span_at(list, "breakages.1.span") == "3 to 3"
+    expect list.int_at("breakages.1.passed_again.position") == 4
+  })
+}
+
+test "another branch's run is no evidence if it's elsewhere, skips the test or is set aside" {
+  with_server(() => {
+    post_series("P F S F", first: 2)
+    _ = post(
+      each(
+        Report { ..queued(4, "P"), environment: "mac" },
+        queued(4, "S"),
+        with_tests(queued(4, "P"), 9, "F"),
+      )
+    )
+
+    expect told("r5") == "earlier_commit, 3 to 3" and verdicts() == "failed untested failed passed"
+  })
+}
+
+test "any run names a commit for its branch, but only the branch's own runs list a test" {
+  with_server(() => {
+    for position in [1, 2] { _ = post(queued(position, "F")) }
+    other = Report { ..run_at("a", 1, "P"), tests: [result_of("search", "S")] }
+    _ = post(each(other, Report { ..other, environment: "mac" }, with_tests(other, 10, "F")))
+    expect verdicts() == "failed" and login_span() == (0, 1)
+    expect not developer().get("/tests?branch=main&environment=linux").contains("login")
   })
 }
