@@ -9,7 +9,7 @@ import ./report { Report }
 with scenarios
 
 // There are few of each, so that runs often meet on a commit.
-type Line = trunk | fix
+type Line = trunk | queue | fix
 type Machine = linux | mac
 type Name = login | search
 type Place = Int where 0 <= it <= 5
@@ -48,7 +48,7 @@ fn commit_number(place: Place, is_long: Bool) -> Int {
   if is_long and place >= 3 { place + stretch } else { place }
 }
 
-// Both branches have the same commits, but at different positions.
+// The branches have the same commits, but `fix` has them at different positions.
 fn report_of(id: Str, number: Int, run: Posted) -> Report {
   var report = Report {
     id,

@@ -28,11 +28,19 @@ pub spec fn was_seen(
   }
 }
 
-// Whether one of the branch's own runs passed or failed the test at this position.
+// Whether the branch has a commit at this position, on which any branch's run has shown the test
+// with this outcome.
+spec fn was_seen_at(state: State, track: Track, position: Position, outcome: Outcome) -> Bool {
+  state.commits.row((track.branch, position)) is some(commit)
+    and was_seen(state, commit, track.environment, track.test, outcome)
+}
+
+pub spec fn has_passed_at(state: State, track: Track, position: Position) -> Bool {
+  was_seen_at(state, track, position, :passed)
+}
+
 pub spec fn was_tested(state: State, track: Track, position: Position) -> Bool {
-  any id: Text {
-    state.reports.row(id) is some(report) and tests_at(report, track, position)
-  }
+  has_passed_at(state, track, position) or was_seen_at(state, track, position, :failed)
 }
 
 spec fn tests_at(report: Report, track: Track, position: Position) -> Bool {
@@ -40,13 +48,6 @@ spec fn tests_at(report: Report, track: Track, position: Position) -> Bool {
     and report.environment == track.environment
     and report.position == position
     and (shows(report, track.test, :passed) or shows(report, track.test, :failed))
-}
-
-// Whether the test was tested at this position, and has passed on the commit that's there.
-pub spec fn has_passed_at(state: State, track: Track, position: Position) -> Bool {
-  was_tested(state, track, position)
-    and state.commits.row((track.branch, position)) is some(commit)
-    and was_seen(state, commit, track.environment, track.test, :passed)
 }
 
 // Whether the test has both passed and failed on one commit, in its environment.

@@ -83,7 +83,7 @@ fn Model.entries(self, track: Track, at: Int) -> List<Entry> {
     attempts = evidence(@runs, track, commit)
     passes = attempts.count(attempt => attempt.outcome == :passed)
     failures = attempts.size - passes
-    verdict = if evidence(own, track, commit).is_empty() {
+    verdict = if attempts.is_empty() {
       "untested"
     } else if passes == 0 {
       "failed"
