@@ -5,11 +5,6 @@
   name. If they don't, an amended commit's run is refused, since its position is taken. A rebased
   one at a new position is accepted and compared with the old commits, so it may be blamed wrongly.
   Runs could name their parent commit instead.
-- **Should a branch use what other branches have shown?** A new branch has no history, so a test
-  that's flaky or broken on main is `broken` there at its first failure, with a span from 0. And say
-  main fails at 3, skips the test at 4 and fails at 5, while commit 4 passed on a merge queue's
-  branch. Then 5 is told `earlier_commit`, though `/history` shows the pass at 4. Using such results
-  would take a write to every branch that has the commit, or slower reads.
 - **What if a commit really does break nearly every test?** Its results look like a machine's
   failure, so its runs are set aside. They're never called clear, but nor is the commit blamed, and
   its tests stay `healthy`. The same goes for a run that retries just 10 or more real failures, or
@@ -38,8 +33,9 @@
 
 ## Other rules
 - A commit's attempts are added up over every branch that built it, so a pass on one branch and a
-  failure on another make a flake. But it's untested on a branch until one of that branch's own runs
-  has passed or failed the test there. A branch doesn't inherit the history of the one it forked from.
+  failure on another make a flake. A run names its commit for its branch in every environment, even
+  if it's set aside.
+- `/tests` lists only the tests that the branch's own runs have named in that environment.
 - A commit has one position on a branch. A run that gives it another is refused with 409.
 - Commits, branches, environments and test names are compared byte for byte, so runners have to
   spell a commit the same way each time. They may have 64, 255, 255 and 1,000 bytes.

@@ -60,10 +60,10 @@ runner that gets a 5xx, or no reply, should post the same run again.
 
 ## How it decides
 A run is **set aside** if at least 10 tests ran, and 90% of those had a failed attempt. Neither its
-results nor any skip count as evidence. A commit is *tested* on a branch once one of that branch's
-own runs has passed or failed the test there, and it's a *flake* if the test did both, on any
-branch. Labels, spans and causes look only at tested commits. A test has a label on each branch, in
-each environment:
+results nor any skip count as evidence. A branch has the commits that its runs have named. One is
+*tested* once any branch's run has passed or failed the test on it, in that environment, and it's a
+*flake* if the test did both. Labels, spans and causes look only at tested commits. A test has a
+label on each branch, in each environment:
 
 | Label | When |
 |-|-|

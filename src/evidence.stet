@@ -43,13 +43,6 @@ pub spec fn was_tested(state: State, track: Track, position: Position) -> Bool {
   has_passed_at(state, track, position) or was_seen_at(state, track, position, :failed)
 }
 
-spec fn tests_at(report: Report, track: Track, position: Position) -> Bool {
-  report.branch == track.branch
-    and report.environment == track.environment
-    and report.position == position
-    and (shows(report, track.test, :passed) or shows(report, track.test, :failed))
-}
-
 // Whether the test has both passed and failed on one commit, in its environment.
 pub spec fn has_flaked(state: State, track: Track) -> Bool {
   any commit: Text {
@@ -84,9 +77,7 @@ pub spec fn is_placed(state: State, run: Run, test: Text) -> Bool {
 
 // Whether the tables that answers are read from say just what the saved runs do. A new server
 // starts out this way, and every change keeps it so.
-pub spec fn is_valid(state: State) -> Bool {
-  runs_agree(state) and tallies_agree(state) and tested_agrees(state)
-}
+pub spec fn is_valid(state: State) -> Bool { runs_agree(state) and tallies_agree(state) }
 
 spec fn runs_agree(state: State) -> Bool {
   every id: Text {
@@ -108,20 +99,6 @@ spec fn tally_agrees(state: State, commit: Text, environment: Text, test: Text) 
   tally = state.tally_at(commit, environment, test)
   (tally.passes > 0) == was_seen(state, commit, environment, test, :passed)
     and (tally.failures > 0) == was_seen(state, commit, environment, test, :failed)
-}
-
-spec fn tested_agrees(state: State) -> Bool {
-  every track: Track {
-    every position: Position { place_agrees(state, track, position) }
-  }
-}
-
-spec fn place_agrees(state: State, track: Track, position: Position) -> Bool {
-  if was_tested(state, track, position) {
-    state.tested_commit(track, position) == state.commits.row((track.branch, position))
-  } else {
-    state.tested_commit(track, position) is none
-  }
 }
 
 pub proof fn new_state_is_valid() { claim is_valid(State {}) }
@@ -150,12 +127,6 @@ proof fn run_keeps_valid(before: State, after: State, report: Report, run: Run) 
 
   prove every key: (Text, Text, Text) { tally_agrees(after, key.0, key.1, key.2) } by {
     run_keeps_tally(before, after, report, run, key.0, key.1, key.2)
-  }
-
-  prove every track: Track {
-    every position: Position { place_agrees(after, track, position) }
-  } by {
-    run_keeps_place(before, after, report, run, track, position)
   }
 }
 
@@ -188,22 +159,6 @@ proof fn run_keeps_tally(
     prove shows(report, name, :failed)
       == (not run.is_set_aside and test.attempts.count(it => it.outcome is :failed) > 0)
   }
-}
-
-proof fn run_keeps_place(
-  before: State,
-  after: State,
-  report: Report,
-  run: Run,
-  track: Track,
-  position: Position,
-) {
-  require integrity.adds_run(before, after, report, run)
-  require runs_agree(before) and place_agrees(before, track, position)
-  claim place_agrees(after, track, position)
-
-  prove was_tested(after, track, position)
-    == (was_tested(before, track, position) or tests_at(report, track, position))
 }
 
 // Whether a timeline has just what the saved runs show, back to its oldest commit.

@@ -160,7 +160,7 @@ fn entry(state: State, track: Track, position: Int, commit: Str) -> Entry {
   Entry {
     position,
     commit,
-    verdict: if state.tested.has(track.tested_key(position)) { tally.verdict() } else { :untested },
+    verdict: tally.verdict(),
     passes: tally.passes,
     failures: tally.failures,
     skips: tally.skips,

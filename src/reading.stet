@@ -1,8 +1,11 @@
 // Reading a test's timeline back from the tables.
 part of state
 
+// The branch's commit at this position, if any branch's run has passed or failed the test on it.
 pub spec fn State.tested_commit(self, track: Track, position: Position) -> Text? {
-  @tested.row((track.branch, track.environment, track.test, position))
+  commit = try @commits.row((track.branch, position))
+  tally = @tally_at(commit, track.environment, track.test)
+  if tally.passes > 0 or tally.failures > 0 { some(commit) } else { none }
 }
 
 // Whether these are the newest tested commits up to position `at`, in order, each with its own
@@ -51,31 +54,38 @@ fn State.read_timeline(self, track: Track, at: Position, stops_early: Bool) -> L
   claim @begins_with(track, at, result)
   claim @ends_with(track, at, result) or (stops_early and timeline.is_long_enough(result))
 
-  newest: TestedPrefix = track.tested_key(at)
+  newest: CommitPrefix = (track.branch, at)
 
   // The prover has to be shown that `through` keeps just the positions up to `at`.
-  prove every position: Position { is_in_order(newest, track, at, position) } by {
-    keys_are_in_order(track, at, position)
+  prove every position: Position { is_in_order(newest, track.branch, at, position) } by {
+    keys_are_in_order(track.branch, at, position)
   }
 
   var found = List<Tested>(), from_last_pass = 0
-  for row in @tested.all().under(track.key()).through(newest).reversed() {
+  spec var unread = at
+  for row in @commits.all().under(track.branch).through(newest).reversed() {
     // What's found is the start of the timeline, and the walk has just the rest of it left.
     invariant @begins_with(track, at, found)
     invariant 0 <= from_last_pass <= found.size
     invariant if from_last_pass > 0 { found[found.size - from_last_pass].tally.passes > 0 }
+    invariant unread <= at and is_older(unread, found)
     invariant every position: Position {
-      (_rest.rows_left().get((track.branch, track.environment, track.test, position)) is not none)
-        == (position <= at
-          and is_older(position, found)
-          and @tested_commit(track, position) is not none)
+      if unread < position <= at and is_older(position, found) {
+        @tested_commit(track, position) is none
+      }
     }
 
-    tested = @tested_at(track, row.key().3, row.value())
-    spec key = row.key()
-    prove key.0 == track.branch and key.1 == track.environment and key.2 == track.test
-    prove @tested_commit(track, tested.position) == tested.commit
-    prove tested.position <= at and is_older(tested.position, found)
+    invariant every position: Position {
+      (_rest.rows_left().get((track.branch, position)) is not none)
+        == (position <= unread and @commits.row((track.branch, position)) is not none)
+    }
+
+    (position, commit) = (row.key().1, row.value())
+    spec unread = position - 1
+    tally = @tally(track, commit)
+    if tally.verdict() is :untested { continue }
+
+    tested = Tested { position, commit, tally }
     if from_last_pass > 0 or tested.has_passed() { from_last_pass += 1 }
     proof one_older(self, track, at, found, tested)
     found.push(tested)
@@ -85,15 +95,15 @@ fn State.read_timeline(self, track: Track, at: Position, stops_early: Bool) -> L
   found
 }
 
-type TestedPrefix = store.Prefix<(Text, Text, Text, Int)>
+type CommitPrefix = store.Prefix<(Text, Int)>
 
-spec fn is_in_order(newest: TestedPrefix, track: Track, at: Int, position: Position) -> Bool {
-  key = (track.branch, track.environment, track.test, position)
+spec fn is_in_order(newest: CommitPrefix, branch: Text, at: Int, position: Position) -> Bool {
+  key = (branch, position)
   newest.covers(key) == (position == at) and newest.follows(key) == (position < at)
 }
 
-proof fn keys_are_in_order(track: Track, at: Position, position: Position) {
-  claim is_in_order(track.tested_key(at), track, at, position)
+proof fn keys_are_in_order(branch: Text, at: Position, position: Position) {
+  claim is_in_order((branch, at), branch, at, position)
 }
 
 proof fn one_older(state: State, track: Track, at: Position, found: [Tested], next: Tested) {
@@ -108,10 +118,6 @@ proof fn one_older(state: State, track: Track, at: Position, found: [Tested], ne
   }
 
   claim state.begins_with(track, at, found + [next])
-}
-
-fn State.tested_at(self, track: Track, position: Int, commit: Str) -> Tested {
-  Tested { position, commit, tally: @tally(track, commit) }
 }
 
 // What `recent_timeline` leaves unread would change neither the label nor the span.
