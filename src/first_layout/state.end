@@ -1,0 +1,2 @@
+
+317022878 52881 70 2 5243

@@ -1,0 +1,67 @@
+// Starts the server on the files in first_layout/. A build with the first layout in saved/ wrote
+// them, as it was posted `saved_runs`.
+import server/scenarios { kill, start }
+import ./helpers { post, queued, result_of, run_at, token_settings, told }
+import ./main
+import ./report { Report }
+
+with scenarios
+
+const first_layout = embed "first_layout/"
+
+// A run on a branch that has commits of its own.
+fn run_on(branch: Str, position: Int, letters: Str) -> Report {
+  Report { ..run_at("{branch}{position}", position, letters), branch, commit: "{branch}{position}" }
+}
+
+fn series_on(branch: Str, words: Str) -> List<Report> {
+  letters = words.words().list()
+  List.filled_by(letters.size, position => run_on(branch, position, letters[position]))
+}
+
+// A run of the tests "F0" to "F11", and of this many more from "P0" on.
+fn suite(id: Str, position: Int, twelve: Str, others: Int, rest: Str) -> Report {
+  twelve_tests = List.filled_by(12, i => result_of("F{i}", twelve))
+  tests = twelve_tests + List.filled_by(others, i => result_of("P{i}", rest))
+  Report { ..run_on("suite", position, "P"), id, tests }
+}
+
+fn saved_runs() -> List<Report> {
+  var runs = series_on("stray", "P FP P F FFF F")
+  for index, letters in ["P", "F", "S", "F"] {
+    runs.push(run_at("r{index + 2}", index + 2, letters))
+  }
+
+  runs.push(queued(4, "P"))
+
+  // Another branch tests two of the skipped commits, and has one of them at another position.
+  runs.append(series_on("long", "P" + " S".repeat(39) + " F"))
+  runs.push(Report { ..queued(10, "P"), commit: "long10" })
+  runs.push(Report { ..queued(99, "F"), commit: "long20" })
+
+  runs.push(suite("sound", 0, "P", 88, "P"))
+  runs.push(suite("broke", 1, "F", 88, "P"))
+  runs.push(suite("retried", 1, "F", 0, "F"))
+  runs.push(suite("dead", 1, "F", 88, "F"))
+  runs
+}
+
+fn with_old_data(scene: fn()) {
+  paths = first_layout.map(file => "data/{file.0}")
+  files = List.filled_by(paths.size, i => (paths[i][..], first_layout[i].1))
+  scenarios.run(main.main, settings: token_settings, files: files, scene)
+}
+
+test "runs that an older build saved get today's answers, and are still known as repeats" {
+  with_old_data(() => {
+    for _ in 0..2 {
+      expect told("stray3") == "unclear, no span" and told("stray4") == "commit_in_span, 3 to 4"
+      expect told("stray5") == "earlier_commit, 3 to 4"
+      expect told("r5") == "this_commit, 5 to 5"
+      expect told("long40") == "earlier_commit, 11 to 20"
+      for run in saved_runs() { expect post(run).status() == 200 }
+      kill()
+      start([])
+    }
+  })
+}
