@@ -12,7 +12,9 @@ Build it with `stet build`. Each list of tokens is `name:token` pairs, separated
     tmp/main
 
 It listens on `HOST` and `PORT` (127.0.0.1:8080), and keeps its data in the folder `DATA` (data).
-Set `HOSTS` to the names that it's called by. Give it 2 GB of memory or more.
+Set `HOSTS` to the names that it's called by. Give it 2 GB of memory or more. If an older release wrote the
+data, back it up first. The first start upgrades it, which takes a few seconds for each million
+results, and the older release can't open it afterwards.
 
 A runner posts each run. `position` counts commits along the branch, as
 `git rev-list --count --first-parent HEAD` does, so a commit's parent has the position before it.

@@ -158,6 +158,47 @@ test "the server agrees with the model where a flake is forgotten" {
   compare(runs, is_long: true, at: each(2, 3, 4))
 }
 
+// A run at one of 40 commits on which trunk has skipped the test, or else of a fork's own commit.
+data Scattered { number: Number, tries: Tries, line: Line, is_forked: Bool, is_early: Bool }
+type Number = Int where 0 <= it < 40
+type Scattering = List<Scattered> where it.size <= 8
+
+fn Scattered.report(self, id: Str) -> Report {
+  report = report_of(id, @number, Posted { place: 0, login: @tries, line: @line })
+  if @is_forked {
+    Report { ..report, branch: "fork", commit: "f{@number}", position: @number }
+  } else {
+    report
+  }
+}
+
+test "the server agrees with the model across long stretches of untested commits" (
+  runs: Scattering,
+  at: Number,
+) {
+  set_time_limit(120s)
+  scenarios.run(main.main, settings: token_settings, () => {
+    var model = Model {}
+    for index, run in runs {
+      if run.is_early { post_to_both(edit model, run.report("r{index}")) }
+    }
+
+    for number in 0..40 {
+      post_to_both(edit model, report_of("s{number}", number, Posted { place: 0, login: :skips }))
+    }
+
+    for index, run in runs {
+      if not run.is_early { post_to_both(edit model, run.report("r{index}")) }
+    }
+
+    track = Track { branch: "trunk", environment: "linux", test: "login" }
+    query = "branch=trunk&environment=linux&test=login"
+    expect served<History>("/history?{query}&at={at}") == model.history(track, at)
+    expect served<History>("/history?{query}") == model.history(track, 39)
+    expect served<BreakageList>("/breakages?{query}") == model.breakages(track, 39)
+  })
+}
+
 // A run of one test, which is retried for this long. There are few choices, so that tests often
 // tie.
 data Retried { test: Few, retry_ms: Few, passes: Bool, is_last_of_day: Bool }

@@ -162,6 +162,7 @@ fn explain(state: State, run: Run, test: TestResult) -> Failure {
   recent = state.recent_timeline(run.track(test.name), run.position)
   proof {
     if is_known {
+      evidence.reads_miss_nothing(state, track)
       evidence.read_is_faithful(state, track, run.position, recent)
       evidence.span_is_true(state, track, run.position, recent)
 
@@ -172,7 +173,8 @@ fn explain(state: State, run: Run, test: TestResult) -> Failure {
 
   breakage = timeline.breakage(recent)
   prove every whole: List<Tested> {
-    if state.begins_with(track, run.position, whole)
+    if is_known
+        and state.begins_with(track, run.position, whole)
         and state.ends_with(track, run.position, whole)
         and timeline.breakage(whole) returns span {
       breakage == span

@@ -77,7 +77,9 @@ pub spec fn is_placed(state: State, run: Run, test: Text) -> Bool {
 
 // Whether the tables that answers are read from say just what the saved runs do. A new server
 // starts out this way, and every change keeps it so.
-pub spec fn is_valid(state: State) -> Bool { runs_agree(state) and tallies_agree(state) }
+pub spec fn is_valid(state: State) -> Bool {
+  runs_agree(state) and tallies_agree(state) and places_agree(state) and tested_agrees(state)
+}
 
 spec fn runs_agree(state: State) -> Bool {
   every id: Text {
@@ -99,6 +101,28 @@ spec fn tally_agrees(state: State, commit: Text, environment: Text, test: Text) 
   tally = state.tally_at(commit, environment, test)
   (tally.passes > 0) == was_seen(state, commit, environment, test, :passed)
     and (tally.failures > 0) == was_seen(state, commit, environment, test, :failed)
+}
+
+spec fn places_agree(state: State) -> Bool {
+  integrity.marks_displaced(state) and every place: (Text, Int) {
+    if state.commits.row(place) is some(commit) {
+      state.places.row((commit, place.0, place.1)) is not none
+    }
+  }
+}
+
+// Each run's passes and failures are in `tested`, at the run's own position.
+spec fn tested_agrees(state: State) -> Bool {
+  every id: Text {
+    if state.reports.row(id) is some(report) and not report.is_machine_failure() {
+      every test in report.tests {
+        if test.has_run() {
+          state.tested.row((report.environment, test.name, report.position, report.branch))
+            is not none
+        }
+      }
+    }
+  }
 }
 
 pub proof fn new_state_is_valid() { claim is_valid(State {}) }
@@ -123,6 +147,7 @@ pub proof fn stays_valid(before: State, after: State, now: Moment) {
 
 proof fn run_keeps_valid(before: State, after: State, report: Report, run: Run) {
   require is_valid(before) and integrity.adds_run(before, after, report, run)
+  require integrity.keeps_places(before, after)
   claim is_valid(after)
 
   prove every key: (Text, Text, Text) { tally_agrees(after, key.0, key.1, key.2) } by {
@@ -159,6 +184,26 @@ proof fn run_keeps_tally(
     prove shows(report, name, :failed)
       == (not run.is_set_aside and test.attempts.count(it => it.outcome is :failed) > 0)
   }
+}
+
+// A read steps over no tested commit. The run that tested it had it at the same position, or else
+// it's displaced.
+pub proof fn reads_miss_nothing(state: State, track: Track) {
+  require is_valid(state)
+  claim state.leads_to_all(track)
+
+  prove every position: Position {
+    if state.tested_commit(track, position) is not none { state.leads_to(track, position) }
+  } by {
+    is_led_to(state, track, position)
+  }
+}
+
+proof fn is_led_to(state: State, track: Track, position: Position) {
+  require is_valid(state) and state.tested_commit(track, position) is not none
+  claim state.leads_to(track, position)
+
+  prove was_tested(state, track, position)
 }
 
 // Whether a timeline has just what the saved runs show, back to its oldest commit.

@@ -32,7 +32,8 @@ fn status(state: State, track: Track, at: Position) -> Status {
 
   // These depend on the test's whole timeline and nothing else, so a quarantine can't change them.
   claim every whole: List<Tested> {
-    if state.begins_with(track, at, whole)
+    if is_valid
+        and state.begins_with(track, at, whole)
         and state.ends_with(track, at, whole)
         and timeline.label(whole) returns label
         and timeline.breakage(whole) returns span {
@@ -66,6 +67,10 @@ fn status(state: State, track: Track, at: Position) -> Status {
     evidence.is_true_span(state, track, at, span)
   }
 
+  proof {
+    if is_valid { evidence.reads_miss_nothing(state, track) }
+  }
+
   recent = state.recent_timeline(track, at)
   found = Status {
     test: track.test,
@@ -76,7 +81,8 @@ fn status(state: State, track: Track, at: Position) -> Status {
   }
 
   prove every whole: List<Tested> {
-    if state.begins_with(track, at, whole)
+    if is_valid
+        and state.begins_with(track, at, whole)
         and state.ends_with(track, at, whole)
         and timeline.label(whole) returns label
         and timeline.breakage(whole) returns span {

@@ -195,6 +195,18 @@ test "a pass on another branch counts, whether it arrives first or last" {
   })
 }
 
+test "a pass on another branch is found behind many skips, at any position there" {
+  with_server(() => {
+    is_first = each(true, false)
+    queue_run = Report { ..queued(4, "P"), position: each(4, 0, 40) }
+    if is_first { _ = post(queue_run) }
+    skips = each(7, 8, 9, 20)
+    post_series("F S" + " S".repeat(skips) + " F", first: 3)
+    if not is_first { _ = post(queue_run) }
+    expect login_span() == (5, 5 + skips)
+  })
+}
+
 test "another branch's run is no evidence if it's elsewhere, skips the test or is set aside" {
   with_server(() => {
     post_series("P F S F", first: 2)

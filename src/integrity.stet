@@ -7,12 +7,34 @@ import ./waste { retries_among, Waste }
 
 // A change either leaves the history alone, or adds one run to it.
 pub spec fn is_allowed(before: State, after: State, now: Moment) -> Bool {
-  has_same_history(before, after) or any id: Text {
-    after.reports.row(id) is some(report)
-      and after.runs.row(id) is some(run)
-      and report.id == id
-      and run.received_at == now
-      and adds_run(before, after, report, run)
+  keeps_places(before, after)
+    and (has_same_history(before, after) or any id: Text {
+      after.reports.row(id) is some(report)
+        and after.runs.row(id) is some(run)
+        and report.id == id
+        and run.received_at == now
+        and adds_run(before, after, report, run)
+    })
+}
+
+// No place is forgotten, and no displaced commit is left unmarked. An extra row in either table
+// can only make a read slower.
+pub spec fn keeps_places(before: State, after: State) -> Bool {
+  (every key: (Text, Text, Int) {
+    if before.places.row(key) is not none { after.places.row(key) is not none }
+  }) and (not marks_displaced(before) or marks_displaced(after))
+}
+
+pub spec fn marks_displaced(state: State) -> Bool {
+  every one: (Text, Text, Int) {
+    every other: (Text, Text, Int) {
+      if state.places.row(one) is not none
+          and state.places.row(other) is not none
+          and one.0 == other.0
+          and one.2 != other.2 {
+        state.displaced.row((one.1, one.2)) is not none
+      }
+    }
   }
 }
 
@@ -60,6 +82,8 @@ spec fn saves(before: State, after: State, report: Report, run: Run) -> Bool {
     and (before.commits.row(place) is none or before.commits.row(place) == report.commit)
     and after.commits.row(place) == report.commit
     and after.commits.differs_only_at(before.commits, place)
+    and (before.commits.row(place) is not none
+      or after.places.row((report.commit, report.branch, report.position)) is not none)
 }
 
 // Each test's attempts are counted under the run's commit and environment, and nowhere else.
@@ -83,8 +107,8 @@ pub spec fn adds_to_tallies(before: State, after: State, run: Run, tests: [TestR
 // The run's commit becomes tested for just the tests that it passed or failed, unless it's set
 // aside.
 pub spec fn adds_to_tested(before: State, after: State, run: Run, tests: [TestResult]) -> Bool {
-  every key: (Text, Text, Text, Int) {
-    (branch, environment, name, position) = key
+  every key: (Text, Text, Int, Text) {
+    (environment, name, position, branch) = key
     is_tested = not run.is_set_aside
       and branch == run.branch
       and environment == run.environment

@@ -25,6 +25,7 @@ import ./access
 import ./diagnosis
 import ./histories
 import ./offenders
+import ./places
 import ./quarantine
 import ./runs
 import ./state { database }
@@ -57,6 +58,7 @@ fn main() {
   // Check the settings first, since opening the data may upgrade it, and that can't be undone.
   http_config.validate(host)
   with saved_state.Store = saved_state_disk.open(database), runs.Turns = Semaphore.new(1) {
+    places.add_missing()
     cores.each(config.core_count(port), _ => {
       http.serve(
         host,

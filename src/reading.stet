@@ -35,64 +35,186 @@ spec fn is_older(position: Int, found: [Tested]) -> Bool {
   found.size == 0 or position < found[found.size - 1].position
 }
 
+// Whether a read will find each tested commit, though it steps over the positions that neither
+// `tested` nor `displaced` leads it to.
+pub spec fn State.leads_to_all(self, track: Track) -> Bool {
+  every position: Position {
+    if @tested_commit(track, position) is not none { @leads_to(track, position) }
+  }
+}
+
+pub spec fn State.leads_to(self, track: Track, position: Position) -> Bool {
+  @displaced.row((track.branch, position)) is not none or any branch: Text {
+    @tested.row((track.environment, track.test, position, branch)) is not none
+  }
+}
+
 // Returns a timeline from position `at` back to where it can no longer matter: as far as the last
 // pass, and past the flakes that were remembered there.
 pub fn State.recent_timeline(self, track: Track, at: Position) -> List<Tested> {
-  claim @begins_with(track, at, result)
-  claim @ends_with(track, at, result) or timeline.is_long_enough(result)
+  claim timeline.is_newest_first(result)
+  claim if @leads_to_all(track) {
+    @begins_with(track, at, result)
+      and (@ends_with(track, at, result) or timeline.is_long_enough(result))
+  }
 
   @read_timeline(track, at, stops_early: true)
 }
 
 pub fn State.whole_timeline(self, track: Track) -> List<Tested> {
-  claim @begins_with(track, max_position, result) and @ends_with(track, max_position, result)
+  claim if @leads_to_all(track) {
+    @begins_with(track, max_position, result) and @ends_with(track, max_position, result)
+  }
 
   @read_timeline(track, max_position, stops_early: false)
 }
 
+// Stepping over untested commits costs about as much as looking at this many of them.
+const untested_before_step = 8
+
 fn State.read_timeline(self, track: Track, at: Position, stops_early: Bool) -> List<Tested> {
-  claim @begins_with(track, at, result)
-  claim @ends_with(track, at, result) or (stops_early and timeline.is_long_enough(result))
-
-  newest: CommitPrefix = (track.branch, at)
-
-  // The prover has to be shown that `through` keeps just the positions up to `at`.
-  prove every position: Position { is_in_order(newest, track.branch, at, position) } by {
-    keys_are_in_order(track.branch, at, position)
+  spec is_led = @leads_to_all(track)
+  claim timeline.is_newest_first(result)
+  claim if is_led { @begins_with(track, at, result) }
+  claim if is_led {
+    @ends_with(track, at, result) or (stops_early and timeline.is_long_enough(result))
   }
 
-  var found = List<Tested>(), from_last_pass = 0
-  spec var unread = at
-  for row in @commits.all().under(track.branch).through(newest).reversed() {
-    // What's found is the start of the timeline, and the walk has just the rest of it left.
-    invariant @begins_with(track, at, found)
-    invariant 0 <= from_last_pass <= found.size
-    invariant if from_last_pass > 0 { found[found.size - from_last_pass].tally.passes > 0 }
-    invariant unread <= at and is_older(unread, found)
-    invariant every position: Position {
-      if unread < position <= at and is_older(position, found) {
-        @tested_commit(track, position) is none
+  var found = List<Tested>(), from_last_pass = 0, next: Position? = at
+  while next is some(newest) {
+    invariant timeline.is_newest_first(found) and is_older(next else -1, found)
+    invariant if is_led { @has_read(track, at, next else -1, found) }
+    invariant from_last_pass == 0 or has_pass_at(found, found.size - from_last_pass)
+
+    // The prover has to be shown that `through` keeps just the positions up to `newest`.
+    through: CommitPrefix = (track.branch, newest)
+    prove every position: Position { is_in_order(through, track.branch, newest, position) } by {
+      keys_are_in_order(track.branch, newest, position)
+    }
+
+    spec var unread: Int = newest
+    next = none
+    var untested = 0
+    for row in @commits.all().under(track.branch).through(through).reversed() {
+      invariant next is none and timeline.is_newest_first(found) and is_older(unread, found)
+      invariant if is_led { @has_read(track, at, unread, found) }
+      invariant from_last_pass == 0 or has_pass_at(found, found.size - from_last_pass)
+      invariant every position: Position {
+        (_rest.rows_left().get((track.branch, position)) is not none)
+          == (position <= unread and @commits.row((track.branch, position)) is not none)
       }
+
+      position: Position = row.key().1
+      commit = row.value()
+      tally = @tally(track, commit)
+      prove position <= unread and @commits.row((track.branch, position)) == commit
+      prove @is_untested(track, position, unread)
+      if tally.verdict() is :untested {
+        spec unread = position - 1
+        untested += 1
+        if untested < untested_before_step { continue }
+        next = @lead_before(track, position)
+        break
+      }
+
+      untested = 0
+      tested = Tested { position, commit, tally }
+      if from_last_pass > 0 or tested.has_passed() { from_last_pass += 1 }
+      proof {
+        if is_led { one_older(self, track, at, unread, found, tested) }
+      }
+
+      spec unread = position - 1
+      found.push(tested)
+      if stops_early and from_last_pass >= flake_memory { return found }
     }
-
-    invariant every position: Position {
-      (_rest.rows_left().get((track.branch, position)) is not none)
-        == (position <= unread and @commits.row((track.branch, position)) is not none)
-    }
-
-    (position, commit) = (row.key().1, row.value())
-    spec unread = position - 1
-    tally = @tally(track, commit)
-    if tally.verdict() is :untested { continue }
-
-    tested = Tested { position, commit, tally }
-    if from_last_pass > 0 or tested.has_passed() { from_last_pass += 1 }
-    proof one_older(self, track, at, found, tested)
-    found.push(tested)
-    if stops_early and from_last_pass >= flake_memory { break }
   }
 
   found
+}
+
+spec fn has_pass_at(found: [Tested], index: Int) -> Bool {
+  0 <= index < found.size and found[index].tally.passes > 0
+}
+
+// Whether these are all the tested commits after position `unread`, up to `at`.
+spec fn State.has_read(self, track: Track, at: Position, unread: Int, found: [Tested]) -> Bool {
+  unread <= at
+    and @begins_with(track, at, found)
+    and @is_untested(
+      track,
+      unread,
+      if found.size == 0 { at } else { found[found.size - 1].position - 1 },
+    )
+}
+
+spec fn State.is_untested(self, track: Track, after: Int, through: Int) -> Bool {
+  every position: Position {
+    if after < position <= through { @tested_commit(track, position) is none }
+  }
+}
+
+// Returns the newest position before `end` where the branch may have a tested commit.
+fn State.lead_before(self, track: Track, end: Position) -> Position? {
+  claim (result else -1) < end
+  claim if @leads_to_all(track) { @is_untested(track, result else -1, end - 1) }
+
+  lead = max(@tested_before(track, end), @displaced_before(track.branch, end))
+  if lead < 0 { none } else { some(lead) }
+}
+
+fn State.tested_before(self, track: Track, end: Position) -> Int {
+  claim result < end
+  claim every position: Position {
+    every branch: Text {
+      if result < position < end {
+        @tested.row((track.environment, track.test, position, branch)) is none
+      }
+    }
+  }
+
+  limit: TestedPrefix = (track.environment, track.test, end)
+  prove every position: Position {
+    every branch: Text {
+      limit.follows((track.environment, track.test, position, branch)) == (position < end)
+    }
+  } by {
+    tested_keys_are_in_order(track, end, position, branch)
+  }
+
+  spec bound = limit
+  rows = @tested.all().under((track.environment, track.test)).before(limit)
+  row = rows.reversed().first() else return -1
+  newest: Position = row.key().2
+  spec key = row.key()
+  prove key.0 == track.environment and key.1 == track.test
+  prove bound.follows((track.environment, track.test, newest, key.3))
+  newest
+}
+
+type TestedPrefix = store.Prefix<(Text, Text, Int, Text)>
+
+spec fn is_before(
+  limit: TestedPrefix,
+  track: Track,
+  end: Int,
+  position: Position,
+  branch: Text,
+) -> Bool {
+  limit.follows((track.environment, track.test, position, branch)) == (position < end)
+}
+
+proof fn tested_keys_are_in_order(track: Track, end: Position, position: Position, branch: Text) {
+  claim is_before((track.environment, track.test, end), track, end, position, branch)
+}
+
+fn State.displaced_before(self, branch: Text, end: Position) -> Int {
+  claim result < end
+  claim every position: Position {
+    if result < position < end { @displaced.row((branch, position)) is none }
+  }
+
+  @displaced.all().under(branch).before((branch, end)).reversed().first()?.key().1 else -1
 }
 
 type CommitPrefix = store.Prefix<(Text, Int)>
@@ -106,18 +228,19 @@ proof fn keys_are_in_order(branch: Text, at: Position, position: Position) {
   claim is_in_order((branch, at), branch, at, position)
 }
 
-proof fn one_older(state: State, track: Track, at: Position, found: [Tested], next: Tested) {
-  require state.begins_with(track, at, found)
-  require next.position <= at and is_older(next.position, found)
+proof fn one_older(
+  state: State,
+  track: Track,
+  at: Position,
+  unread: Int,
+  found: [Tested],
+  next: Tested,
+) {
+  require state.has_read(track, at, unread, found) and is_older(unread, found)
+  require next.position <= unread and state.is_untested(track, next.position, unread)
   require state.tested_commit(track, next.position) == next.commit
   require next.tally == state.tally_at(next.commit, track.environment, track.test)
-  require every position: Position {
-    if next.position < position <= at and is_older(position, found) {
-      state.tested_commit(track, position) is none
-    }
-  }
-
-  claim state.begins_with(track, at, found + [next])
+  claim state.has_read(track, at, next.position - 1, found + [next])
 }
 
 // What `recent_timeline` leaves unread would change neither the label nor the span.

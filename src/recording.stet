@@ -1,6 +1,7 @@
 // Adding a run to the stored history.
 import error
 import ./integrity
+import ./places
 import ./report { has_distinct_names, Report, TestResult }
 import ./state { Run, State, Track }
 import ./tally { Tally }
@@ -8,6 +9,7 @@ import ./waste { Waste }
 
 pub fn record(edit state: State, report: Report, now: Moment) -> Run {
   proved require has_distinct_names(report.tests)
+  claim integrity.keeps_places(old state, state)
   claim if succeeds {
     integrity.adds_run(old state, state, report, result) and result.received_at == now
   }
@@ -105,4 +107,5 @@ fn place_commit(edit state: State, report: Report) {
   }
 
   state.commits.insert(place, report.commit)
+  places.add(edit state, report.commit, report.branch, report.position)
 }

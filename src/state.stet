@@ -63,10 +63,15 @@ pub type State {
   // By (commit, environment, test). A commit is the same code on any branch, so they share these.
   pub tallies: Table<(Text, Text, Text), Tally, OnDisk> = Table(),
 
-  // The commit at each (branch, environment, test, position) where one of that branch's runs passed
-  // or failed the test. It lets a read step over skips and untested commits, however many there
-  // are.
-  pub tested: Table<(Text, Text, Text, Int), Text, OnDisk> = Table(),
+  // The commit at each (environment, test, position, branch) where a run passed or failed the test.
+  // With `displaced`, it lets a read step over skips and untested commits, however many there are.
+  pub tested: Table<(Text, Text, Int, Text), Text, OnDisk> = Table(),
+
+  // Each (commit, branch, position) in `commits`, so that a commit's branches can be found.
+  pub places: Table<(Text, Text, Int), (), OnDisk> = Table(),
+
+  // Each (branch, position) whose commit is at another position on some other branch.
+  pub displaced: Table<(Text, Int), (), OnDisk> = Table(),
 
   // Each (branch, environment, test) that a run has named, even if it only skipped it.
   pub tracks: Table<(Text, Text, Text), (), OnDisk> = Table(),
@@ -96,11 +101,16 @@ pub fn Track.key(self) -> (Text, Text, Text) { (@branch, @environment, @test) }
 
 pub fn Track.tally_key(self, commit: Str) -> (Text, Text, Text) { (commit, @environment, @test) }
 
-pub fn Track.tested_key(self, position: Int) -> (Text, Text, Text, Int) {
-  (@branch, @environment, @test, position)
+pub fn Track.tested_key(self, position: Int) -> (Text, Text, Int, Text) {
+  (@environment, @test, position, @branch)
 }
 
-pub State is store.Tables
+pub State is store.Tables { tested as store.key_version(2, by: with_branch_last) }
+
+// A key of `tested` used to be (branch, environment, test, position).
+fn with_branch_last(key: (Text, Text, Text, Int)) -> (Text, Text, Int, Text)? {
+  (key.1, key.2, key.3, key.0)
+}
 
 pub const database = saved_state.Database<State>.new()
 
@@ -114,6 +124,8 @@ pub State is saved_state.Stored {
       commits,
       tallies: _,
       tested: _,
+      places: _,
+      displaced: _,
       tracks: _,
       waste: _,
       set_aside_waste: _,

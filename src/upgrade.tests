@@ -1,6 +1,6 @@
 // Starts the server on the files in first_layout/. A build with the first layout in saved/ wrote
 // them, as it was posted `saved_runs`.
-import server/scenarios { kill, start }
+import server/scenarios { kill, power_loss, start }
 import ./helpers { post, queued, result_of, run_at, token_settings, told }
 import ./main
 import ./report { Report }
@@ -49,19 +49,41 @@ fn saved_runs() -> List<Report> {
 fn with_old_data(scene: fn()) {
   paths = first_layout.map(file => "data/{file.0}")
   files = List.filled_by(paths.size, i => (paths[i][..], first_layout[i].1))
-  scenarios.run(main.main, settings: token_settings, files: files, scene)
+  scenarios.run(main.main, autostart: false, settings: token_settings, files: files, scene)
+}
+
+fn expect_todays_answers() {
+  expect told("stray3") == "unclear, no span" and told("stray4") == "commit_in_span, 3 to 4"
+  expect told("stray5") == "earlier_commit, 3 to 4"
+  expect told("r5") == "this_commit, 5 to 5"
+  expect told("long40") == "earlier_commit, 11 to 20"
 }
 
 test "runs that an older build saved get today's answers, and are still known as repeats" {
   with_old_data(() => {
     for _ in 0..2 {
-      expect told("stray3") == "unclear, no span" and told("stray4") == "commit_in_span, 3 to 4"
-      expect told("stray5") == "earlier_commit, 3 to 4"
-      expect told("r5") == "this_commit, 5 to 5"
-      expect told("long40") == "earlier_commit, 11 to 20"
+      start([])
+      expect_todays_answers()
       for run in saved_runs() { expect post(run).status() == 200 }
       kill()
-      start([])
     }
+  })
+}
+
+test "a commit that an older build saved can be tested later, at another position" {
+  with_old_data(() => {
+    start([])
+    _ = post(Report { ..queued(98, "P"), commit: "long30" })
+    expect told("long40") == "commit_in_span, 31 to 40"
+  })
+}
+
+test "whatever fails during the upgrade, the next start finishes it" {
+  set_time_limit(120s)
+  with_old_data(() => {
+    simulate(() => start([]))
+    power_loss()
+    start([])
+    expect_todays_answers()
   })
 }

@@ -1,0 +1,53 @@
+// Finding the commits that are displaced, which means that branches have them at different
+// positions. A read can't tell from its position whether such a commit has been tested.
+import server/rules
+import server/store
+import ./integrity
+import ./state { database, State }
+
+pub fn add(edit state: State, commit: Text, branch: Text, position: Int) {
+  claim state.places.row((commit, branch, position)) is not none
+  claim integrity.keeps_places(old state, state)
+
+  state.places.put((commit, branch, position), ())
+  others = state.places.all().under(commit).keys()
+  for done, other in others {
+    invariant every place: (Text, Int) {
+      if (old state).displaced.row(place) is not none { state.displaced.row(place) is not none }
+    }
+
+    invariant every it in others[..done] {
+      if it.2 != position {
+        state.displaced.row((it.1, it.2)) is not none
+          and state.displaced.row((branch, position)) is not none
+      }
+    }
+
+    if other.2 == position { continue }
+    state.displaced.put((other.1, other.2), ())
+    state.displaced.put((branch, position), ())
+  }
+}
+
+// Adds the places of commits that were saved before there was a table for them. If it's stopped
+// partway, the next start does it again.
+pub fn add_missing() {
+  parts = store.read_state(database.state(), state => {
+    if state.places.size() == state.commits.size() { [] } else { state.commits.split(:all) }
+  })
+
+  for part in parts {
+    database.change(rules.no_caller(), (state, _) => add_all(edit state, part))
+  }
+}
+
+fn add_all(edit state: State, part: store.Range<(Text, Int)>) {
+  claim integrity.keeps_places(old state, state)
+
+  for (branch, position) in state.commits.keys_in(part) {
+    invariant integrity.keeps_places(old state, state)
+
+    commit = state.commits.get((branch, position)) else panic("a key has its row")
+    add(edit state, commit, branch, position)
+  }
+}

@@ -1,0 +1,33 @@
+// Gives the built server a long branch, and then a large suite that none of those commits tested.
+// If a read looked at each of them for each test, it would run out of time.
+import json
+import ../src/report { Report, TestResult }
+import ./built { check, large_run }
+
+const commit_count = 3_000
+
+fn main() {
+  api = built.runner()
+  server = built.start()
+  suite = Report { ..large_run("suite", 5, 1), branch: "main", environment: "mac" }
+  one_test: List<TestResult> = [suite.tests[0]]
+  for position in 0..commit_count {
+    run = Report {
+      id: "r{position}",
+      branch: "main",
+      commit: "c{position}",
+      position,
+      environment: "linux",
+      tests: one_test,
+    }
+
+    _ = api.post_json<json.RawJson>("/runs", json.encode(run))
+  }
+
+  _ = api.post_json<json.RawJson>("/runs", json.encode(Report { ..suite, position: commit_count }))
+
+  // This looks at every test.
+  check(api, "/tests?branch=main&environment=mac&label=broken", "tests", 0)
+  check(api, "/runs/suite?limit=200", "failures", 200)
+  built.stop(server)
+}
