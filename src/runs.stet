@@ -1,4 +1,5 @@
 // The routes for runs.
+import backoff
 import error
 import format
 import json { Json }
@@ -10,7 +11,7 @@ import ./access { Developer, Runner }
 import ./paging { default_page_size, PageSize }
 import ./recording
 import ./report { Branch, Report }
-import ./state { database, Run }
+import ./state { database, Run, State }
 
 // The largest run, with the longest names, takes about 400 MB to save, so runs take turns.
 pub locked port Turns = Semaphore
@@ -36,26 +37,34 @@ fn post(runner: Runner, request: Request, body: http.Later<Report>) -> Response 
   }
 }
 
+// If the store merges its files while a large run is being saved, it may end that change's reads,
+// and then nothing is saved. A request has only one `write`, so later tries are plain changes.
 fn save(runner: Runner, request: Request, report: Report) -> Response {
-  database.write(request, runner.caller, (state, tx) => {
-    if report.names_a_test_twice() {
-      fail error.bad_request(
-        "List each test once, with all of its attempts.",
-        code: "repeated_test",
-      )
+  var is_first_try = true
+  backoff.retry(should_retry: e => e.status == 503 and e.had_no_effect(), () => {
+    if replace(edit is_first_try, false) {
+      database.write(request, runner.caller, (state, tx) => add(edit state, report, tx.now))
+    } else {
+      database.change(runner.caller, (state, tx) => add(edit state, report, tx.now))
     }
-
-    // A runner that got no reply posts the same run again.
-    if state.runs.get(report.id) is some(run) {
-      if state.reports.get(report.id) != report {
-        fail error.conflict("Another run has this id.", code: "id_taken")
-      }
-
-      return http.json_of(200, view(report.id, run))
-    }
-
-    http.json_of(201, view(report.id, recording.record(edit state, report, tx.now)))
   })
+}
+
+fn add(edit state: State, report: Report, now: Moment) -> Response {
+  if report.names_a_test_twice() {
+    fail error.bad_request("List each test once, with all of its attempts.", code: "repeated_test")
+  }
+
+  // A runner that got no reply posts the same run again.
+  if state.runs.get(report.id) is some(run) {
+    if state.reports.get(report.id) != report {
+      fail error.conflict("Another run has this id.", code: "id_taken")
+    }
+
+    return http.json_of(200, view(report.id, run))
+  }
+
+  http.json_of(201, view(report.id, recording.record(edit state, report, now)))
 }
 
 data RunsQuery is http.Query {
