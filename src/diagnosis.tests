@@ -1,6 +1,7 @@
 import server/scenarios
 import ./helpers {
-  dead_run_at, developer, post, post_series, run_at, token_settings, told, with_tests,
+  dead_run_at, developer, post, post_series, queued, run_at, suite_at, token_settings, told,
+  with_tests,
 }
 import ./main
 import ./report { Report }
@@ -101,5 +102,46 @@ test "the span of a test that hasn't flaked ends at its first failure" {
   with_server(() => {
     post_series("P F F")
     expect told("r1") == "this_commit, 1 to 1" and told("r2") == "earlier_commit, 1 to 1"
+  })
+}
+
+test "real failures aren't put down to the machine when they're retried together" {
+  with_server(() => {
+    _ = post(suite_at("sound", 0, "P", others: 88))
+    _ = post(suite_at("broke", 1, "F", others: 88))
+    _ = post(suite_at("retried", 1, "F"))
+    for failure in 0..12 { expect told("retried", failure) == "this_commit, 1 to 1" }
+
+    history = developer().get("/history?branch=suite&environment=linux&test=F0")
+    expect history.int_at("commits.0.failures") == 1 and history.int_at("commits.0.set_aside") == 1
+
+    _ = post(suite_at("dead", 1, "F", others: 88, rest: "F"))
+    for failure in 0..100 {
+      expect told("dead", failure)
+        == if failure < 12 { "this_commit, 1 to 1" } else { "machine, no span" }
+    }
+
+    for id in ["retried", "dead"] {
+      expect developer().get("/runs/{id}").text_at("conclusion") == "set_aside"
+    }
+  })
+}
+
+test "a failure in a run that was set aside is judged on the other runs of its commit alone" {
+  with_server(() => {
+    post_series("FP P")
+    _ = post(dead_run_at("dead", 2, "FFF"))
+    (other, expected) = each(
+      (run_at("a", 2, "F"), "unclear, no span"),
+      (run_at("a", 2, "FFF"), "this_commit, 2 to 2"),
+      (queued(2, "FFF"), "this_commit, 2 to 2"),
+      (run_at("a", 2, "FFFP"), "machine, no span"),
+      (dead_run_at("a", 2, "FFF"), "machine, no span"),
+      (Report { ..run_at("a", 2, "FFF"), environment: "mac" }, "machine, no span"),
+      (run_at("a", 1, "FFF"), "machine, no span"),
+    )
+
+    _ = post(other)
+    expect told("dead") == expected
   })
 }

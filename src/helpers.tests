@@ -81,3 +81,10 @@ pub fn told(run_id: Str, failure: Int = 0) -> Text {
 pub fn queued(position: Int, letters: Str) -> Report {
   Report { ..run_at("queued{position}", position, letters), branch: "queue" }
 }
+
+// A run of the tests "F0" to "F11", with these attempts, and of `others` more from "P0" on.
+pub fn suite_at(id: Str, position: Int, twelve: Str, others: Int = 0, rest: Str = "P") -> Report {
+  twelve_tests = List.filled_by(12, i => result_of("F{i}", twelve))
+  tests = twelve_tests + List.filled_by(others, i => result_of("P{i}", rest))
+  Report { ..run_at(id, position, "P"), branch: "suite", commit: "suite{position}", tests }
+}

@@ -1,7 +1,7 @@
 // Starts the server on the files in first_layout/. A build with the first layout in saved/ wrote
 // them, as it was posted `saved_runs`.
 import server/scenarios { kill, power_loss, start }
-import ./helpers { post, queued, result_of, run_at, token_settings, told }
+import ./helpers { post, queued, run_at, suite_at, token_settings, told }
 import ./main
 import ./report { Report }
 
@@ -19,13 +19,6 @@ fn series_on(branch: Str, words: Str) -> List<Report> {
   List.filled_by(letters.size, position => run_on(branch, position, letters[position]))
 }
 
-// A run of the tests "F0" to "F11", and of this many more from "P0" on.
-fn suite(id: Str, position: Int, twelve: Str, others: Int, rest: Str) -> Report {
-  twelve_tests = List.filled_by(12, i => result_of("F{i}", twelve))
-  tests = twelve_tests + List.filled_by(others, i => result_of("P{i}", rest))
-  Report { ..run_on("suite", position, "P"), id, tests }
-}
-
 fn saved_runs() -> List<Report> {
   var runs = series_on("stray", "P FP P F FFF F")
   for index, letters in ["P", "F", "S", "F"] {
@@ -39,10 +32,10 @@ fn saved_runs() -> List<Report> {
   runs.push(Report { ..queued(10, "P"), commit: "long10" })
   runs.push(Report { ..queued(99, "F"), commit: "long20" })
 
-  runs.push(suite("sound", 0, "P", 88, "P"))
-  runs.push(suite("broke", 1, "F", 88, "P"))
-  runs.push(suite("retried", 1, "F", 0, "F"))
-  runs.push(suite("dead", 1, "F", 88, "F"))
+  runs.push(suite_at("sound", 0, "P", others: 88))
+  runs.push(suite_at("broke", 1, "F", others: 88))
+  runs.push(suite_at("retried", 1, "F"))
+  runs.push(suite_at("dead", 1, "F", others: 88, rest: "F"))
   runs
 }
 
@@ -57,6 +50,8 @@ fn expect_todays_answers() {
   expect told("stray5") == "earlier_commit, 3 to 4"
   expect told("r5") == "this_commit, 5 to 5"
   expect told("long40") == "earlier_commit, 11 to 20"
+  expect told("retried") == "this_commit, 1 to 1"
+  expect told("dead", 11) == "this_commit, 1 to 1" and told("dead", 12) == "machine, no span"
 }
 
 test "runs that an older build saved get today's answers, and are still known as repeats" {
