@@ -119,11 +119,17 @@ fn conclude(state: State, run: Run, tests: [TestResult]) -> Conclusion {
 
 fn explain(state: State, run: Run, test: TestResult) -> Failure {
   spec track = Track { branch: run.branch, environment: run.environment, test: test.name }
-  spec is_known = evidence.is_valid(state) and not run.is_set_aside
   spec has_passed = evidence.was_seen(state, run.commit, run.environment, test.name, :passed)
+  spec has_failed = evidence.was_seen(state, run.commit, run.environment, test.name, :failed)
+  spec is_real = not run.is_set_aside or (has_failed and not has_passed)
+  spec is_known = evidence.is_valid(state) and is_real
   spec parent_passed = run.position > 0 and evidence.has_passed_at(state, track, run.position - 1)
   proved require if is_known { evidence.is_placed(state, run, test.name) }
-  claim (result.cause is :machine) == run.is_set_aside
+
+  // A machine is never blamed for a test that has only failed on this commit in runs that count.
+  claim if evidence.is_valid(state) { (result.cause is :machine) == (not is_real) }
+  claim if result.cause is :machine { run.is_set_aside and result.breakage is none }
+
   claim if is_known { (result.cause is :flake) == has_passed }
   claim if is_known and result.cause is :unclear { evidence.has_flaked(state, track) }
   claim if is_known and result.breakage is some(span) {

@@ -183,13 +183,15 @@ pub fn Model.breakages(self, track: Track, newest: Int) -> BreakageList {
 
 fn Model.failure(self, run: Report, test: Str) -> Failure {
   is_quarantined = @quarantine.has(test)
-  if is_set_aside(run) {
+  track = Track { branch: run.branch, environment: run.environment, test }
+  attempts = evidence(@runs, track, run.commit)
+  has_passed = attempts.any(attempt => attempt.outcome == :passed)
+  if is_set_aside(run) and (attempts.is_empty() or has_passed) {
     return Failure { test, cause: "machine", breakage: none, is_quarantined }
   }
 
-  track = Track { branch: run.branch, environment: run.environment, test }
   breakage = @status(track, run.position).breakage
-  cause = if evidence(@runs, track, run.commit).any(attempt => attempt.outcome == :passed) {
+  cause = if has_passed {
     "flake"
   } else {
     match breakage {
