@@ -88,6 +88,10 @@ goes back to position 0. Posting a run for a commit inside it narrows it.
 | `unclear` | The test has been flaky and isn't yet `broken` here, so retry it |
 | `machine` | The run was set aside |
 
+A failure in a run that was set aside isn't `machine` if other runs that count have failed the test
+on that commit and environment, and none has passed it. It then gets the cause and span that those
+runs give. So a retry of just a dozen real failures is set aside, but still says what broke them.
+
 A run's `conclusion` is `set_aside`, `nothing_ran`, `blocked` if it has a failure that's neither a
 flake nor quarantined, or else `clear`. **Wasted retry time** is the time of each attempt that
 follows a failure of that test on the same commit and environment, even in another run, if neither

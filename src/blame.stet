@@ -2,7 +2,7 @@
 import ./timeline { Tested }
 
 pub type Cause =
-  | machine         // The run was set aside.
+  | machine         // The run was set aside, and no other shows that the failure is real.
   | flake           // The test has also passed on this commit.
   | this_commit     // It passed on the commit just before this one.
   | commit_in_span  // It's first broken here, but earlier commits were untested or unclear.

@@ -124,7 +124,7 @@ fn explain(state: State, run: Run, test: TestResult) -> Failure {
   spec is_real = not run.is_set_aside or (has_failed and not has_passed)
   spec is_known = evidence.is_valid(state) and is_real
   spec parent_passed = run.position > 0 and evidence.has_passed_at(state, track, run.position - 1)
-  proved require if is_known { evidence.is_placed(state, run, test.name) }
+  proved require if evidence.is_valid(state) { evidence.is_placed(state, run, test.name) }
 
   // A machine is never blamed for a test that has only failed on this commit in runs that count.
   claim if evidence.is_valid(state) { (result.cause is :machine) == (not is_real) }
@@ -136,13 +136,14 @@ fn explain(state: State, run: Run, test: TestResult) -> Failure {
     evidence.is_true_span(state, track, run.position, span)
   }
 
-  // The span is the one that the test's whole timeline gives, up to the run's commit.
+  // The cause and the span are those of the test's whole timeline, up to the run's commit.
   claim every whole: List<Tested> {
     if is_known
         and state.begins_with(track, run.position, whole)
         and state.ends_with(track, run.position, whole)
-        and timeline.breakage(whole) returns span {
-      result.breakage == span
+        and timeline.breakage(whole) returns span
+        and blame.cause(whole) returns cause {
+      result.breakage == span and result.cause == cause
     }
   }
 
@@ -163,7 +164,10 @@ fn explain(state: State, run: Run, test: TestResult) -> Failure {
     is_quarantined,
   }
 
-  if run.is_set_aside { return failure }
+  // A run that was set aside is no evidence, but other runs may show that this failure is real.
+  if run.is_set_aside and state.tally(run.track(test.name), run.commit).verdict() != :failed {
+    return failure
+  }
 
   recent = state.recent_timeline(run.track(test.name), run.position)
   proof {
@@ -177,17 +181,18 @@ fn explain(state: State, run: Run, test: TestResult) -> Failure {
     }
   }
 
-  breakage = timeline.breakage(recent)
+  found = Failure { ..failure, cause: blame.cause(recent), breakage: timeline.breakage(recent) }
   prove every whole: List<Tested> {
     if is_known
         and state.begins_with(track, run.position, whole)
         and state.ends_with(track, run.position, whole)
-        and timeline.breakage(whole) returns span {
-      breakage == span
+        and timeline.breakage(whole) returns span
+        and blame.cause(whole) returns cause {
+      found.breakage == span and found.cause == cause
     }
   } by {
     recent_is_enough(state, track, run.position, recent, whole)
   }
 
-  Failure { ..failure, cause: blame.cause(recent), breakage }
+  found
 }

@@ -69,10 +69,11 @@ pub spec fn is_true_span(state: State, track: Track, at: Position, span: Span) -
       or (Position.of(span.from_position - 1) is some(pass) and has_passed_at(state, track, pass)))
 }
 
-// Whether the run's commit is a tested one for this test, on the run's branch.
+// Whether the run's commit is on its branch, and has a failure of this test unless the run was set
+// aside.
 pub spec fn is_placed(state: State, run: Run, test: Text) -> Bool {
-  track = Track { branch: run.branch, environment: run.environment, test }
-  state.tested_commit(track, run.position) == run.commit
+  state.commits.row((run.branch, run.position)) == run.commit
+    and (run.is_set_aside or state.tally_at(run.commit, run.environment, test).failures > 0)
 }
 
 // Whether the tables that answers are read from say just what the saved runs do. A new server
@@ -246,9 +247,6 @@ pub proof fn run_is_counted(state: State, id: Text, run: Run, report: Report) {
   }
 
   claim every test in report.tests {
-    if test.has_failed() and not run.is_set_aside {
-      is_placed(state, run, test.name)
-        and state.tally_at(run.commit, run.environment, test.name).failures > 0
-    }
+    if test.has_failed() { is_placed(state, run, test.name) }
   }
 }
