@@ -5,7 +5,7 @@ import server/access_test { Customer }
 import server/request_search
 import server/scenarios { anonymous, power_loss, start, wait }
 import ./helpers {
-  dead_run_at, developer, maintainer, post, result_of, run_at, runner, token_settings,
+  dead_run_at, developer, maintainer, post, post_series, result_of, run_at, runner, token_settings,
 }
 import ./report { Report }
 
@@ -195,5 +195,14 @@ test "every route that shows data needs a token" {
       expect anonymous().get("/{path}?{track}").status() == 401
       expect developer().get("/{path}?{track}").status() == 200
     }
+  })
+}
+
+test "an empty cursor gives the first page of breakages or failures, and a bad one is refused" {
+  with_server(() => {
+    post_series("F P F")
+    path = each("/breakages?branch=main&environment=linux&test=login&", "/runs/r2?")
+    expect developer().get("{path}cursor=").body == developer().get(path).body
+    expect developer().get("{path}cursor=x").status() == 400
   })
 }
