@@ -6,6 +6,7 @@ import server/request_search
 import server/scenarios { anonymous, power_loss, start, wait }
 import ./helpers {
   dead_run_at, developer, maintainer, post, post_series, result_of, run_at, runner, token_settings,
+  with_tests,
 }
 import ./report { Report }
 
@@ -204,5 +205,36 @@ test "an empty cursor gives the first page of breakages or failures, and a bad o
     path = each("/breakages?branch=main&environment=linux&test=login&", "/runs/r2?")
     expect developer().get("{path}cursor=").body == developer().get(path).body
     expect developer().get("{path}cursor=x").status() == 400
+  })
+}
+
+test "a client can page through every list in the same way, starting from an empty cursor" {
+  with_server(() => {
+    for position, letters in ["F", "P", "F"] {
+      _ = post(with_tests(run_at("r{position}", position, letters), 1, "F"))
+    }
+
+    for name in ["login", "search"] {
+      _ = maintainer().put("/quarantine?test={name}", `{"reason":"slow"}`)
+    }
+
+    (route, list, size) = each(
+      ("runs", "runs", 3),
+      ("runs/r0", "failures", 2),
+      ("tests", "tests", 2),
+      ("history", "commits", 3),
+      ("breakages", "breakages", 2),
+      ("quarantine", "tests", 2),
+    )
+
+    path = "/{route}?branch=main&environment=linux&test=login"
+    whole = developer().get(path)
+    var cursor = ""
+    for index in 0..size {
+      page = developer().get("{path}&limit=1&cursor={cursor}")
+      expect page.status() == 200 and page.json_at("{list}.0") == whole.json_at("{list}.{index}")
+      expect (page.json_at("next") == "null") == (index == size - 1)
+      if index < size - 1 { cursor = page.text_at("next") }
+    }
   })
 }
