@@ -55,7 +55,8 @@ Any token may read. A maintainer may also post runs.
 | `GET /healthz` | no token | Says that the server is up |
 
 `/tests` and `/history` take `at=POSITION`, to leave out later commits. Lists take a `limit` of up
-to 200, and all but `/waste` return a `next` to pass back as `cursor`. An attempt's `outcome` is
+to 200, and all but `/waste` return a `next` to pass back as `cursor`, which may be empty for
+the first page. An attempt's `outcome` is
 `passed`, `failed` or `skipped`. A run may have 10,000 tests and 8 MiB, so post a larger suite in
 shards, each with its own id. Runs are saved one at a time, so a post may wait for its turn. A
 runner that gets a 5xx, or no reply, should post the same run again.

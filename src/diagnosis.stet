@@ -15,7 +15,7 @@ import ./timeline { Span, Tested }
 pub fn add_routes(edit router: http.Router<Text>) { router.read("GET /runs/:id", show) }
 
 data FailuresQuery is http.Query {
-  cursor: Size = 0,  // how many failures to pass over, which is safe since a run never changes
+  cursor: Size? = none,  // how many failures to pass over, which is safe since a run never changes
   limit: PageSize = default_page_size,
 }
 
@@ -65,7 +65,8 @@ fn diagnose(state: State, id: Text, query: FailuresQuery) -> Diagnosis {
   run = error.found(state.runs.get(id))
   report = state.reports.get(id) else panic("a run is saved with its report")
   failed = report.tests.filter(test => test.has_failed())
-  rest = failed[min(query.cursor, failed.size)..]
+  cursor = query.cursor else 0
+  rest = failed[min(cursor, failed.size)..]
   proof {
     if evidence.is_valid(state) { evidence.run_is_counted(state, id, run, report) }
   }
@@ -75,7 +76,7 @@ fn diagnose(state: State, id: Text, query: FailuresQuery) -> Diagnosis {
     run: format.Flat(run),
     conclusion: conclude(state, run, report.tests),
     failures: rest.first_items(query.limit).map(test => explain(state, run, test)),
-    next: if rest.size > query.limit { some("{query.cursor + query.limit}") } else { none },
+    next: if rest.size > query.limit { some("{cursor + query.limit}") } else { none },
   }
 }
 

@@ -178,7 +178,7 @@ data BreakagesQuery is http.Query {
   branch: Branch,
   environment: Environment,
   test: TestName,
-  cursor: Position = max_position,  // the newest position at which a listed span may end
+  cursor: Position? = none,  // the newest position at which a listed span may end
   limit: PageSize = default_page_size,
 }
 
@@ -189,7 +189,7 @@ fn list_breakages(_: Developer, request: Request, query: BreakagesQuery) -> Brea
   track = Track { branch: query.branch, environment: query.environment, test: query.test }
   database.read(request, state => {
     found = timeline.breakages(state.whole_timeline(track))
-      .filter(breakage => breakage.span.to_position <= query.cursor)
+      .filter(breakage => breakage.span.to_position <= (query.cursor else max_position))
 
     BreakageList {
       breakages: found.first_items(query.limit),
