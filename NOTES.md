@@ -1,31 +1,14 @@
 # Notes
 
 ## Open questions
-- **What if a branch is rewritten?** After a force push, runners have to post under a new branch
-  name. If they don't, an amended commit's run is refused, since its position is taken. A rebased
-  one at a new position is accepted and compared with the old commits, so it may be blamed wrongly.
-  Runs could name their parent commit instead.
-- **What if a commit really does break nearly every test?** Its results look like a machine's
-  failure, so its runs are set aside. They're never called clear, but nor is the commit blamed, and
-  its tests stay `healthy`. The same goes for a run that retries just 10 or more real failures, or
-  stops after its first 10 and skips the rest. Runners could say when a run is partial.
-- **Should skipping a broken test unblock a run?** A run that skips it and passes any other test is
-  `clear`, though the test stays `broken`. So a skip does for a run what a quarantine does.
-- **Is building a commit again after a machine's failure wasted retry time?** It isn't counted, for
-  the test or the machine, so `set_aside_retry_ms` may be well under what dead machines really cost.
-- **The spec gives no numbers.** "Nearly everything" is 90% of at least 10 tests that ran, and a
-  flake is remembered for 20 tested commits. So a dead machine that fails all 9 tests of a small
-  shard makes them flaky or broken. Should a project be able to set these?
-- **How long may a test stay broken?** Its span is found by reading back to its last pass. A run
-  with 50 tests that have failed for 10,000 commits takes 1.4 s to explain, and dozens of such reads
-  at once are refused. Saving where each breakage began would avoid that.
+None.
 
 ## Rules that must always hold
 1. My test is only called flaky once it has both passed and failed on one commit, in one environment.
 2. Skipping a test never counts as passing it.
 3. A breakage's span never clears the commit that did it: it has every commit after the last pass,
    through the first where the test is broken. None of them is told `earlier_commit`.
-4. A run in which nearly all of 10 or more tests failed never counts for or against a test.
+4. A run in which nearly everything failed never counts for or against a test.
 5. A run that was accepted is never lost or changed, and posting it again doesn't count it twice.
 6. Only a maintainer can quarantine a test or release it, and that never changes its label.
 7. A run is never called clear if it was set aside, or if a test failed in it that isn't in quarantine
@@ -46,7 +29,8 @@
 - A run's causes and conclusion use what's known now, so a later retry or quarantine can change them.
 - A label doesn't expire. A test that's skipped or deleted keeps it, with its `last_tested_position`.
 - A test that no run has named is `unknown`, and not a 404.
-- A span gives positions and the commits at its ends. `/history` has the ones in it that are known.
+- A span gives positions, and the commits of the last pass and the first failure. `/history` has the
+  commits in it that are known.
 - A flaky test's stray failures, too few to make it broken, aren't listed as a breakage.
 - Waste is added up over all branches and environments, by the UTC day that a run arrived, and
   `days` includes today. Retries in a run that was set aside have a total of their own.

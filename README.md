@@ -12,9 +12,10 @@ Build it with `stet build`. Each list of tokens is `name:token` pairs, separated
     tmp/main
 
 It listens on `HOST` and `PORT` (127.0.0.1:8080), and keeps its data in the folder `DATA` (data).
-Set `HOSTS` to the names that it's called by. Give it 2 GB of memory or more. If an older release wrote the
-data, back it up first. The first start upgrades it, which takes a few seconds for each million
-results, and the older release can't open it afterwards.
+Set `HOSTS` to the names that it's called by. Give it 2 GB of memory or more.
+
+Back up an older release's data before you start on it. The first start upgrades it, which takes a
+few seconds for each million test results, and the older release can't open it afterwards.
 
 A runner posts each run. `position` counts commits along the branch, as
 `git rev-list --count --first-parent HEAD` does, so a commit's parent has the position before it.
@@ -55,11 +56,10 @@ Any token may read. A maintainer may also post runs.
 | `GET /healthz` | no token | Says that the server is up |
 
 `/tests` and `/history` take `at=POSITION`, to leave out later commits. Lists take a `limit` of up
-to 200, and all but `/waste` return a `next` to pass back as `cursor`, which may be empty for
-the first page. An attempt's `outcome` is
-`passed`, `failed` or `skipped`. A run may have 10,000 tests and 8 MiB, so post a larger suite in
-shards, each with its own id. Runs are saved one at a time, so a post may wait for its turn. A
-runner that gets a 5xx, or no reply, should post the same run again.
+to 200, and all but `/waste` return a `next` to pass back as `cursor`. An empty one gives the first
+page. An attempt's `outcome` is `passed`, `failed` or `skipped`. A run may have 10,000 tests and
+8 MiB, so post a larger suite in shards, each with its own id. Runs are saved one at a time, so a
+post may wait for its turn. A runner that gets a 5xx, or no reply, should post the same run again.
 
 ## How it decides
 A run is **set aside** if at least 10 tests ran, and 90% of those had a failed attempt. Neither its
@@ -87,7 +87,7 @@ goes back to position 0. Posting a run for a commit inside it narrows it.
 | `earlier_commit` | The span ends before this commit |
 | `flake` | The test has also passed on this commit |
 | `unclear` | The test has been flaky and isn't yet `broken` here, so retry it |
-| `machine` | The run was set aside |
+| `machine` | The run was set aside, and other runs don't show that the failure is real |
 
 A failure in a run that was set aside isn't `machine` if other runs that count have failed the test
 on that commit and environment, and none has passed it. It then gets the cause and span that those
@@ -97,6 +97,24 @@ A run's `conclusion` is `set_aside`, `nothing_ran`, `blocked` if it has a failur
 flake nor quarantined, or else `clear`. **Wasted retry time** is the time of each attempt that
 follows a failure of that test on the same commit and environment, even in another run, if neither
 run was set aside.
+
+## Limits
+- **A branch inherits no commits that its runs haven't named.** So a test that's flaky or broken on
+  main is `broken` at its first failure on a new branch, with a span from 0.
+- **A rewritten branch needs a new name.** Under the old one, an amended commit's run gets 409, and
+  a rebased one is compared with the old commits, so it may be blamed wrongly.
+- **"Nearly everything" means 90% of at least 10 tests, even when a commit really did it.** Its runs
+  are then set aside, and its tests keep their labels. And a dead machine that fails all 9 tests of
+  a small shard does count against them. That share, the 20 commits and the three failures are fixed.
+- **Stray failures can still end a span early:** three in a row, or one in a test with no recent
+  flake. A later commit that really breaks the test is then told `earlier_commit`.
+- **A run that skips a broken test may be `clear`,** though the test stays `broken`.
+- **Building again after a machine's failure isn't counted as waste,** for the test or the machine.
+- **Very old breakages are slower to explain,** since each is read back to its last pass. A run with
+  50 tests that have failed for 10,000 commits takes about 2 s, and dozens of such reads at once
+  may be refused.
+- **A long stretch of untested commits is quick to read past,** unless branches disagree about those
+  commits' positions, or another branch has tested commits of its own at the same positions.
 
 ## What's proved, and what's tested
 **Proved of every change that any route makes to the stored data:**
@@ -112,9 +130,9 @@ The first two are also checked on every write. The last two aren't, so they cove
 program saved, and not data that was edited some other way.
 
 **Proved of the answers, for any history that those changes can build:**
-- A test's tested commits are read back newest first, with none left out. Its label follows the table
-  above, and is the one that its whole history gives, though a read may stop 20 commits from
-  the last pass. Quarantine has no part in it.
+- A test's tested commits are read back newest first, with none left out, whichever branch tested
+  them. Its label follows the table above, and is the one that its whole history gives, though a
+  read may stop 20 commits from the last pass. Quarantine has no part in it.
 - A test is flaky only if saved runs that weren't set aside have both passed and failed it on one
   commit, in one environment. It's healthy or flaky only if it passed on its newest tested commit.
 - A broken test's span is just the positions after its last pass, through the first where it's
@@ -122,6 +140,8 @@ program saved, and not data that was edited some other way.
 - Given a test's tested commits, the list of its breakages has each one, and no others.
 - Given those commits, a failure's cause follows its table exactly. It's `this_commit` only if saved
   runs show that the parent passed and this commit never did, and `unclear` only if they show a flake.
+- A failure is `machine` just when its run was set aside, and the runs that count have passed the
+  test on that commit or haven't failed it. Any other has the cause and span that those runs give.
 - A run is `clear` if it wasn't set aside, it ran something, and each test that failed in it is in
   quarantine or has passed on the same commit and environment. No other run is.
 
@@ -135,9 +155,10 @@ end at the functions that work out an answer. These are only tested:
   writing their answer as JSON. So are the limits on a run, which role a token has, and who may post.
 - Which tests `/tests` lists, which failures `/runs/ID` lists, each commit's line in `/history`, the
   order of `/breakages`, and adding up and ranking the days in `/waste`. These are compared with a
-  plain model, as are labels, spans, causes and conclusions. It's tried on two branches, two
-  environments and two tests, with histories of up to 24 commits.
+  plain model, as are labels, spans, causes and conclusions. It's tried on three branches, two
+  environments and two tests, with histories of up to 24 commits, and on one test with up to 40.
 - Filters, paging, the lists of runs and of the quarantine, and telling a repeated run from another
   with its id.
 - That an accepted run is kept through races, crashes and disk faults.
+- That an older release's data is upgraded and gets the same answers, even if the upgrade is cut off.
 - That 2 GB is enough to save a crowd of the largest runs, and to rank about 200,000 retried tests.
