@@ -192,19 +192,6 @@ proof fn run_keeps_tally(
 pub proof fn reads_miss_nothing(state: State, track: Track) {
   require is_valid(state)
   claim state.leads_to_all(track)
-
-  prove every position: Position {
-    if state.tested_commit(track, position) is not none { state.leads_to(track, position) }
-  } by {
-    is_led_to(state, track, position)
-  }
-}
-
-proof fn is_led_to(state: State, track: Track, position: Position) {
-  require is_valid(state) and state.tested_commit(track, position) is not none
-  claim state.leads_to(track, position)
-
-  prove was_tested(state, track, position)
 }
 
 // Whether a timeline has just what the saved runs show, back to its oldest commit.

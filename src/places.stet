@@ -45,8 +45,6 @@ fn add_all(edit state: State, part: store.Range<(Text, Int)>) {
   claim integrity.keeps_places(old state, state)
 
   for (branch, position) in state.commits.keys_in(part) {
-    invariant integrity.keeps_places(old state, state)
-
     commit = state.commits.get((branch, position)) else panic("a key has its row")
     add(edit state, commit, branch, position)
   }

@@ -82,7 +82,6 @@ fn State.read_timeline(self, track: Track, at: Position, stops_early: Bool) -> L
 
   var found = List<Tested>(), from_last_pass = 0, next: Position? = at
   while next is some(newest) {
-    invariant timeline.is_newest_first(found) and is_older(next else -1, found)
     invariant if is_led { @has_read(track, at, next else -1, found) }
     invariant from_last_pass == 0 or has_pass_at(found, found.size - from_last_pass)
 
@@ -92,6 +91,7 @@ fn State.read_timeline(self, track: Track, at: Position, stops_early: Bool) -> L
       keys_are_in_order(track.branch, newest, position)
     }
 
+    // This reads on until the branch ends, or too many commits in a row are untested.
     spec var unread: Int = newest
     next = none
     var untested = 0
@@ -120,10 +120,6 @@ fn State.read_timeline(self, track: Track, at: Position, stops_early: Bool) -> L
       untested = 0
       tested = Tested { position, commit, tally }
       if from_last_pass > 0 or tested.has_passed() { from_last_pass += 1 }
-      proof {
-        if is_led { one_older(self, track, at, unread, found, tested) }
-      }
-
       spec unread = position - 1
       found.push(tested)
       if stops_early and from_last_pass >= flake_memory { return found }
@@ -163,6 +159,7 @@ fn State.lead_before(self, track: Track, end: Position) -> Position? {
   if lead < 0 { none } else { some(lead) }
 }
 
+// Returns the last position before `end` where any branch tested the test, or -1 if there's none.
 fn State.tested_before(self, track: Track, end: Position) -> Int {
   claim result < end
   claim every position: Position {
@@ -182,13 +179,11 @@ fn State.tested_before(self, track: Track, end: Position) -> Int {
     tested_keys_are_in_order(track, end, position, branch)
   }
 
-  spec bound = limit
   rows = @tested.all().under((track.environment, track.test)).before(limit)
   row = rows.reversed().first() else return -1
   newest: Position = row.key().2
   spec key = row.key()
   prove key.0 == track.environment and key.1 == track.test
-  prove bound.follows((track.environment, track.test, newest, key.3))
   newest
 }
 
@@ -208,6 +203,7 @@ proof fn tested_keys_are_in_order(track: Track, end: Position, position: Positio
   claim is_before((track.environment, track.test, end), track, end, position, branch)
 }
 
+// Returns the branch's last displaced position before `end`, or -1 if there's none.
 fn State.displaced_before(self, branch: Text, end: Position) -> Int {
   claim result < end
   claim every position: Position {
@@ -226,21 +222,6 @@ spec fn is_in_order(newest: CommitPrefix, branch: Text, at: Int, position: Posit
 
 proof fn keys_are_in_order(branch: Text, at: Position, position: Position) {
   claim is_in_order((branch, at), branch, at, position)
-}
-
-proof fn one_older(
-  state: State,
-  track: Track,
-  at: Position,
-  unread: Int,
-  found: [Tested],
-  next: Tested,
-) {
-  require state.has_read(track, at, unread, found) and is_older(unread, found)
-  require next.position <= unread and state.is_untested(track, next.position, unread)
-  require state.tested_commit(track, next.position) == next.commit
-  require next.tally == state.tally_at(next.commit, track.environment, track.test)
-  claim state.has_read(track, at, next.position - 1, found + [next])
 }
 
 // What `recent_timeline` leaves unread would change neither the label nor the span.

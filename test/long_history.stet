@@ -1,7 +1,7 @@
 // Gives the built server a long branch, and then a large suite that none of those commits tested.
 // If a read looked at each of them for each test, it would run out of time.
 import json
-import ../src/report { Report, TestResult }
+import ../src/report { Report }
 import ./built { check, large_run }
 
 const commit_count = 3_000
@@ -10,7 +10,6 @@ fn main() {
   api = built.runner()
   server = built.start()
   suite = Report { ..large_run("suite", 5, 1), branch: "main", environment: "mac" }
-  one_test: List<TestResult> = [suite.tests[0]]
   for position in 0..commit_count {
     run = Report {
       id: "r{position}",
@@ -18,7 +17,7 @@ fn main() {
       commit: "c{position}",
       position,
       environment: "linux",
-      tests: one_test,
+      tests: [copy suite.tests[0]],
     }
 
     _ = api.post_json<json.RawJson>("/runs", json.encode(run))
