@@ -111,10 +111,12 @@ run was set aside.
 - **A run that skips a broken test may be `clear`,** though the test stays `broken`.
 - **Building again after a machine's failure isn't counted as waste,** for the test or the machine.
 - **Very old breakages are slower to explain,** since each is read back to its last pass. A run with
-  50 tests that have failed for 10,000 commits takes about 2 s, and dozens of such reads at once
+  50 tests that have failed for 10,000 commits takes 2 to 3 s, and dozens of such reads at once
   may be refused.
-- **A long stretch of untested commits is quick to read past,** unless branches disagree about those
-  commits' positions, or another branch has tested commits of its own at the same positions.
+- **Gaps between tested commits slow a read,** though their length seldom matters. A page of 200
+  tests takes 0.2 s in an environment that runs every hundredth commit, and 0.01 s with no gaps. A
+  gap is read commit by commit where branches disagree about those commits' positions, or where
+  another branch has tested commits of its own at the same positions.
 
 ## What's proved, and what's tested
 **Proved of every change that any route makes to the stored data:**
