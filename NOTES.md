@@ -1,25 +1,39 @@
 # Notes
 
 ## Open questions
-None.
+- Should a run be refused if its revision also inherits its commit, at an earlier position? The
+  ticket has `commit_moved` compare only a revision's own runs, so it's accepted, and the commit's
+  results count at both positions. At the later one it may then be told `broken_on_base` or
+  `earlier_commit` for a span that has the earlier one. Positions that git counts never do this.
 
 ## Rules that must always hold
 1. My test is only called flaky once it has both passed and failed on one commit, in one environment.
 2. Skipping a test never counts as passing it.
 3. A breakage's span never clears the commit that did it: it has every commit after the last pass,
-   through the first where the test is broken. None of them is told `earlier_commit`.
+   through the first where the test is broken. None of them is told `earlier_commit` or
+   `broken_on_base`.
 4. A run in which nearly everything failed never counts for or against a test.
-5. A run that was accepted is never lost or changed, and posting it again doesn't count it twice.
+5. A run that was accepted is never lost or changed, even when its branch is rewritten, and posting
+   it again doesn't count it twice.
 6. Only a maintainer can quarantine a test or release it, and that never changes its label.
 7. A run is never called clear if it was set aside, or if a test failed in it that isn't in quarantine
    and has never passed on that commit, in that environment.
+8. A run is judged only on its revision's own and inherited commits. Results on any other commit
+   never change its causes.
 
 ## Other rules
-- A commit's attempts are added up over every branch that built it, so a pass on one branch and a
-  failure on another make a flake. A run names its commit for its branch in every environment, even
-  if it's set aside.
-- `/tests` lists only the tests that the branch's own runs have named in that environment.
-- A commit has one position on a branch. A run that gives it another is refused with 409.
+- A commit's attempts are added up over every branch and revision that built it, so a pass on one
+  and a failure on another make a flake. A run names its commit, and gives its base, for its
+  revision in every environment, even if it's set aside.
+- `/tests` lists only the tests that the revision's own runs have named in that environment.
+- A commit has one position among a revision's own runs. A run that gives it another gets 409.
+- A run is refused for the first of these that applies: a 400, `id_taken`, `position_taken`,
+  `commit_moved` and `base_conflict`.
+- A `base` of null is the same as none. A run is shown with a `base` only if it gave one itself, and
+  a repeat has to give or leave out the base just as the first post did.
+- A branch's highest revision counts runs in every environment, and those that were set aside. It's
+  found again for each page, so pass `revision=` to page through one while the branch is rewritten.
+- A revision's own commit at its fork counts as inherited, even if its base has another one there.
 - Commits, branches, environments and test names are compared byte for byte, so runners have to
   spell a commit the same way each time. They may have 64, 255, 255 and 1,000 bytes.
 - A run's id is 1 to 100 letters, digits, `.`, `_` or `-`, and doesn't begin with `.`.
