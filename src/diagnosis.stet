@@ -119,7 +119,7 @@ fn conclude(state: State, run: Run, tests: [TestResult]) -> Conclusion {
 }
 
 fn explain(state: State, run: Run, test: TestResult) -> Failure {
-  spec track = Track { branch: run.branch, environment: run.environment, test: test.name }
+  spec track = Track { line: run.line(), environment: run.environment, test: test.name }
   spec has_passed = evidence.was_seen(state, run.commit, run.environment, test.name, :passed)
   spec has_failed = evidence.was_seen(state, run.commit, run.environment, test.name, :failed)
   spec is_real = not run.is_set_aside or (has_failed and not has_passed)

@@ -31,7 +31,7 @@ pub spec fn was_seen(
 // Whether the branch has a commit at this position, on which any branch's run has shown the test
 // with this outcome.
 spec fn was_seen_at(state: State, track: Track, position: Position, outcome: Outcome) -> Bool {
-  state.commits.row((track.branch, position)) is some(commit)
+  state.commits.row(track.line.place(position)) is some(commit)
     and was_seen(state, commit, track.environment, track.test, outcome)
 }
 
@@ -72,7 +72,7 @@ pub spec fn is_true_span(state: State, track: Track, at: Position, span: Span) -
 // Whether the run's commit is on its branch, and has a failure of this test unless the run was set
 // aside.
 pub spec fn is_placed(state: State, run: Run, test: Text) -> Bool {
-  state.commits.row((run.branch, run.position)) == run.commit
+  state.commits.row((run.branch, run.revision, run.position)) == run.commit
     and (run.is_set_aside or state.tally_at(run.commit, run.environment, test).failures > 0)
 }
 
@@ -87,7 +87,7 @@ spec fn runs_agree(state: State) -> Bool {
     if state.reports.row(id) is some(report) {
       state.runs.row(id) is some(run)
         and integrity.describes(run, report)
-        and state.commits.row((report.branch, report.position)) == report.commit
+        and state.commits.row((report.branch, report.revision, report.position)) == report.commit
     } else {
       state.runs.row(id) is none
     }
@@ -105,9 +105,9 @@ spec fn tally_agrees(state: State, commit: Text, environment: Text, test: Text) 
 }
 
 spec fn places_agree(state: State) -> Bool {
-  integrity.marks_displaced(state) and every place: (Text, Int) {
+  integrity.marks_displaced(state) and every place: (Text, Int, Int) {
     if state.commits.row(place) is some(commit) {
-      state.places.row((commit, place.0, place.1)) is not none
+      state.places.row((commit, place.0, place.1, place.2)) is not none
     }
   }
 }
@@ -198,7 +198,7 @@ pub proof fn reads_miss_nothing(state: State, track: Track) {
 pub spec fn is_faithful(state: State, track: Track, found: [Tested]) -> Bool {
   (every tested in found {
     was_tested(state, track, tested.position)
-      and state.commits.row((track.branch, tested.position)) == tested.commit
+      and state.commits.row(track.line.place(tested.position)) == tested.commit
       and (tested.tally.passes > 0)
         == was_seen(state, tested.commit, track.environment, track.test, :passed)
       and (tested.tally.failures > 0)

@@ -88,3 +88,22 @@ pub fn suite_at(id: Str, position: Int, twelve: Str, others: Int = 0, rest: Str 
   tests = twelve_tests + List.filled_by(others, i => result_of("P{i}", rest))
   Report { ..run_at(id, position, "P"), branch: "suite", commit: "suite{position}", tests }
 }
+
+// A run of a commit that only this revision has. Its id and its commit are both like "pr-0-41".
+// Each word has the attempts of one test, and those are named "a", "b" and "c".
+pub fn run_of(branch: Str, position: Int, words: Str, revision: Int = 0) -> Report {
+  id = "{branch}-{revision}-{position}"
+  letters = words.words().list()
+  tests = List.filled_by(letters.size, i => result_of(["a", "b", "c"][i], letters[i]))
+  Report { id, branch, commit: id, position, environment: "linux", tests, revision }
+}
+
+pub fn post_all(reports: [Report]) {
+  for report in reports { expect post(report).status() == 201 }
+}
+
+// Returns the labels that /tests lists for linux, as in "healthy broken".
+pub fn labels(branch: Str, more: Str = "") -> Text {
+  reply = developer().get("/tests?branch={branch}&environment=linux{more}")
+  List.filled_by(reply.int_at("tests.size"), i => reply.text_at("tests.{i}.label")).join(" ")
+}

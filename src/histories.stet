@@ -5,7 +5,7 @@ import server/verbs { Verbs }
 import ./access { Developer }
 import ./evidence
 import ./paging { default_page_size, PageSize }
-import ./report { Branch, Environment, Position, TestName, max_position }
+import ./report { Branch, Environment, Position, Revision, TestName, max_position }
 import ./state { database, recent_is_enough, State, Track }
 import ./tally { Verdict }
 import ./timeline { Breakage, Label, Span, Tested }
@@ -104,6 +104,7 @@ fn status(state: State, track: Track, at: Position) -> Status {
 
 data TestsQuery is http.Query {
   branch: Branch,
+  revision: Revision? = none,
   environment: Environment,
   label: Label? = none,
   at: Position = max_position,
@@ -116,9 +117,10 @@ TestList is Json { writes_null = true }
 
 fn list_tests(_: Developer, request: Request, query: TestsQuery) -> TestList {
   database.read(request, state => {
-    tracks = state.tracks.all().under((query.branch, query.environment))
-    page = tracks.page(query.cursor, query.limit, ((branch, environment, test), _) => {
-      found = status(state, Track { branch, environment, test }, query.at)
+    line = state.line(query.branch, query.revision)
+    tracks = state.tracks.all().under((line.branch, line.revision, query.environment))
+    page = tracks.page(query.cursor, query.limit, ((_, _, environment, test), _) => {
+      found = status(state, Track { line, environment, test }, query.at)
       if query.label is none or query.label == found.label { some(found) } else { none }
     })
 
@@ -128,6 +130,7 @@ fn list_tests(_: Developer, request: Request, query: TestsQuery) -> TestList {
 
 data HistoryQuery is http.Query {
   branch: Branch,
+  revision: Revision? = none,
   environment: Environment,
   test: TestName,
   at: Position = max_position,
@@ -150,10 +153,11 @@ History is Json { writes_null = true }
 
 // Lists every commit that's known on the branch, so that the untested ones show too.
 fn history(_: Developer, request: Request, query: HistoryQuery) -> History {
-  track = Track { branch: query.branch, environment: query.environment, test: query.test }
   database.read(request, state => {
-    commits = state.commits.all().under(query.branch).through((query.branch, query.at)).reversed()
-    page = commits.page(query.cursor, query.limit, ((_, position), commit) => {
+    line = state.line(query.branch, query.revision)
+    track = Track { line, environment: query.environment, test: query.test }
+    commits = state.commits.all().under(line.key()).through(line.place(query.at)).reversed()
+    page = commits.page(query.cursor, query.limit, ((_, _, position), commit) => {
       some(entry(state, track, position, commit))
     })
 
@@ -176,6 +180,7 @@ fn entry(state: State, track: Track, position: Int, commit: Str) -> Entry {
 
 data BreakagesQuery is http.Query {
   branch: Branch,
+  revision: Revision? = none,
   environment: Environment,
   test: TestName,
   cursor: Position? = none,  // the newest position at which a listed span may end
@@ -186,8 +191,9 @@ data BreakageList { breakages: List<Breakage>, next: Text? }
 BreakageList is Json { writes_null = true }
 
 fn list_breakages(_: Developer, request: Request, query: BreakagesQuery) -> BreakageList {
-  track = Track { branch: query.branch, environment: query.environment, test: query.test }
   database.read(request, state => {
+    line = state.line(query.branch, query.revision)
+    track = Track { line, environment: query.environment, test: query.test }
     found = timeline.breakages(state.whole_timeline(track))
       .filter(breakage => breakage.span.to_position <= (query.cursor else max_position))
 

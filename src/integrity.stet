@@ -20,19 +20,19 @@ pub spec fn is_allowed(before: State, after: State, now: Moment) -> Bool {
 // No place is forgotten, and no displaced commit is left unmarked. An extra row in either table
 // can only make a read slower.
 pub spec fn keeps_places(before: State, after: State) -> Bool {
-  (every key: (Text, Text, Int) {
+  (every key: (Text, Text, Int, Int) {
     if before.places.row(key) is not none { after.places.row(key) is not none }
   }) and (not marks_displaced(before) or marks_displaced(after))
 }
 
 pub spec fn marks_displaced(state: State) -> Bool {
-  every one: (Text, Text, Int) {
-    every other: (Text, Text, Int) {
+  every one: (Text, Text, Int, Int) {
+    every other: (Text, Text, Int, Int) {
       if state.places.row(one) is not none
           and state.places.row(other) is not none
           and one.0 == other.0
-          and one.2 != other.2 {
-        state.displaced.row((one.1, one.2)) is not none
+          and one.3 != other.3 {
+        state.displaced.row((one.1, one.2, one.3)) is not none
       }
     }
   }
@@ -62,6 +62,7 @@ pub spec fn adds_run(before: State, after: State, report: Report, run: Run) -> B
 
 pub spec fn describes(run: Run, report: Report) -> Bool {
   run.branch == report.branch
+    and run.revision == report.revision
     and run.commit == report.commit
     and run.position == report.position
     and run.environment == report.environment
@@ -72,7 +73,7 @@ pub spec fn describes(run: Run, report: Report) -> Bool {
 
 // The run's id is new, so it can't be counted twice, and its position has no other commit.
 spec fn saves(before: State, after: State, report: Report, run: Run) -> Bool {
-  place = (report.branch, report.position)
+  place = report.line().place(report.position)
   before.reports.row(report.id) is none
     and after.reports.row(report.id) == report
     and after.reports.differs_only_at(before.reports, report.id)
@@ -83,7 +84,8 @@ spec fn saves(before: State, after: State, report: Report, run: Run) -> Bool {
     and after.commits.row(place) == report.commit
     and after.commits.differs_only_at(before.commits, place)
     and (before.commits.row(place) is not none
-      or after.places.row((report.commit, report.branch, report.position)) is not none)
+      or after.places.row((report.commit, report.branch, report.revision, report.position))
+        is not none)
 }
 
 // Each test's attempts are counted under the run's commit and environment, and nowhere else.
@@ -119,9 +121,10 @@ pub spec fn adds_to_tested(before: State, after: State, run: Run, tests: [TestRe
 }
 
 pub spec fn adds_to_tracks(before: State, after: State, run: Run, tests: [TestResult]) -> Bool {
-  every key: (Text, Text, Text) {
-    (branch, environment, name) = key
+  every key: (Text, Int, Text, Text) {
+    (branch, revision, environment, name) = key
     is_named = branch == run.branch
+      and revision == run.revision
       and environment == run.environment
       and any test in tests { test.name == name }
     (after.tracks.row(key) is not none) == (is_named or before.tracks.row(key) is not none)

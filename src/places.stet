@@ -1,31 +1,32 @@
-// Finding the commits that are displaced, which means that branches have them at different
+// Finding the commits that are displaced, which means that revisions have them at different
 // positions. A read can't tell from its position whether such a commit has been tested.
 import server/rules
 import server/store
 import ./integrity
+import ./report { Line }
 import ./state { database, State }
 
-pub fn add(edit state: State, commit: Text, branch: Text, position: Int) {
-  claim state.places.row((commit, branch, position)) is not none
+pub fn add(edit state: State, commit: Text, line: Line, position: Int) {
+  claim state.places.row((commit, line.branch, line.revision, position)) is not none
   claim integrity.keeps_places(old state, state)
 
-  state.places.put((commit, branch, position), ())
+  state.places.put((commit, line.branch, line.revision, position), ())
   others = state.places.all().under(commit).keys()
   for done, other in others {
-    invariant every place: (Text, Int) {
+    invariant every place: (Text, Int, Int) {
       if (old state).displaced.row(place) is not none { state.displaced.row(place) is not none }
     }
 
     invariant every it in others[..done] {
-      if it.2 != position {
-        state.displaced.row((it.1, it.2)) is not none
-          and state.displaced.row((branch, position)) is not none
+      if it.3 != position {
+        state.displaced.row((it.1, it.2, it.3)) is not none
+          and state.displaced.row(line.place(position)) is not none
       }
     }
 
-    if other.2 == position { continue }
-    state.displaced.put((other.1, other.2), ())
-    state.displaced.put((branch, position), ())
+    if other.3 == position { continue }
+    state.displaced.put((other.1, other.2, other.3), ())
+    state.displaced.put(line.place(position), ())
   }
 }
 
@@ -41,11 +42,11 @@ pub fn add_missing() {
   }
 }
 
-fn add_all(edit state: State, part: store.Range<(Text, Int)>) {
+fn add_all(edit state: State, part: store.Range<(Text, Int, Int)>) {
   claim integrity.keeps_places(old state, state)
 
-  for (branch, position) in state.commits.keys_in(part) {
-    commit = state.commits.get((branch, position)) else panic("a key has its row")
-    add(edit state, commit, branch, position)
+  for (branch, revision, position) in state.commits.keys_in(part) {
+    commit = state.commits.get((branch, revision, position)) else panic("a key has its row")
+    add(edit state, commit, Line { branch, revision }, position)
   }
 }

@@ -3,7 +3,7 @@ part of state
 
 // The branch's commit at this position, if any branch's run has passed or failed the test on it.
 pub spec fn State.tested_commit(self, track: Track, position: Position) -> Text? {
-  commit = try @commits.row((track.branch, position))
+  commit = try @commits.row(track.line.place(position))
   tally = @tally_at(commit, track.environment, track.test)
   if tally.passes > 0 or tally.failures > 0 { some(commit) } else { none }
 }
@@ -44,7 +44,7 @@ pub spec fn State.leads_to_all(self, track: Track) -> Bool {
 }
 
 pub spec fn State.leads_to(self, track: Track, position: Position) -> Bool {
-  @displaced.row((track.branch, position)) is not none or any branch: Text {
+  @displaced.row(track.line.place(position)) is not none or any branch: Text {
     @tested.row((track.environment, track.test, position, branch)) is not none
   }
 }
@@ -86,28 +86,28 @@ fn State.read_timeline(self, track: Track, at: Position, stops_early: Bool) -> L
     invariant from_last_pass == 0 or has_pass_at(found, found.size - from_last_pass)
 
     // The prover has to be shown that `through` keeps just the positions up to `newest`.
-    through: CommitPrefix = (track.branch, newest)
-    prove every position: Position { is_in_order(through, track.branch, newest, position) } by {
-      keys_are_in_order(track.branch, newest, position)
+    through: CommitPrefix = track.line.place(newest)
+    prove every position: Position { is_in_order(through, track.line, newest, position) } by {
+      keys_are_in_order(track.line, newest, position)
     }
 
     // This reads on until the branch ends, or too many commits in a row are untested.
     spec var unread: Int = newest
     next = none
     var untested = 0
-    for row in @commits.all().under(track.branch).through(through).reversed() {
+    for row in @commits.all().under(track.line.key()).through(through).reversed() {
       invariant next is none and timeline.is_newest_first(found) and is_older(unread, found)
       invariant if is_led { @has_read(track, at, unread, found) }
       invariant from_last_pass == 0 or has_pass_at(found, found.size - from_last_pass)
       invariant every position: Position {
-        (_rest.rows_left().get((track.branch, position)) is not none)
-          == (position <= unread and @commits.row((track.branch, position)) is not none)
+        (_rest.rows_left().get(track.line.place(position)) is not none)
+          == (position <= unread and @commits.row(track.line.place(position)) is not none)
       }
 
-      position: Position = row.key().1
+      position: Position = row.key().2
       commit = row.value()
       tally = @tally(track, commit)
-      prove position <= unread and @commits.row((track.branch, position)) == commit
+      prove position <= unread and @commits.row(track.line.place(position)) == commit
       prove @is_untested(track, position, unread)
       if tally.verdict() is :untested {
         spec unread = position - 1
@@ -155,7 +155,7 @@ fn State.lead_before(self, track: Track, end: Position) -> Position? {
   claim (result else -1) < end
   claim if @leads_to_all(track) { @is_untested(track, result else -1, end - 1) }
 
-  lead = max(@tested_before(track, end), @displaced_before(track.branch, end))
+  lead = max(@tested_before(track, end), @displaced_before(track.line, end))
   if lead < 0 { none } else { some(lead) }
 }
 
@@ -204,24 +204,24 @@ proof fn tested_keys_are_in_order(track: Track, end: Position, position: Positio
 }
 
 // Returns the branch's last displaced position before `end`, or -1 if there's none.
-fn State.displaced_before(self, branch: Text, end: Position) -> Int {
+fn State.displaced_before(self, line: Line, end: Position) -> Int {
   claim result < end
   claim every position: Position {
-    if result < position < end { @displaced.row((branch, position)) is none }
+    if result < position < end { @displaced.row(line.place(position)) is none }
   }
 
-  @displaced.all().under(branch).before((branch, end)).reversed().first()?.key().1 else -1
+  @displaced.all().under(line.key()).before(line.place(end)).reversed().first()?.key().2 else -1
 }
 
-type CommitPrefix = store.Prefix<(Text, Int)>
+type CommitPrefix = store.Prefix<(Text, Int, Int)>
 
-spec fn is_in_order(newest: CommitPrefix, branch: Text, at: Int, position: Position) -> Bool {
-  key = (branch, position)
+spec fn is_in_order(newest: CommitPrefix, line: Line, at: Int, position: Position) -> Bool {
+  key = line.place(position)
   newest.covers(key) == (position == at) and newest.follows(key) == (position < at)
 }
 
-proof fn keys_are_in_order(branch: Text, at: Position, position: Position) {
-  claim is_in_order((branch, at), branch, at, position)
+proof fn keys_are_in_order(line: Line, at: Position, position: Position) {
+  claim is_in_order(line.place(at), line, at, position)
 }
 
 // What `recent_timeline` leaves unread would change neither the label nor the span.

@@ -24,6 +24,7 @@ pub fn record(edit state: State, report: Report, now: Moment) -> Run {
     is_set_aside: report.is_machine_failure(),
     tests_run: report.tests.count(test => test.has_run()),
     tests_failed: report.tests.count(test => test.has_failed()),
+    revision: report.revision,
   }
 
   state.reports.insert(report.id, report)
@@ -96,7 +97,7 @@ fn charge_machine(edit state: State, run: Run, report: Report) {
 
 // Spans are worked out from positions, so a run can't contradict an earlier one about them.
 fn place_commit(edit state: State, report: Report) {
-  place = (report.branch, report.position)
+  place = report.line().place(report.position)
   if state.commits.get(place) is some(commit) {
     if commit == report.commit { return }
     fail error.conflict("The branch has another commit at this position.", code: "position_taken")
@@ -107,5 +108,5 @@ fn place_commit(edit state: State, report: Report) {
   }
 
   state.commits.insert(place, report.commit)
-  places.add(edit state, report.commit, report.branch, report.position)
+  places.add(edit state, report.commit, report.line(), report.position)
 }

@@ -14,6 +14,16 @@ pub type TestName = Text where 1 <= it.size <= 1_000
 pub type Position = Int where 0 <= it <= max_position
 pub const max_position = 1_000_000_000_000_000
 
+// A runner raises a branch's revision when it's amended or rebased.
+pub type Revision = Int where 0 <= it <= max_position
+
+// One revision of one branch. Each has its own commits.
+pub data Line { branch: Text, revision: Int }
+
+pub fn Line.key(self) -> (Text, Int) { (@branch, @revision) }
+
+pub fn Line.place(self, position: Int) -> (Text, Int, Int) { (@branch, @revision, position) }
+
 pub type Milliseconds = Int where 0 <= it <= 604_800_000  // a week
 
 pub type Outcome = passed | failed | skipped
@@ -30,7 +40,10 @@ pub data Report is Json {
   position: Position,
   environment: Environment,
   tests: TestResults,
+  revision: Revision = 0,
 }
+
+pub fn Report.line(self) -> Line { Line { branch: @branch, revision: @revision } }
 
 // A run is saved in one change, which other writers wait for. A larger suite is posted in shards.
 pub type TestResults = List<TestResult> where 1 <= it.size <= 10_000

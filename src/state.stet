@@ -7,7 +7,7 @@ import server/saved_state { Tx }
 import server/store { OnDisk, Table }
 import ./access { maintainer_role }
 import ./integrity
-import ./report { Branch, CommitId, Environment, Position, Report, max_position }
+import ./report { Branch, CommitId, Environment, Line, Position, Report, Revision, max_position }
 import ./tally { Tally }
 import ./timeline { flake_memory, Tested }
 import ./waste { Waste }
@@ -22,10 +22,13 @@ pub data Run is Json {
   is_set_aside: Bool,
   tests_run: Size,
   tests_failed: Size,
+  revision: Revision = 0,
 }
 
+pub fn Run.line(self) -> Line { Line { branch: @branch, revision: @revision } }
+
 pub fn Run.track(self, test: Str) -> Track {
-  Track { branch: @branch, environment: @environment, test }
+  Track { line: @line(), environment: @environment, test }
 }
 
 pub data RunIndexes {
@@ -40,11 +43,11 @@ RunIndexes is store.Indexes<Text, Run> {
   }
 }
 
-pub data CommitIndexes { on_branch: store.Index<(Text, Text)> }
+pub data CommitIndexes { on_line: store.Index<(Text, Int, Text)> }
 
-CommitIndexes is store.Indexes<(Text, Int), Text> {
-  fn add_keys(edit self, place: (Text, Int), commit: Text) {
-    @on_branch.add_unique((place.0, commit))
+CommitIndexes is store.Indexes<(Text, Int, Int), Text> {
+  fn add_keys(edit self, place: (Text, Int, Int), commit: Text) {
+    @on_line.add_unique((place.0, place.1, commit))
   }
 }
 
@@ -57,24 +60,25 @@ pub type State {
 
   pub runs: Table<Text, Run, OnDisk, RunIndexes> = Table(),
 
-  // The commit at each (branch, position) that a run has named.
-  pub commits: Table<(Text, Int), Text, OnDisk, CommitIndexes> = Table(),
+  // The commit at each (branch, revision, position) that a run has named.
+  pub commits: Table<(Text, Int, Int), Text, OnDisk, CommitIndexes> = Table(),
 
   // By (commit, environment, test). A commit is the same code on any branch, so they share these.
   pub tallies: Table<(Text, Text, Text), Tally, OnDisk> = Table(),
 
   // The commit at each (environment, test, position, branch) where a run passed or failed the test.
   // With `displaced`, it lets a read step over skips and untested commits, however many there are.
+  // A read uses only the keys, so a branch's revisions can share a row.
   pub tested: Table<(Text, Text, Int, Text), Text, OnDisk> = Table(),
 
-  // Each (commit, branch, position) in `commits`, so that a commit's branches can be found.
-  pub places: Table<(Text, Text, Int), (), OnDisk> = Table(),
+  // Each (commit, branch, revision, position) in `commits`, so that a commit's lines can be found.
+  pub places: Table<(Text, Text, Int, Int), (), OnDisk> = Table(),
 
-  // Each (branch, position) whose commit is at another position on some other branch.
-  pub displaced: Table<(Text, Int), (), OnDisk> = Table(),
+  // Each (branch, revision, position) whose commit is at another position on some other line.
+  pub displaced: Table<(Text, Int, Int), (), OnDisk> = Table(),
 
-  // Each (branch, environment, test) that a run has named, even if it only skipped it.
-  pub tracks: Table<(Text, Text, Text), (), OnDisk> = Table(),
+  // Each (branch, revision, environment, test) that a run has named, even if it only skipped it.
+  pub tracks: Table<(Text, Int, Text, Text), (), OnDisk> = Table(),
 
   // By (day, test), over all branches and environments. A test that wasted nothing has no row.
   pub waste: Table<(Int, Text), Waste, OnDisk> = Table(),
@@ -94,18 +98,43 @@ pub fn State.tally(self, track: Track, commit: Str) -> Tally {
   @tallies.get(track.tally_key(commit)) else Tally()
 }
 
-// One test on one branch, in one environment. Each has a history of its own.
-pub data Track { branch: Text, environment: Text, test: Text }
+// Returns the given revision of a branch, or else the highest that any of its runs has.
+pub fn State.line(self, branch: Text, given: Revision?) -> Line {
+  revision = given else @commits.all().under(branch).reversed().first()?.key().1 else 0
+  Line { branch, revision }
+}
 
-pub fn Track.key(self) -> (Text, Text, Text) { (@branch, @environment, @test) }
+// One test on one revision of a branch, in one environment. Each has a history of its own.
+pub data Track { line: Line, environment: Text, test: Text }
+
+pub fn Track.key(self) -> (Text, Int, Text, Text) {
+  (@line.branch, @line.revision, @environment, @test)
+}
 
 pub fn Track.tally_key(self, commit: Str) -> (Text, Text, Text) { (commit, @environment, @test) }
 
 pub fn Track.tested_key(self, position: Int) -> (Text, Text, Int, Text) {
-  (@environment, @test, position, @branch)
+  (@environment, @test, position, @line.branch)
 }
 
-pub State is store.Tables { tested as store.key_version(2, by: with_branch_last) }
+pub State is store.Tables {
+  commits as store.key_version(2, by: position_in_revision_0)
+  tested as store.key_version(2, by: with_branch_last)
+  places as store.key_version(2, by: place_in_revision_0)
+  displaced as store.key_version(2, by: position_in_revision_0)
+  tracks as store.key_version(2, by: track_in_revision_0)
+}
+
+// These keys used to have no revision after their branch.
+fn position_in_revision_0(key: (Text, Int)) -> (Text, Int, Int)? { (key.0, 0, key.1) }
+
+fn place_in_revision_0(key: (Text, Text, Int)) -> (Text, Text, Int, Int)? {
+  (key.0, key.1, 0, key.2)
+}
+
+fn track_in_revision_0(key: (Text, Text, Text)) -> (Text, Int, Text, Text)? {
+  (key.0, 0, key.1, key.2)
+}
 
 // A key of `tested` used to be (branch, environment, test, position).
 fn with_branch_last(key: (Text, Text, Text, Int)) -> (Text, Text, Int, Text)? {

@@ -24,7 +24,7 @@ fn is_allowed(make_edit: fn(edit State), role: Int = 1) -> Bool {
   var before = State {}
   before.reports.insert("a", run_at("a", 1, "F"))
   before.runs.insert("a", sample_run(is_set_aside: false))
-  before.commits.insert(("main", 1), "c1")
+  before.commits.insert(("main", 0, 1), "c1")
   before.quarantine.insert("login", sample_quarantine())
   var after = copy before, tx = saved_state.fake_tx("ci", Moment.epoch(), role)
   make_edit(edit after)
@@ -45,9 +45,9 @@ test "a run keeps its set-aside mark, and its place in the list of runs" {
 }
 
 test "a position keeps its commit" {
-  expect is_allowed(state => state.commits.insert(("main", 2), "c2"))
-  expect not is_allowed(state => state.commits.put(("main", 1), "c2"))
-  expect not is_allowed(state => state.commits.remove(("main", 1)))
+  expect is_allowed(state => state.commits.insert(("main", 0, 2), "c2"))
+  expect not is_allowed(state => state.commits.put(("main", 0, 1), "c2"))
+  expect not is_allowed(state => state.commits.remove(("main", 0, 1)))
 }
 
 test "only a maintainer changes the quarantine" {

@@ -1,0 +1,59 @@
+// A branch that's amended or rebased.
+import json
+import server/scenarios
+import ./helpers { developer, labels, post, post_all, run_of, runner, token_settings, told }
+import ./main
+import ./report { Report }
+
+with scenarios
+
+fn with_server(scene: fn()) { scenarios.run(main.main, settings: token_settings, scene) }
+
+test "a revision's commits are compared only with its own, and the older runs stay as they were" {
+  with_server(() => {
+    first = run_of("pr", 41, "F")
+    post_all([run_of("pr", 40, "P"), first])
+    shown = developer().get("/runs/pr-0-41").body
+
+    amended = run_of("pr", 41, "F", revision: 1)
+    post_all([amended, Report { ..run_of("pr", 42, "S", revision: 1), commit: first.commit }])
+    expect post(Report { ..amended, id: "x", commit: "x" }).text_at("error") == "position_taken"
+    expect post(Report { ..amended, id: "x", position: 43 }).text_at("error") == "commit_moved"
+    expect post(Report { ..first, revision: 2 }).text_at("error") == "id_taken"
+
+    expect developer().get("/runs/pr-0-41").body == shown and post(first).status() == 200
+    expect told("pr-0-41") == "this_commit, 41 to 41"
+    expect told("pr-1-41") == "commit_in_span, 0 to 41"
+    expect developer().get("/runs?branch=pr").int_at("runs.size") == 4
+  })
+}
+
+test "a read uses the revision that it names, or else the highest in any environment" {
+  with_server(() => {
+    post_all([run_of("pr", 1, "F", revision: 10), run_of("pr", 2, "P P", revision: 2)])
+    post_all([run_of("pr2", 1, "P", revision: 11)])
+    expect labels("pr") == "broken" and labels("pr", "&revision=2") == "healthy healthy"
+
+    route = each("tests", "history", "breakages")
+    path = "/{route}?environment=linux&test=a&branch="
+    unknown = developer().get("{path}other").body
+    highest = developer().get("{path}pr").body
+    expect highest != unknown and developer().get("{path}pr&revision=0").body == unknown
+    expect developer().get("{path}pr&revision=-1").status() == 400
+
+    post_all([Report { ..run_of("pr", 1, "P", revision: 11), environment: "mac" }])
+    expect labels("pr") == "" and developer().get("{path}pr&revision=10").body == highest
+  })
+}
+
+test "a revision has a position's limits" {
+  with_server(() => {
+    body = json.encode(run_of("pr", 1, "P", revision: 7))
+    for bad in ["-1", "1.5", `"1"`, "null", "1000000000000001"] {
+      expect runner().post("/runs", body.replace(":7", ":{bad}")).status() == 400
+    }
+
+    expect runner().post("/runs", body.replace(":7", ":1000000000000000")).int_at("revision")
+      == 1_000_000_000_000_000
+  })
+}
