@@ -1,7 +1,7 @@
 // Clients and sample data for the tests.
 import json
 import server/scenarios { Reply, TestClient, as_user }
-import ./report { Attempt, Report, TestResult }
+import ./report { Attempt, Base, Report, TestResult }
 
 pub const token_settings: List<Text> = [
   "DEVELOPER_TOKENS=dev:dev-token-0123456789",
@@ -96,6 +96,11 @@ pub fn run_of(branch: Str, position: Int, words: Str, revision: Int = 0) -> Repo
   letters = words.words().list()
   tests = List.filled_by(letters.size, i => result_of(["a", "b", "c"][i], letters[i]))
   Report { id, branch, commit: id, position, environment: "linux", tests, revision }
+}
+
+// The same run, with this base.
+pub fn on(take report: Report, branch: Str, position: Int, revision: Int = 0) -> Report {
+  Report { ..report, base: Base { branch, position, revision } }
 }
 
 pub fn post_all(reports: [Report]) {

@@ -42,6 +42,7 @@ spec fn has_same_history(before: State, after: State) -> Bool {
   identical(after.reports, before.reports)
     and identical(after.runs, before.runs)
     and identical(after.commits, before.commits)
+    and identical(after.bases, before.bases)
     and identical(after.tallies, before.tallies)
     and identical(after.tested, before.tested)
     and identical(after.tracks, before.tracks)
@@ -53,6 +54,7 @@ pub spec fn adds_run(before: State, after: State, report: Report, run: Run) -> B
   describes(run, report)
     and has_distinct_names(report.tests)
     and saves(before, after, report, run)
+    and saves_base(before, after, report)
     and adds_to_tallies(before, after, run, report.tests)
     and adds_to_tested(before, after, run, report.tests)
     and adds_to_tracks(before, after, run, report.tests)
@@ -63,6 +65,7 @@ pub spec fn adds_run(before: State, after: State, report: Report, run: Run) -> B
 pub spec fn describes(run: Run, report: Report) -> Bool {
   run.branch == report.branch
     and run.revision == report.revision
+    and run.base == report.base
     and run.commit == report.commit
     and run.position == report.position
     and run.environment == report.environment
@@ -86,6 +89,15 @@ spec fn saves(before: State, after: State, report: Report, run: Run) -> Bool {
     and (before.commits.row(place) is not none
       or after.places.row((report.commit, report.branch, report.revision, report.position))
         is not none)
+}
+
+// A run can only give a base to its own revision, which has no other, and no commit before it.
+pub spec fn saves_base(before: State, after: State, report: Report) -> Bool {
+  key = report.line().key()
+  after.bases.differs_only_at(before.bases, key)
+    and after.bases.row(key) == (report.base else before.bases.row(key))
+    and (before.bases.row(key) is none or before.bases.row(key) == after.bases.row(key))
+    and if after.bases.row(key) is some(base) { after.starts_from(report.line(), base.position) }
 }
 
 // Each test's attempts are counted under the run's commit and environment, and nowhere else.

@@ -15,6 +15,7 @@ pub fn record(edit state: State, report: Report, now: Moment) -> Run {
   }
 
   place_commit(edit state, report)
+  place_on_base(edit state, report)
   run = Run {
     branch: report.branch,
     commit: report.commit,
@@ -25,6 +26,7 @@ pub fn record(edit state: State, report: Report, now: Moment) -> Run {
     tests_run: report.tests.count(test => test.has_run()),
     tests_failed: report.tests.count(test => test.has_failed()),
     revision: report.revision,
+    base: report.base,
   }
 
   state.reports.insert(report.id, report)
@@ -109,4 +111,27 @@ fn place_commit(edit state: State, report: Report) {
 
   state.commits.insert(place, report.commit)
   places.add(edit state, report.commit, report.line(), report.position)
+}
+
+// The run's commit has been placed, so it's checked against the base along with the earlier ones.
+fn place_on_base(edit state: State, report: Report) {
+  claim if succeeds { integrity.saves_base(old state, state, report) }
+
+  line = report.line()
+  known = state.bases.get(line.key())
+  base = report.base else known else return
+  if known is some(other) and other != base {
+    fail error.conflict("The revision has another base.", code: "base_conflict")
+  }
+
+  if state.first_position(line) is some(first) and first < base.position {
+    fail error.conflict("The revision would have a commit before its base.", code: "base_conflict")
+  }
+
+  if known is not none { return }
+  if state.descends_from(base.line(), line) {
+    fail error.conflict("The revision's bases would lead back to itself.", code: "base_conflict")
+  }
+
+  state.bases.insert(line.key(), base)
 }

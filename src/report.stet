@@ -24,6 +24,11 @@ pub fn Line.key(self) -> (Text, Int) { (@branch, @revision) }
 
 pub fn Line.place(self, position: Int) -> (Text, Int, Int) { (@branch, @revision, position) }
 
+// Where a revision starts from.
+pub data Base is Json { branch: Branch, position: Position, revision: Revision = 0 }
+
+pub fn Base.line(self) -> Line { Line { branch: @branch, revision: @revision } }
+
 pub type Milliseconds = Int where 0 <= it <= 604_800_000  // a week
 
 pub type Outcome = passed | failed | skipped
@@ -41,6 +46,7 @@ pub data Report is Json {
   environment: Environment,
   tests: TestResults,
   revision: Revision = 0,
+  base: Base? = none,
 }
 
 pub fn Report.line(self) -> Line { Line { branch: @branch, revision: @revision } }

@@ -55,6 +55,10 @@ fn add(edit state: State, report: Report, now: Moment) -> Response {
     fail error.bad_request("List each test once, with all of its attempts.", code: "repeated_test")
   }
 
+  if report.base is some(base) and base.position > report.position {
+    fail error.bad_request("A base's position can't be after the run's own.")
+  }
+
   // A runner that got no reply posts the same run again.
   if state.runs.get(report.id) is some(run) {
     if state.reports.get(report.id) != report {

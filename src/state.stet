@@ -1,13 +1,15 @@
 // The stored data, and the rules that it follows. Each change is synced to disk before its response
 // is sent. A history keeps growing, so its tables are on disk and needn't fit in memory.
-part reading
+part lineage, reading
 
 import json { Json }
 import server/saved_state { Tx }
 import server/store { OnDisk, Table }
 import ./access { maintainer_role }
 import ./integrity
-import ./report { Branch, CommitId, Environment, Line, Position, Report, Revision, max_position }
+import ./report {
+  Base, Branch, CommitId, Environment, Line, Position, Report, Revision, max_position,
+}
 import ./tally { Tally }
 import ./timeline { flake_memory, Tested }
 import ./waste { Waste }
@@ -23,6 +25,7 @@ pub data Run is Json {
   tests_run: Size,
   tests_failed: Size,
   revision: Revision = 0,
+  base: Base? = none,  // as this run gave it, though its revision may have one from another run
 }
 
 pub fn Run.line(self) -> Line { Line { branch: @branch, revision: @revision } }
@@ -62,6 +65,9 @@ pub type State {
 
   // The commit at each (branch, revision, position) that a run has named.
   pub commits: Table<(Text, Int, Int), Text, OnDisk, CommitIndexes> = Table(),
+
+  // The base of each (branch, revision) that a run has given one.
+  pub bases: Table<(Text, Int), Base, OnDisk> = Table(),
 
   // By (commit, environment, test). A commit is the same code on any branch, so they share these.
   pub tallies: Table<(Text, Text, Text), Tally, OnDisk> = Table(),
@@ -151,6 +157,7 @@ pub State is saved_state.Stored {
       reports,
       runs,
       commits,
+      bases,
       tallies: _,
       tested: _,
       places: _,
@@ -169,6 +176,10 @@ pub State is saved_state.Stored {
     commits_are_fixed = commits.all_old_rows(before.commits, _ => false)
     kept_commits = tx.keeps_rule("a position keeps its commit", commits_are_fixed)
     proved require kept_commits
+
+    bases_are_fixed = bases.all_old_rows(before.bases, _ => false)
+    kept_bases = tx.keeps_rule("a revision keeps its base", bases_are_fixed)
+    proved require kept_bases
 
     by_maintainer =
       quarantine.all_changes(before.quarantine, (_, _, _) => tx.role >= maintainer_role)

@@ -25,6 +25,7 @@ fn is_allowed(make_edit: fn(edit State), role: Int = 1) -> Bool {
   before.reports.insert("a", run_at("a", 1, "F"))
   before.runs.insert("a", sample_run(is_set_aside: false))
   before.commits.insert(("main", 0, 1), "c1")
+  before.bases.insert(("pr", 0), Base { branch: "main", position: 1 })
   before.quarantine.insert("login", sample_quarantine())
   var after = copy before, tx = saved_state.fake_tx("ci", Moment.epoch(), role)
   make_edit(edit after)
@@ -48,6 +49,13 @@ test "a position keeps its commit" {
   expect is_allowed(state => state.commits.insert(("main", 0, 2), "c2"))
   expect not is_allowed(state => state.commits.put(("main", 0, 1), "c2"))
   expect not is_allowed(state => state.commits.remove(("main", 0, 1)))
+}
+
+test "a revision keeps its base" {
+  other = Base { branch: "main", position: 0 }
+  expect is_allowed(state => state.bases.insert(("pr", 1), other))
+  expect not is_allowed(state => state.bases.put(("pr", 0), other))
+  expect not is_allowed(state => state.bases.remove(("pr", 0)))
 }
 
 test "only a maintainer changes the quarantine" {
