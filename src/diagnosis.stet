@@ -9,7 +9,7 @@ import ./blame { Cause }
 import ./evidence
 import ./paging { default_page_size, PageSize }
 import ./report { Attempt, Report, TestResult }
-import ./state { database, recent_is_enough, Run, State, Track }
+import ./state { database, recent_is_enough, Run, State, Stretch, Track }
 import ./timeline { Span, Tested }
 
 pub fn add_routes(edit router: http.Router<Text>) { router.read("GET /runs/:id", show) }
@@ -67,6 +67,7 @@ fn diagnose(state: State, id: Text, query: FailuresQuery) -> Diagnosis {
   failed = report.tests.filter(test => test.has_failed())
   cursor = query.cursor else 0
   rest = failed[min(cursor, failed.size)..]
+  lineage = state.lineage(run.line())
   proof {
     if evidence.is_valid(state) { evidence.run_is_counted(state, id, run, report) }
   }
@@ -75,7 +76,7 @@ fn diagnose(state: State, id: Text, query: FailuresQuery) -> Diagnosis {
     id,
     run: format.Flat(run),
     conclusion: conclude(state, run, report.tests),
-    failures: rest.first_items(query.limit).map(test => explain(state, run, test)),
+    failures: rest.first_items(query.limit).map(test => explain(state, run, lineage, test)),
     next: if rest.size > query.limit { some("{cursor + query.limit}") } else { none },
   }
 }
@@ -118,13 +119,14 @@ fn conclude(state: State, run: Run, tests: [TestResult]) -> Conclusion {
   :clear
 }
 
-fn explain(state: State, run: Run, test: TestResult) -> Failure {
+fn explain(state: State, run: Run, lineage: [Stretch], test: TestResult) -> Failure {
   spec track = Track { line: run.line(), environment: run.environment, test: test.name }
   spec has_passed = evidence.was_seen(state, run.commit, run.environment, test.name, :passed)
   spec has_failed = evidence.was_seen(state, run.commit, run.environment, test.name, :failed)
   spec is_real = not run.is_set_aside or (has_failed and not has_passed)
   spec is_known = evidence.is_valid(state) and is_real
   spec parent_passed = run.position > 0 and evidence.has_passed_at(state, track, run.position - 1)
+  proved require state.is_lineage(run.line(), lineage)
   proved require if evidence.is_valid(state) { evidence.is_placed(state, run, test.name) }
 
   // A machine is never blamed for a test that has only failed on this commit in runs that count.
@@ -170,7 +172,7 @@ fn explain(state: State, run: Run, test: TestResult) -> Failure {
     return failure
   }
 
-  recent = state.recent_timeline(run.track(test.name), run.position)
+  recent = state.recent_timeline(run.track(test.name), lineage, run.position)
   proof {
     if is_known {
       evidence.reads_miss_nothing(state, track)

@@ -28,10 +28,10 @@ pub spec fn was_seen(
   }
 }
 
-// Whether the branch has a commit at this position, on which any branch's run has shown the test
+// Whether the line has a commit at this position, on which any branch's run has shown the test
 // with this outcome.
 spec fn was_seen_at(state: State, track: Track, position: Position, outcome: Outcome) -> Bool {
-  state.commits.row(track.line.place(position)) is some(commit)
+  state.commit_at(track.line, position) is some(commit)
     and was_seen(state, commit, track.environment, track.test, outcome)
 }
 
@@ -69,10 +69,10 @@ pub spec fn is_true_span(state: State, track: Track, at: Position, span: Span) -
       or (Position.of(span.from_position - 1) is some(pass) and has_passed_at(state, track, pass)))
 }
 
-// Whether the run's commit is on its branch, and has a failure of this test unless the run was set
+// Whether the run's commit is on its line, and has a failure of this test unless the run was set
 // aside.
 pub spec fn is_placed(state: State, run: Run, test: Text) -> Bool {
-  state.commits.row((run.branch, run.revision, run.position)) == run.commit
+  state.commit_at(run.line(), run.position) == run.commit
     and (run.is_set_aside or state.tally_at(run.commit, run.environment, test).failures > 0)
 }
 
@@ -198,7 +198,7 @@ pub proof fn reads_miss_nothing(state: State, track: Track) {
 pub spec fn is_faithful(state: State, track: Track, found: [Tested]) -> Bool {
   (every tested in found {
     was_tested(state, track, tested.position)
-      and state.commits.row(track.line.place(tested.position)) == tested.commit
+      and state.commit_at(track.line, tested.position) == tested.commit
       and (tested.tally.passes > 0)
         == was_seen(state, tested.commit, track.environment, track.test, :passed)
       and (tested.tally.failures > 0)

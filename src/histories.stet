@@ -1,12 +1,13 @@
 // The routes that show what has become of each test.
+import crc
 import json { Json }
 import server/http { Request }
 import server/verbs { Verbs }
 import ./access { Developer }
 import ./evidence
 import ./paging { default_page_size, PageSize }
-import ./report { Branch, Environment, Position, Revision, TestName, max_position }
-import ./state { database, recent_is_enough, State, Track }
+import ./report { Branch, Environment, Line, Position, Revision, TestName, max_position }
+import ./state { database, recent_is_enough, State, Stretch, Track }
 import ./tally { Verdict }
 import ./timeline { Breakage, Label, Span, Tested }
 
@@ -27,8 +28,9 @@ data Status {
 
 Status is Json { writes_null = true }
 
-fn status(state: State, track: Track, at: Position) -> Status {
+fn status(state: State, track: Track, lineage: [Stretch], at: Position) -> Status {
   spec is_valid = evidence.is_valid(state)
+  proved require state.is_lineage(track.line, lineage)
 
   // These depend on the test's whole timeline and nothing else, so a quarantine can't change them.
   claim every whole: List<Tested> {
@@ -71,7 +73,7 @@ fn status(state: State, track: Track, at: Position) -> Status {
     if is_valid { evidence.reads_miss_nothing(state, track) }
   }
 
-  recent = state.recent_timeline(track, at)
+  recent = state.recent_timeline(track, lineage, at)
   found = Status {
     test: track.test,
     label: timeline.label(recent),
@@ -118,9 +120,10 @@ TestList is Json { writes_null = true }
 fn list_tests(_: Developer, request: Request, query: TestsQuery) -> TestList {
   database.read(request, state => {
     line = state.line(query.branch, query.revision)
+    lineage = state.lineage(line)
     tracks = state.tracks.all().under((line.branch, line.revision, query.environment))
     page = tracks.page(query.cursor, query.limit, ((_, _, environment, test), _) => {
-      found = status(state, Track { line, environment, test }, query.at)
+      found = status(state, Track { line, environment, test }, lineage, query.at)
       if query.label is none or query.label == found.label { some(found) } else { none }
     })
 
@@ -151,18 +154,41 @@ data Entry {
 data History { status: Status, commits: List<Entry>, next: Text? }
 History is Json { writes_null = true }
 
-// Lists every commit that's known on the branch, so that the untested ones show too.
+// Lists every commit that the revision has or inherits, so that the untested ones show too.
 fn history(_: Developer, request: Request, query: HistoryQuery) -> History {
   database.read(request, state => {
     line = state.line(query.branch, query.revision)
     track = Track { line, environment: query.environment, test: query.test }
-    commits = state.commits.all().under(line.key()).through(line.place(query.at)).reversed()
-    page = commits.page(query.cursor, query.limit, ((_, _, position), commit) => {
-      some(entry(state, track, position, commit))
-    })
+    lineage = state.lineage(line)
+    prefix = cursor_prefix(line)
+    newest = min(query.at, cursor_position(query.cursor, prefix) else max_position)
 
-    History { status: status(state, track, query.at), commits: page.items, next: page.next }
+    // One more than a page is read, since the next page begins there.
+    var commits = List<Entry>()
+    for stretch in lineage {
+      if commits.size > query.limit { break }
+      if stretch.oldest > newest { continue }
+      last = stretch.line.place(min(newest, stretch.newest))
+      rows = state.commits.all().under(stretch.line.key()).through(last).reversed()
+      for row in rows.limit(query.limit + 1 - commits.size) {
+        commits.push(entry(state, track, row.key().2, row.value()))
+      }
+    }
+
+    next = commits.get(query.limit).map(first => "{prefix}{first.position}")
+    commits.truncate(query.limit)
+    History { status: status(state, track, lineage, query.at), commits, next }
   })
+}
+
+// A cursor is this prefix and a position. As with the store's own cursors, one from another branch
+// or revision gives the first page, so a client skips nothing if the branch is rewritten as it
+// reads.
+fn cursor_prefix(line: Line) -> Text { "{crc.crc32(0, line.branch)}-{line.revision}-" }
+
+fn cursor_position(cursor: Str, prefix: Str) -> Position? {
+  digits = try cursor.strip_prefix(prefix)
+  Position.of(try digits.to_int())
 }
 
 fn entry(state: State, track: Track, position: Int, commit: Str) -> Entry {
@@ -194,7 +220,7 @@ fn list_breakages(_: Developer, request: Request, query: BreakagesQuery) -> Brea
   database.read(request, state => {
     line = state.line(query.branch, query.revision)
     track = Track { line, environment: query.environment, test: query.test }
-    found = timeline.breakages(state.whole_timeline(track))
+    found = timeline.breakages(state.whole_timeline(track, state.lineage(line)))
       .filter(breakage => breakage.span.to_position <= (query.cursor else max_position))
 
     BreakageList {

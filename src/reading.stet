@@ -1,9 +1,9 @@
 // Reading a test's timeline back from the tables.
 part of state
 
-// The branch's commit at this position, if any branch's run has passed or failed the test on it.
+// The line's commit at this position, if any branch's run has passed or failed the test on it.
 pub spec fn State.tested_commit(self, track: Track, position: Position) -> Text? {
-  commit = try @commits.row(track.line.place(position))
+  commit = try @commit_at(track.line, position)
   tally = @tally_at(commit, track.environment, track.test)
   if tally.passes > 0 or tally.failures > 0 { some(commit) } else { none }
 }
@@ -38,82 +38,101 @@ spec fn is_older(position: Int, found: [Tested]) -> Bool {
 // Whether a read will find each tested commit, though it steps over the positions that neither
 // `tested` nor `displaced` leads it to.
 pub spec fn State.leads_to_all(self, track: Track) -> Bool {
-  every position: Position {
-    if @tested_commit(track, position) is not none { @leads_to(track, position) }
+  every place: (Text, Int, Int) {
+    if @commits.row(place) is some(commit) {
+      tally = @tally_at(commit, track.environment, track.test)
+      if tally.passes > 0 or tally.failures > 0 { @leads_to(track, place) }
+    }
   }
 }
 
-pub spec fn State.leads_to(self, track: Track, position: Position) -> Bool {
-  @displaced.row(track.line.place(position)) is not none or any branch: Text {
+pub spec fn State.leads_to(self, track: Track, place: (Text, Int, Int)) -> Bool {
+  position = place.2
+  @displaced.row(place) is not none or any branch: Text {
     @tested.row((track.environment, track.test, position, branch)) is not none
   }
 }
 
 // Returns a timeline from position `at` back to where it can no longer matter: as far as the last
 // pass, and past the flakes that were remembered there.
-pub fn State.recent_timeline(self, track: Track, at: Position) -> List<Tested> {
+pub fn State.recent_timeline(self, track: Track, lineage: [Stretch], at: Position) -> List<Tested> {
+  proved require @is_lineage(track.line, lineage)
   claim timeline.is_newest_first(result)
   claim if @leads_to_all(track) {
     @begins_with(track, at, result)
       and (@ends_with(track, at, result) or timeline.is_long_enough(result))
   }
 
-  @read_timeline(track, at, stops_early: true)
+  @read_timeline(track, lineage, at, stops_early: true)
 }
 
-pub fn State.whole_timeline(self, track: Track) -> List<Tested> {
+pub fn State.whole_timeline(self, track: Track, lineage: [Stretch]) -> List<Tested> {
+  proved require @is_lineage(track.line, lineage)
   claim if @leads_to_all(track) {
     @begins_with(track, max_position, result) and @ends_with(track, max_position, result)
   }
 
-  @read_timeline(track, max_position, stops_early: false)
+  @read_timeline(track, lineage, max_position, stops_early: false)
 }
 
 // Stepping over untested commits costs about as much as looking at this many of them.
 const untested_before_step = 8
 
-fn State.read_timeline(self, track: Track, at: Position, stops_early: Bool) -> List<Tested> {
+fn State.read_timeline(
+  self,
+  track: Track,
+  lineage: [Stretch],
+  at: Position,
+  stops_early: Bool,
+) -> List<Tested> {
   spec is_led = @leads_to_all(track)
+  proved require @is_lineage(track.line, lineage)
   claim timeline.is_newest_first(result)
   claim if is_led { @begins_with(track, at, result) }
   claim if is_led {
     @ends_with(track, at, result) or (stops_early and timeline.is_long_enough(result))
   }
 
-  var found = List<Tested>(), from_last_pass = 0, next: Position? = at
-  while next is some(newest) {
+  var found = List<Tested>(), from_last_pass = 0, untested = 0, next: Position? = at
+  while next is some(end) {
     invariant if is_led { @has_read(track, at, next else -1, found) }
     invariant from_last_pass == 0 or has_pass_at(found, found.size - from_last_pass)
 
+    stretch = lineage.get(stretch_at(lineage, end)) else break
+    line = stretch.line
+    newest: Position = min(end, stretch.newest)
+    prove @is_stretch_of(track.line, stretch) and @is_untested(track, newest, end)
+
     // The prover has to be shown that `through` keeps just the positions up to `newest`.
-    through: CommitPrefix = track.line.place(newest)
-    prove every position: Position { is_in_order(through, track.line, newest, position) } by {
-      keys_are_in_order(track.line, newest, position)
+    through: CommitPrefix = line.place(newest)
+    prove every position: Position { is_in_order(through, line, newest, position) } by {
+      keys_are_in_order(line, newest, position)
     }
 
-    // This reads on until the branch ends, or too many commits in a row are untested.
+    // This reads on until the stretch ends, or too many commits in a row are untested.
     spec var unread: Int = newest
-    next = none
-    var untested = 0
-    for row in @commits.all().under(track.line.key()).through(through).reversed() {
-      invariant next is none and timeline.is_newest_first(found) and is_older(unread, found)
+    next = Position.of(stretch.oldest - 1)
+    for row in @commits.all().under(line.key()).through(through).reversed() {
+      invariant next == Position.of(stretch.oldest - 1) and stretch.oldest - 1 <= unread <= newest
+      invariant timeline.is_newest_first(found) and is_older(unread, found)
       invariant if is_led { @has_read(track, at, unread, found) }
       invariant from_last_pass == 0 or has_pass_at(found, found.size - from_last_pass)
       invariant every position: Position {
-        (_rest.rows_left().get(track.line.place(position)) is not none)
-          == (position <= unread and @commits.row(track.line.place(position)) is not none)
+        (_rest.rows_left().get(line.place(position)) is not none)
+          == (position <= unread and @commits.row(line.place(position)) is not none)
       }
 
       position: Position = row.key().2
       commit = row.value()
       tally = @tally(track, commit)
-      prove position <= unread and @commits.row(track.line.place(position)) == commit
+      prove position <= unread and @commits.row(line.place(position)) == commit
       prove @is_untested(track, position, unread)
       if tally.verdict() is :untested {
         spec unread = position - 1
         untested += 1
         if untested < untested_before_step { continue }
-        next = @lead_before(track, position)
+        untested = 0
+        next = @lead_before(track, lineage, position)
         break
       }
 
@@ -150,13 +169,35 @@ spec fn State.is_untested(self, track: Track, after: Int, through: Int) -> Bool 
   }
 }
 
-// Returns the newest position before `end` where the branch may have a tested commit.
-fn State.lead_before(self, track: Track, end: Position) -> Position? {
+// Returns the newest position before `end` where the line may have a tested commit.
+fn State.lead_before(self, track: Track, lineage: [Stretch], end: Position) -> Position? {
+  proved require @is_lineage(track.line, lineage)
   claim (result else -1) < end
   claim if @leads_to_all(track) { @is_untested(track, result else -1, end - 1) }
 
-  lead = max(@tested_before(track, end), @displaced_before(track.line, end))
+  var lead = @tested_before(track, end)
+  spec tested = lead
+  for index in stretch_at(lineage, end)..lineage.size {
+    invariant tested <= lead < end
+    invariant every i in 0..index { @has_no_displaced(lineage[i], lead, end) }
+
+    stretch = lineage[index]
+    if stretch.newest <= lead { break }
+    if stretch.has_displaced {
+      lead = max(lead, @displaced_before(stretch.line, min(end, stretch.newest + 1)))
+    }
+  }
+
+  prove every stretch in lineage { @has_no_displaced(stretch, lead, end) }
   if lead < 0 { none } else { some(lead) }
+}
+
+spec fn State.has_no_displaced(self, stretch: Stretch, after: Int, end: Int) -> Bool {
+  every position: Position {
+    if after < position < end and stretch.oldest <= position <= stretch.newest {
+      @displaced.row(stretch.line.place(position)) is none
+    }
+  }
 }
 
 // Returns the last position before `end` where any branch tested the test, or -1 if there's none.
@@ -203,7 +244,7 @@ proof fn tested_keys_are_in_order(track: Track, end: Position, position: Positio
   claim is_before((track.environment, track.test, end), track, end, position, branch)
 }
 
-// Returns the branch's last displaced position before `end`, or -1 if there's none.
+// Returns the line's last displaced position before `end`, or -1 if there's none.
 fn State.displaced_before(self, line: Line, end: Position) -> Int {
   claim result < end
   claim every position: Position {

@@ -46,6 +46,19 @@ test "a read uses the revision that it names, or else the highest in any environ
   })
 }
 
+test "a cursor from another branch or revision gives the first page" {
+  with_server(() => {
+    post_all([run_of("pr", 1, "P P"), run_of("pr", 2, "P P")])
+    route = each("tests", "history")
+    path = "/{route}?environment=linux&test=a&limit=1&branch="
+    cursor = developer().get("{path}pr").text_at("next")
+    (branch, revision) = each(("pr", 1), ("other", 0))
+    post_all([run_of(branch, 1, "P P", revision), run_of(branch, 2, "P P", revision)])
+    expect developer().get("{path}{branch}&cursor={cursor}").body
+      == developer().get(path + branch).body
+  })
+}
+
 test "a revision has a position's limits" {
   with_server(() => {
     body = json.encode(run_of("pr", 1, "P", revision: 7))
