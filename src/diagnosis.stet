@@ -8,7 +8,7 @@ import ./access { Developer }
 import ./blame { Cause }
 import ./evidence
 import ./paging { default_page_size, PageSize }
-import ./report { Attempt, Report, TestResult }
+import ./report { Attempt, Position, Report, TestResult }
 import ./state { database, recent_is_enough, Run, State, Stretch, Track }
 import ./timeline { Span, Tested }
 
@@ -68,6 +68,7 @@ fn diagnose(state: State, id: Text, query: FailuresQuery) -> Diagnosis {
   cursor = query.cursor else 0
   rest = failed[min(cursor, failed.size)..]
   lineage = state.lineage(run.line())
+  fork = state.fork(run.line())
   proof {
     if evidence.is_valid(state) { evidence.run_is_counted(state, id, run, report) }
   }
@@ -76,7 +77,7 @@ fn diagnose(state: State, id: Text, query: FailuresQuery) -> Diagnosis {
     id,
     run: format.Flat(run),
     conclusion: conclude(state, run, report.tests),
-    failures: rest.first_items(query.limit).map(test => explain(state, run, lineage, test)),
+    failures: rest.first_items(query.limit).map(test => explain(state, run, lineage, fork, test)),
     next: if rest.size > query.limit { some("{cursor + query.limit}") } else { none },
   }
 }
@@ -119,14 +120,20 @@ fn conclude(state: State, run: Run, tests: [TestResult]) -> Conclusion {
   :clear
 }
 
-fn explain(state: State, run: Run, lineage: [Stretch], test: TestResult) -> Failure {
+fn explain(
+  state: State,
+  run: Run,
+  lineage: [Stretch],
+  fork: Position?,
+  test: TestResult,
+) -> Failure {
   spec track = Track { line: run.line(), environment: run.environment, test: test.name }
   spec has_passed = evidence.was_seen(state, run.commit, run.environment, test.name, :passed)
   spec has_failed = evidence.was_seen(state, run.commit, run.environment, test.name, :failed)
   spec is_real = not run.is_set_aside or (has_failed and not has_passed)
   spec is_known = evidence.is_valid(state) and is_real
   spec parent_passed = run.position > 0 and evidence.has_passed_at(state, track, run.position - 1)
-  proved require state.is_lineage(run.line(), lineage)
+  proved require state.is_lineage(run.line(), lineage) and fork == state.fork_of(run.line())
   proved require if evidence.is_valid(state) { evidence.is_placed(state, run, test.name) }
 
   // A machine is never blamed for a test that has only failed on this commit in runs that count.
@@ -145,7 +152,7 @@ fn explain(state: State, run: Run, lineage: [Stretch], test: TestResult) -> Fail
         and state.begins_with(track, run.position, whole)
         and state.ends_with(track, run.position, whole)
         and timeline.breakage(whole) returns span
-        and blame.cause(whole) returns cause {
+        and blame.cause(whole, fork) returns cause {
       result.breakage == span and result.cause == cause
     }
   }
@@ -154,8 +161,15 @@ fn explain(state: State, run: Run, lineage: [Stretch], test: TestResult) -> Fail
   claim if is_known and result.cause is :this_commit { parent_passed and not has_passed }
 
   // It's cleared only if the breakage's span ends before it.
-  claim if is_known and result.cause is :earlier_commit {
+  claim if is_known and result.cause is :earlier_commit | :broken_on_base {
     result.breakage is some(span) and span.to_position < run.position
+  }
+
+  // Nobody is told that the base broke a test which has passed at the fork or since.
+  claim if is_known and result.cause is :broken_on_base {
+    fork is some(last) and every position: Position {
+      if last <= position <= run.position { not evidence.has_passed_at(state, track, position) }
+    }
   }
 
   is_quarantined = state.quarantine.has(test.name)
@@ -184,13 +198,18 @@ fn explain(state: State, run: Run, lineage: [Stretch], test: TestResult) -> Fail
     }
   }
 
-  found = Failure { ..failure, cause: blame.cause(recent), breakage: timeline.breakage(recent) }
+  found = Failure {
+    ..failure,
+    cause: blame.cause(recent, fork),
+    breakage: timeline.breakage(recent),
+  }
+
   prove every whole: List<Tested> {
     if is_known
         and state.begins_with(track, run.position, whole)
         and state.ends_with(track, run.position, whole)
         and timeline.breakage(whole) returns span
-        and blame.cause(whole) returns cause {
+        and blame.cause(whole, fork) returns cause {
       found.breakage == span and found.cause == cause
     }
   } by {

@@ -103,6 +103,19 @@ pub fn on(take report: Report, branch: Str, position: Int, revision: Int = 0) ->
   Report { ..report, base: Base { branch, position, revision } }
 }
 
+// On main, "a" is healthy, "b" is broken and "c" is flaky.
+pub fn runs_of_main() -> List<Report> {
+  [run_of("main", 38, "P P FP"), run_of("main", 39, "P F P"), run_of("main", 40, "P F P")]
+}
+
+// Checks what pr's run at 41 is told, once it's on those, if it fails all three.
+pub fn expect_causes_from_main() {
+  expect developer().get("/runs/pr-0-41").text_at("conclusion") == "blocked"
+  expect told("pr-0-41", 0) == "this_commit, 41 to 41"
+  expect told("pr-0-41", 1) == "broken_on_base, 39 to 39"
+  expect told("pr-0-41", 2) == "unclear, no span"
+}
+
 pub fn post_all(reports: [Report]) {
   for report in reports { expect post(report).status() == 201 }
 }

@@ -149,6 +149,7 @@ data Entry {
   failures: Int,
   skips: Int,
   set_aside: Int,
+  is_inherited: Bool,
 }
 
 data History { status: Status, commits: List<Entry>, next: Text? }
@@ -160,6 +161,7 @@ fn history(_: Developer, request: Request, query: HistoryQuery) -> History {
     line = state.line(query.branch, query.revision)
     track = Track { line, environment: query.environment, test: query.test }
     lineage = state.lineage(line)
+    fork = state.fork(line)
     prefix = cursor_prefix(line)
     newest = min(query.at, cursor_position(query.cursor, prefix) else max_position)
 
@@ -171,7 +173,7 @@ fn history(_: Developer, request: Request, query: HistoryQuery) -> History {
       last = stretch.line.place(min(newest, stretch.newest))
       rows = state.commits.all().under(stretch.line.key()).through(last).reversed()
       for row in rows.limit(query.limit + 1 - commits.size) {
-        commits.push(entry(state, track, row.key().2, row.value()))
+        commits.push(entry(state, track, fork, row.key().2, row.value()))
       }
     }
 
@@ -191,7 +193,7 @@ fn cursor_position(cursor: Str, prefix: Str) -> Position? {
   Position.of(try digits.to_int())
 }
 
-fn entry(state: State, track: Track, position: Int, commit: Str) -> Entry {
+fn entry(state: State, track: Track, fork: Position?, position: Int, commit: Str) -> Entry {
   tally = state.tally(track, commit)
   Entry {
     position,
@@ -201,6 +203,7 @@ fn entry(state: State, track: Track, position: Int, commit: Str) -> Entry {
     failures: tally.failures,
     skips: tally.skips,
     set_aside: tally.set_aside,
+    is_inherited: fork is some(last) and position <= last,
   }
 }
 

@@ -1,6 +1,9 @@
 // Judging a revision by the commits that it inherits.
 import server/scenarios
-import ./helpers { developer, on, post_all, run_of, span_at, token_settings, told }
+import ./helpers {
+  developer, expect_causes_from_main, labels, maintainer, on, post_all, run_of, runs_of_main,
+  suite_at, span_at, token_settings, told,
+}
 import ./main
 import ./report { Report }
 
@@ -8,13 +11,14 @@ with scenarios
 
 fn with_server(scene: fn()) { scenarios.run(main.main, settings: token_settings, scene) }
 
-// Pages through the history of "a" on pr, one commit at a time.
+// Pages through the history of "a" on pr, one commit at a time. An inherited one is in brackets.
 fn commits_of_pr(more: Str = "") -> Text {
   var found = List<Text>(), cursor = ""
   loop {
     page =
       developer().get("/history?branch=pr&environment=linux&test=a&limit=1&cursor={cursor}{more}")
-    found.push(page.text_at("commits.0.commit"))
+    commit = page.text_at("commits.0.commit")
+    found.push(if page.json_at("commits.0.is_inherited") == "true" { "[{commit}]" } else { commit })
     if page.json_at("next") == "null" { return found.join(" ") }
     cursor = page.text_at("next")
   }
@@ -25,9 +29,9 @@ test "a history has each base's commits up to its position, and a revision's own
     for position in 38..=42 { post_all([run_of("main", position, "P")]) }
     post_all([on(run_of("pr", 40, "P"), "main", 40), run_of("pr", 42, "P"), run_of("pr", 43, "P")])
     post_all([on(run_of("pr", 44, "P", revision: 1), "pr", 42)])
-    expect commits_of_pr() == "pr-1-44 pr-0-42 pr-0-40 main-0-39 main-0-38"
-    expect commits_of_pr("&at=41") == "pr-0-40 main-0-39 main-0-38"
-    expect commits_of_pr("&at=38") == "main-0-38"
+    expect commits_of_pr() == "pr-1-44 pr-0-42 [pr-0-40] [main-0-39] [main-0-38]"
+    expect commits_of_pr("&at=41") == "[pr-0-40] [main-0-39] [main-0-38]"
+    expect commits_of_pr("&at=38") == "[main-0-38]"
   })
 }
 
@@ -65,5 +69,125 @@ test "a chain of 300 revisions is followed to its end, and a commit in it can be
     expect told("long-300-341") == "commit_in_span, 142 to 341"
     post_all([Report { ..run_of("queue", 7, "P"), commit: "long-200-241" }])
     expect told("long-300-341") == "commit_in_span, 242 to 341"
+  })
+}
+
+test "a pull request's failures are told apart, in any order, and whatever main does later" {
+  with_server(() => {
+    pr = on(run_of("pr", 41, "F F F"), "main", 40)
+    var runs = runs_of_main()
+    runs.insert(each(0, 3), pr)
+    post_all(runs)
+    expect labels("main") == "healthy broken flaky"
+
+    if each(false, true) { post_all([run_of("main", 41, "F P")]) }
+    expect_causes_from_main()
+    expect commits_of_pr() == "pr-0-41 [main-0-40] [main-0-39] [main-0-38]"
+  })
+}
+
+test "a late run of the base's commit says whose failure it is" {
+  with_server(() => {
+    post_all([run_of("main", 38, "P"), run_of("main", 42, "F")])
+    post_all([on(run_of("pr", 41, "F"), "main", 40)])
+    expect told("pr-0-41") == "commit_in_span, 39 to 41"
+
+    (letters, at_41, at_42) = each(
+      ("F", "broken_on_base, 39 to 40", "broken_on_base, 39 to 40"),
+      ("P", "this_commit, 41 to 41", "earlier_commit, 41 to 41"),
+    )
+
+    post_all([run_of("main", 40, letters), run_of("pr", 42, "F")])
+    expect told("pr-0-41") == at_41 and told("pr-0-42") == at_42
+  })
+}
+
+test "an amended or rebased pull request is judged on each revision's own base, in any order" {
+  with_server(() => {
+    post_all([run_of("main", 40, "P"), run_of("main", 43, "F")])
+    var runs: List<Report> = [
+      on(run_of("pr", 41, "F", revision: 1), "main", 40),
+      on(run_of("pr", 41, "P", revision: 2), "main", 40),
+      on(run_of("pr", 44, "F", revision: 3), "main", 43),
+    ]
+
+    runs.swap(0, each(0..3))
+    runs.swap(1, each(1..3))
+    post_all(runs)
+    expect told("pr-1-41") == "this_commit, 41 to 41"
+    expect told("pr-3-44") == "broken_on_base, 41 to 43"
+    expect labels("pr") == "broken" and labels("pr", "&revision=2") == "healthy"
+    expect labels("pr", "&revision=9") == ""
+    expect developer().get("/runs?branch=pr").int_at("runs.size") == 3
+  })
+}
+
+test "a fork is where a revision's bases first name another branch" {
+  with_server(() => {
+    post_all([
+      run_of("main", 38, "P"),
+      run_of("main", 40, "P"),
+      on(run_of("one", 41, "F"), "main", 40),
+      on(run_of("two", 42, "F"), "one", 41),
+      on(run_of("one", 42, "F", revision: 1), "one", 41),
+      on(run_of("three", 40, "F"), "one", 39),
+    ])
+
+    expect told("two-0-42") == "broken_on_base, 41 to 41"
+    expect told("one-1-42") == "earlier_commit, 41 to 41"
+    expect told("three-0-40") == "commit_in_span, 39 to 40"
+  })
+}
+
+test "a fork is the lowest position on the way, and there's none until another branch is named" {
+  with_server(() => {
+    post_all([run_of("main", 38, "P"), run_of("pr", 40, "F", revision: 1)])
+    post_all([on(run_of("pr", 39, "F", revision: 1), "pr", 39)])
+    expect told("pr-1-40") == "earlier_commit, 0 to 39" and commits_of_pr() == "pr-1-40 pr-1-39"
+
+    post_all([on(run_of("pr", 41, "P"), "main", 40)])
+    expect told("pr-1-40") == "broken_on_base, 39 to 39"
+    expect commits_of_pr() == "pr-1-40 [pr-1-39] [main-0-38]"
+  })
+}
+
+test "a run of the base's own commit isn't cleared, and that commit is listed once" {
+  with_server(() => {
+    post_all([run_of("main", 39, "P"), run_of("main", 40, "F")])
+    post_all([Report { ..on(run_of("pr", 40, "F"), "main", 40), commit: "main-0-40" }])
+    expect told("pr-0-40") == "this_commit, 40 to 40"
+    expect commits_of_pr() == "[main-0-40] [main-0-39]"
+    history = developer().get("/history?branch=pr&environment=linux&test=a")
+    expect history.int_at("commits.0.failures") == 2
+
+    post_all([run_of("pr", 41, "F")])
+    expect told("pr-0-41") == "broken_on_base, 40 to 40"
+  })
+}
+
+test "a retry that's set aside is still told of the base's breakage, unless that's set aside too" {
+  with_server(() => {
+    (rest, expected) = each(("P", "broken_on_base, 40 to 40"), ("F", "commit_in_span, 40 to 41"))
+    post_all([
+      suite_at("sound", 39, "P", others: 88),
+      suite_at("broke", 40, "F", others: 88, rest: rest),
+      on(Report { ..suite_at("first", 41, "F", others: 88), branch: "pr" }, "suite", 40),
+      Report { ..suite_at("second", 41, "F"), branch: "pr" },
+    ])
+
+    for (id, conclusion) in [("first", "blocked"), ("second", "set_aside")] {
+      expect developer().get("/runs/{id}").text_at("conclusion") == conclusion
+      for failure in 0..12 { expect told(id, failure) == expected }
+    }
+  })
+}
+
+test "a failure from the base blocks a run until it's quarantined, and only its tests are listed" {
+  with_server(() => {
+    post_all([run_of("main", 40, "F P"), on(run_of("pr", 41, "F"), "main", 40)])
+    expect told("pr-0-41") == "broken_on_base, 0 to 40" and labels("pr") == "broken"
+    expect developer().get("/runs/pr-0-41").text_at("conclusion") == "blocked"
+    _ = maintainer().put("/quarantine?test=a", `{"reason":"broken on main"}`)
+    expect developer().get("/runs/pr-0-41").text_at("conclusion") == "clear"
   })
 }

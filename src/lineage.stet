@@ -90,6 +90,36 @@ fn stretch_at(lineage: [Stretch], position: Position) -> Size {
   lineage.partition_point(stretch => stretch.oldest > position)
 }
 
+// The lowest position among a line's bases, through the first that names another branch. It has no
+// fork if none does.
+pub spec fn State.fork_of(self, line: Line) -> Position? {
+  @fork_within(line, @bases.count_in(:all))
+}
+
+spec fn State.fork_within(self, line: Line, steps: Int) -> Position? {
+  if steps <= 0 { return none }
+  base = try @bases.row(line.key())
+  if base.branch != line.branch { return base.position }
+  min(base.position, try @fork_within(base.line(), steps - 1))
+}
+
+pub fn State.fork(self, line: Line) -> Position? {
+  claim result == @fork_of(line)
+
+  var current = line, lowest: Position = max_position
+  for steps in reverse 0..@bases.size() {
+    invariant current.branch == line.branch
+    invariant @fork_of(line) == @fork_within(current, steps).map(rest => min(lowest, rest))
+
+    base = try @bases.get(current.key())
+    lowest = min(lowest, base.position)
+    if base.branch != line.branch { return lowest }
+    current = base.line()
+  }
+
+  none
+}
+
 // Whether the line has named no commit before position `first`.
 pub spec fn State.starts_from(self, line: Line, first: Int) -> Bool {
   every position: Position {
