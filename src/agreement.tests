@@ -1,10 +1,10 @@
 // Takes the server and the plain model in model.tests through the same steps, and compares them.
 import json { Json }
 import server/scenarios { day, kill, move_clock, start }
-import ./helpers { developer, maintainer, post, result_of, run_at, token_settings, with_tests }
+import ./helpers { developer, maintainer, on, post, result_of, run_at, token_settings, with_tests }
 import ./main
 import ./model { BreakageList, Diagnosis, History, Model, TestList, Track, WasteReport }
-import ./report { Report }
+import ./report { Base, Report }
 
 with scenarios
 
@@ -91,11 +91,14 @@ fn apply_to_both(edit model: Model, event: Event) {
 
 fn served<T: Json + Owned>(path: Str) -> T { json.decode<T>(developer().get(path).body) }
 
-fn compare_histories(model: Model, branch: Str, environment: Str, at: Int) {
-  scope = "branch={branch}&environment={environment}"
-  expect served<TestList>("/tests?{scope}&at={at}") == model.tests(branch, environment, at)
+fn compare_histories(model: Model, branch: Str, environment: Str, at: Int, given: Int? = none) {
+  var scope = "branch={branch}&environment={environment}"
+  revision = given else model.highest_revision(branch)
+  if given is not none { scope.add("&revision={revision}") }
+  expect served<TestList>("/tests?{scope}&at={at}")
+    == model.tests(branch, environment, at, revision)
   for name in Name.all {
-    track = Track { branch, environment, test: name.name }
+    track = Track { branch, environment, test: name.name, revision }
     query = "{scope}&test={name.name}"
     expect served<History>("/history?{query}&at={at}") == model.history(track, at)
     expect served<History>("/history?{query}") == model.history(track, newest_position)
@@ -192,6 +195,93 @@ test "the server agrees with the model across long stretches of untested commits
     }
 
     track = Track { branch: "trunk", environment: "linux", test: "login" }
+    query = "branch=trunk&environment=linux&test=login"
+    expect served<History>("/history?{query}&at={at}") == model.history(track, at)
+    expect served<History>("/history?{query}") == model.history(track, 39)
+    expect served<BreakageList>("/breakages?{query}") == model.breakages(track, 39)
+  })
+}
+
+// One of two revisions of one of two branches.
+data Version { is_fix: Bool, is_amended: Bool }
+
+fn Version.branch(self) -> Text {
+  if @is_fix { "fix" } else { "trunk" }
+}
+
+fn Version.revision(self) -> Int {
+  if @is_amended { 1 } else { 0 }
+}
+
+// A base that's this far before its run.
+data Start { version: Version, distance: Distance }
+type Distance = Int where -1 <= it <= 3
+
+// A run of a version's own commit, or else of one that any of them may have, at any position.
+data Revised { version: Version, place: Place, tries: Tries, start: Start?, common: Place? }
+type Revising = List<Revised> where it.size <= 24
+
+fn Revised.report(self, id: Str) -> Report {
+  (branch, revision) = (@version.branch(), @version.revision())
+  commit = if @common is some(number) { "c{number}" } else { "{branch}-{revision}-{@place}" }
+  report = Report { ..run_at(id, @place, @tries.letters), branch, revision, commit }
+  base = @start else return report
+  on(report, base.version.branch(), max(@place - base.distance, 0), base.version.revision())
+}
+
+test "the server agrees with the model on revisions and bases, and on which are refused" (
+  runs: Revising,
+  at: Place,
+) {
+  set_time_limit(120s)
+  scenarios.run(main.main, settings: token_settings, () => {
+    var model = Model {}
+    for index, run in runs {
+      report = run.report("r{index}")
+      if model.refusal(report) is some(code) {
+        expect post(report).text_at("error") == code
+      } else {
+        post_to_both(edit model, report)
+      }
+    }
+
+    for branch in ["trunk", "fix"] {
+      compare_histories(model, branch, "linux", at)
+      compare_histories(model, branch, "linux", at, given: 0)
+    }
+
+    for run in model.runs {
+      expect served<Diagnosis>("/runs/{run.id}") == model.diagnosis(run)
+    }
+
+    expect served<WasteReport>("/waste") == model.waste(30)
+  })
+}
+
+// After this commit, trunk gets a new revision, whose base leaves out its last few commits.
+data Rewrite { after: Number, dropped: Place }
+type Rewrites = List<Rewrite> where it.size <= 12
+
+test "the server agrees with the model across untested commits in a chain of revisions" (
+  rewrites: Rewrites,
+  runs: Scattering,
+  at: Number,
+) {
+  set_time_limit(120s)
+  scenarios.run(main.main, settings: token_settings, () => {
+    var model = Model {}, revision = 0, base: Base? = none
+    for number in 0..40 {
+      skipped = report_of("s{number}", number, Posted { place: 0, login: :skips })
+      post_to_both(edit model, Report { ..skipped, revision, base })
+      rewrite = rewrites.first_where(it => it.after == number) else continue
+      base = Base { branch: "trunk", position: max(number - rewrite.dropped, 0), revision }
+      revision += 1
+    }
+
+    for index, run in runs { post_to_both(edit model, run.report("r{index}")) }
+
+    highest = model.highest_revision("trunk")
+    track = Track { branch: "trunk", environment: "linux", test: "login", revision: highest }
     query = "branch=trunk&environment=linux&test=login"
     expect served<History>("/history?{query}&at={at}") == model.history(track, at)
     expect served<History>("/history?{query}") == model.history(track, 39)

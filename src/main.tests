@@ -5,8 +5,8 @@ import server/access_test { Customer }
 import server/request_search
 import server/scenarios { anonymous, power_loss, start, wait }
 import ./helpers {
-  dead_run_at, developer, maintainer, post, post_series, result_of, run_at, runner, token_settings,
-  with_tests,
+  dead_run_at, developer, maintainer, on, post, post_series, result_of, run_at, runner,
+  token_settings, with_tests,
 }
 import ./report { Report }
 
@@ -174,6 +174,7 @@ fn set_up_team(name: Str) -> Customer {
   }
 
   _ = post(dead_run_at("{name}-dead", 3, "P"))
+  _ = post(on(Report { ..run_at("{name}-pr", 4, "F"), branch: "pr", revision: 1 }, "main", 3))
   _ = maintainer().put("/quarantine?test=login", `{"reason":"times out"}`)
   _ = maintainer().delete("/quarantine?test=login")
   for path in ["history", "breakages"] {

@@ -1,9 +1,9 @@
 // A plain model of the service, which works everything out afresh from the list of runs. It's
 // written from the rules in README.md and NOTES.md, and calls none of the server's code.
 import json { Json }
-import ./report { Attempt, Report }
+import ./report { Attempt, Base, Report }
 
-pub data Track { branch: Text, environment: Text, test: Text }
+pub data Track { branch: Text, environment: Text, test: Text, revision: Int = 0 }
 
 // These are the parts of the server's replies that the model predicts.
 pub data Commit { position: Int, commit: Text }
@@ -27,6 +27,7 @@ pub data Entry {
   failures: Int,
   skips: Int,
   set_aside: Int,
+  is_inherited: Bool,
 }
 
 pub data History is Json { status: Status, commits: List<Entry> }
@@ -74,12 +75,71 @@ fn evidence(runs: [Report], track: Track, commit: Str) -> List<Attempt> {
   found
 }
 
-// Returns each known commit of the branch up to `at`, oldest first.
+fn Model.runs_of(self, branch: Str, revision: Int) -> List<Report> {
+  @runs.filter(run => run.branch == branch and run.revision == revision)
+}
+
+pub fn Model.highest_revision(self, branch: Str) -> Int {
+  @runs.filter(run => run.branch == branch).map(run => run.revision).max() else 0
+}
+
+// Returns a revision's base, that one's base, and so on.
+fn Model.chain(self, branch: Str, revision: Int) -> List<Base> {
+  given = @runs_of(branch, revision).filter_map(run => run.base)
+  base = given.first() else return []
+  var chain = @chain(base.branch, base.revision)
+  chain.insert(0, base)
+  chain
+}
+
+// Returns a revision's own and inherited commits, by position.
+fn Model.commits(self, branch: Str, revision: Int) -> Map<Int, Text> {
+  var commits = Map<Int, Text>()
+  chain = @chain(branch, revision)
+  if chain.first() is some(base) {
+    commits = @commits(base.branch, base.revision)
+    commits.retain((position, _) => position <= base.position)
+  }
+
+  for run in @runs_of(branch, revision) { commits[run.position] = run.commit }
+  commits
+}
+
+fn Model.fork(self, track: Track) -> Int? {
+  chain = @chain(track.branch, track.revision)
+  last = try chain.find_where(base => base.branch != track.branch)
+  chain[..last + 1].map(base => Int(base.position)).min()
+}
+
+// Returns the error that a run with a new id gets, if any.
+pub fn Model.refusal(self, run: Report) -> Text? {
+  if run.base is some(base) and base.position > run.position { return "bad_request" }
+  var own = @runs_of(run.branch, run.revision)
+  own.push(run)
+  if own.any(it => it.position == run.position and it.commit != run.commit) {
+    return "position_taken"
+  }
+
+  if own.any(it => it.position != run.position and it.commit == run.commit) {
+    return "commit_moved"
+  }
+
+  bases = own.filter_map(it => it.base)
+  base = bases.first() else return none
+  reached = bases + @chain(base.branch, base.revision)
+  has_conflict = bases.any(it => it != base)
+    or own.any(it => it.position < base.position)
+    or reached.any(it => it.branch == run.branch and it.revision == run.revision)
+  if has_conflict { "base_conflict" } else { none }
+}
+
+// Returns each known commit of the revision up to `at`, oldest first.
 fn Model.entries(self, track: Track, at: Int) -> List<Entry> {
   var found = List<Entry>()
+  commits = @commits(track.branch, track.revision)
+  fork = @fork(track) else -1
   for position in 0..=at {
-    own = @runs.filter(run => run.branch == track.branch and run.position == position)
-    commit = own.first()?.commit else continue
+    commit = commits.get(position) else continue
     attempts = evidence(@runs, track, commit)
     passes = attempts.count(attempt => attempt.outcome == :passed)
     failures = attempts.size - passes
@@ -101,7 +161,17 @@ fn Model.entries(self, track: Track, at: Int) -> List<Entry> {
       }
     }
 
-    found.push(Entry { position, commit, verdict, passes, failures, skips, set_aside })
+    is_inherited = position <= fork
+    found.push(Entry {
+      position,
+      commit,
+      verdict,
+      passes,
+      failures,
+      skips,
+      set_aside,
+      is_inherited,
+    })
   }
 
   found
@@ -155,15 +225,17 @@ pub fn Model.history(self, track: Track, at: Int) -> History {
   History { status: @status(track, at), commits: @entries(track, at).reversed() }
 }
 
-pub fn Model.tests(self, branch: Str, environment: Str, at: Int) -> TestList {
+pub fn Model.tests(self, branch: Str, environment: Str, at: Int, revision: Int) -> TestList {
   var names = Set<Text>()
-  for run in @runs {
-    if run.branch != branch or run.environment != environment { continue }
+  for run in @runs_of(branch, revision) {
+    if run.environment != environment { continue }
     for test in run.tests { names.add(test.name) }
   }
 
   TestList {
-    tests: names.keys().sorted().map(test => @status(Track { branch, environment, test }, at)),
+    tests: names.keys()
+      .sorted()
+      .map(test => @status(Track { branch, environment, test, revision }, at)),
   }
 }
 
@@ -183,7 +255,7 @@ pub fn Model.breakages(self, track: Track, newest: Int) -> BreakageList {
 
 fn Model.failure(self, run: Report, test: Str) -> Failure {
   is_quarantined = @quarantine.has(test)
-  track = Track { branch: run.branch, environment: run.environment, test }
+  track = Track { branch: run.branch, environment: run.environment, test, revision: run.revision }
   attempts = evidence(@runs, track, run.commit)
   has_passed = attempts.any(attempt => attempt.outcome == :passed)
   if is_set_aside(run) and (attempts.is_empty() or has_passed) {
@@ -196,7 +268,9 @@ fn Model.failure(self, run: Report, test: Str) -> Failure {
   } else {
     match breakage {
       none => "unclear"
-      some(span) if span.to_position < run.position => "earlier_commit"
+      some(span) if span.to_position < run.position => {
+        if span.to_position <= (@fork(track) else -1) { "broken_on_base" } else { "earlier_commit" }
+      }
       some(span) if span.last_pass?.position == run.position - 1 => "this_commit"
       some(_) => "commit_in_span"
     }
