@@ -1,13 +1,18 @@
-// Starts the server on the files in first_layout/. A build with the first layout in saved/ wrote
-// them, as it was posted `saved_runs`.
+// Starts the server on files that earlier releases wrote, with the layouts in saved/. first_layout/
+// has `saved_runs`, and second_layout/ has `runs_of_main` and then `saved_pr`.
+import json
 import server/scenarios { kill, power_loss, start }
-import ./helpers { post, queued, run_at, suite_at, token_settings, told }
+import ./helpers {
+  developer, expect_causes_from_main, labels, on, post, post_all, queued, run_at, run_of, runner,
+  suite_at, token_settings, told,
+}
 import ./main
 import ./report { Report }
 
 with scenarios
 
 const first_layout = embed "first_layout/"
+const second_layout = embed "second_layout/"
 
 // A run on a branch that has commits of its own.
 fn run_on(branch: Str, position: Int, letters: Str) -> Report {
@@ -80,5 +85,29 @@ test "whatever fails during the upgrade, the next start finishes it" {
     power_loss()
     start([])
     expect_todays_answers()
+  })
+}
+
+fn saved_pr() -> Report { run_of("pr", 41, "F F F") }
+
+test "a run from before revisions keeps its answers, until a new run gives it a base" {
+  paths = second_layout.map(file => "data/{file.0}")
+  files = List.filled_by(paths.size, i => (paths[i][..], second_layout[i].1))
+  scenarios.run(main.main, settings: token_settings, files: files, () => {
+    for failure in 0..3 { expect told("pr-0-41", failure) == "commit_in_span, 0 to 41" }
+    expect labels("main") == "healthy broken flaky"
+    expect developer().get("/runs/pr-0-41").int_at("revision") == 0
+
+    body = json.encode(saved_pr())
+    expect body.contains(`,"revision":0`) and runner().post("/runs", body).status() == 200
+    expect runner().post("/runs", body.replace(`,"revision":0`, "")).status() == 200
+    expect post(on(saved_pr(), "main", 40)).text_at("error") == "id_taken"
+    expect post(Report { ..saved_pr(), id: "x", position: 42 }).text_at("error") == "commit_moved"
+
+    post_all([on(run_of("pr", 42, "F F F"), "main", 40)])
+    expect_causes_from_main()
+    power_loss()
+    start([])
+    expect_causes_from_main()
   })
 }
