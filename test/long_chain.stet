@@ -1,0 +1,50 @@
+// Gives the built server a long chain of revisions, with a large suite at each end. If a read
+// followed the chain again for each test, it would run out of time.
+import json
+import ../src/report { Base, Report }
+import ./built { check, large_run }
+
+const revision_count = 3_000
+
+fn main() {
+  api = built.runner()
+  server = built.start()
+  suite = Report { ..large_run("suite", 5, 1), branch: "main", environment: "mac", position: 0 }
+  _ = api.post_json<json.RawJson>("/runs", json.encode(suite))
+
+  var base = Base { branch: "main", position: 0 }
+  for revision in 1..=revision_count {
+    run = Report {
+      id: "r{revision}",
+      branch: "pr",
+      commit: "c{revision}",
+      position: revision,
+      environment: "linux",
+      tests: [copy suite.tests[0]],
+      revision,
+      base,
+    }
+
+    _ = api.post_json<json.RawJson>("/runs", json.encode(run))
+    base = Base { branch: "pr", position: revision, revision }
+  }
+
+  // The tests that flaked on main each fail once, so they'd be broken if a read stopped short.
+  last = Report {
+    ..large_run("last", 5, 0),
+    branch: "pr",
+    commit: "last",
+    position: revision_count + 1,
+    environment: "mac",
+    revision: revision_count,
+  }
+
+  _ = api.post_json<json.RawJson>("/runs", json.encode(last))
+
+  // This looks at every test.
+  check(api, "/tests?branch=pr&environment=mac&label=broken", "tests", 0)
+  check(api, "/history?branch=pr&environment=mac&test=00000&limit=200", "commits", 200)
+  check(api, "/breakages?branch=pr&environment=mac&test=00000", "breakages", 0)
+  check(api, "/runs/last?limit=200", "failures", 200)
+  built.stop(server)
+}
