@@ -28,9 +28,21 @@ data Status {
 
 Status is Json { writes_null = true }
 
-fn status(state: State, track: Track, lineage: [Stretch], at: Position) -> Status {
+// The revision and the environment that a request reads, with the lineage that its tests all share.
+type Scope { state: read State, line: Line, environment: Text, lineage: List<Stretch> }
+  claim @state.is_lineage(@line, @lineage)
+
+fn Scope.new(state: State, branch: Text, revision: Revision?, environment: Text) -> Scope {
+  line = state.line(branch, revision)
+  Scope { state, line, environment, lineage: state.lineage(line) }
+}
+
+fn Scope.track(self, test: Text) -> Track { Track { line: @line, environment: @environment, test } }
+
+fn status(scope: Scope, test: Text, at: Position) -> Status {
+  spec state = scope.state
+  spec track = Track { line: scope.line, environment: scope.environment, test }
   spec is_valid = evidence.is_valid(state)
-  proved require state.is_lineage(track.line, lineage)
 
   // These depend on the test's whole timeline and nothing else, so a quarantine can't change them.
   claim every whole: List<Tested> {
@@ -73,13 +85,13 @@ fn status(state: State, track: Track, lineage: [Stretch], at: Position) -> Statu
     if is_valid { evidence.reads_miss_nothing(state, track) }
   }
 
-  recent = state.recent_timeline(track, lineage, at)
+  recent = scope.state.recent_timeline(scope.track(test), scope.lineage, at)
   found = Status {
-    test: track.test,
+    test,
     label: timeline.label(recent),
     last_tested_position: recent.first()?.position,
     breakage: timeline.breakage(recent),
-    is_quarantined: state.quarantine.has(track.test),
+    is_quarantined: scope.state.quarantine.has(test),
   }
 
   prove every whole: List<Tested> {
@@ -119,11 +131,10 @@ TestList is Json { writes_null = true }
 
 fn list_tests(_: Developer, request: Request, query: TestsQuery) -> TestList {
   database.read(request, state => {
-    line = state.line(query.branch, query.revision)
-    lineage = state.lineage(line)
-    tracks = state.tracks.all().under((line.branch, line.revision, query.environment))
-    page = tracks.page(query.cursor, query.limit, ((_, _, environment, test), _) => {
-      found = status(state, Track { line, environment, test }, lineage, query.at)
+    scope = Scope(state, query.branch, query.revision, query.environment)
+    tracks = state.tracks.all().under((query.branch, scope.line.revision, query.environment))
+    page = tracks.page(query.cursor, query.limit, ((_, _, _, test), _) => {
+      found = status(scope, test, query.at)
       if query.label is none or query.label == found.label { some(found) } else { none }
     })
 
@@ -158,16 +169,15 @@ History is Json { writes_null = true }
 // Lists every commit that the revision has or inherits, so that the untested ones show too.
 fn history(_: Developer, request: Request, query: HistoryQuery) -> History {
   database.read(request, state => {
-    line = state.line(query.branch, query.revision)
-    track = Track { line, environment: query.environment, test: query.test }
-    lineage = state.lineage(line)
-    fork = state.fork(line)
-    prefix = cursor_prefix(line)
+    scope = Scope(state, query.branch, query.revision, query.environment)
+    track = scope.track(query.test)
+    fork = state.fork(scope.line)
+    prefix = cursor_prefix(scope.line)
     newest = min(query.at, cursor_position(query.cursor, prefix) else max_position)
 
     // One more than a page is read, since the next page begins there.
     var commits = List<Entry>()
-    for stretch in lineage {
+    for stretch in scope.lineage {
       if commits.size > query.limit { break }
       if stretch.oldest > newest { continue }
       last = stretch.line.place(min(newest, stretch.newest))
@@ -179,7 +189,7 @@ fn history(_: Developer, request: Request, query: HistoryQuery) -> History {
 
     next = commits.get(query.limit).map(first => "{prefix}{first.position}")
     commits.truncate(query.limit)
-    History { status: status(state, track, lineage, query.at), commits, next }
+    History { status: status(scope, query.test, query.at), commits, next }
   })
 }
 
@@ -221,9 +231,9 @@ BreakageList is Json { writes_null = true }
 
 fn list_breakages(_: Developer, request: Request, query: BreakagesQuery) -> BreakageList {
   database.read(request, state => {
-    line = state.line(query.branch, query.revision)
-    track = Track { line, environment: query.environment, test: query.test }
-    found = timeline.breakages(state.whole_timeline(track, state.lineage(line)))
+    scope = Scope(state, query.branch, query.revision, query.environment)
+    track = scope.track(query.test)
+    found = timeline.breakages(state.whole_timeline(track, scope.lineage))
       .filter(breakage => breakage.span.to_position <= (query.cursor else max_position))
 
     BreakageList {

@@ -8,6 +8,8 @@ pub spec fn State.commit_at(self, line: Line, position: Position) -> Text? {
 }
 
 spec fn State.commit_within(self, line: Line, position: Position, steps: Int) -> Text? {
+  claim if result is some(commit) { commit.size <= Size.max_items() and is_utf8(commit) }
+
   if @commits.row(line.place(position)) is some(commit) { return commit }
   base = try @bases.row(line.key())
   if steps <= 0 or position > base.position { return none }

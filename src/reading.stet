@@ -125,6 +125,8 @@ fn State.read_timeline(
       position: Position = row.key().2
       commit = row.value()
       tally = @tally(track, commit)
+      spec key = row.key()
+      prove key.0 == line.branch and key.1 == line.revision
       prove position <= unread and @commits.row(line.place(position)) == commit
       prove @is_untested(track, position, unread)
       if tally.verdict() is :untested {
@@ -251,7 +253,16 @@ fn State.displaced_before(self, line: Line, end: Position) -> Int {
     if result < position < end { @displaced.row(line.place(position)) is none }
   }
 
-  @displaced.all().under(line.key()).before(line.place(end)).reversed().first()?.key().2 else -1
+  limit: CommitPrefix = line.place(end)
+  prove every position: Position { is_in_order(limit, line, end, position) } by {
+    keys_are_in_order(line, end, position)
+  }
+
+  row = @displaced.all().under(line.key()).before(limit).reversed().first() else return -1
+  newest: Position = row.key().2
+  spec key = row.key()
+  prove key.0 == line.branch and key.1 == line.revision
+  newest
 }
 
 type CommitPrefix = store.Prefix<(Text, Int, Int)>
@@ -281,6 +292,29 @@ pub proof fn recent_is_enough(
 
   reads_agree(state, track, at, recent, whole, recent.size)
   if timeline.is_long_enough(recent) { timeline.older_commits_change_nothing(recent, whole) }
+}
+
+// Two states give a test the same whole timeline if they agree about its line's commits up to `at`,
+// and its results on those. Causes follow from that timeline, so no other result can change them.
+pub proof fn other_commits_change_nothing(
+  one: State,
+  other: State,
+  track: Track,
+  at: Position,
+  whole: [Tested],
+) {
+  require one.begins_with(track, at, whole) and one.ends_with(track, at, whole)
+  require every position: Position {
+    if position <= at {
+      other.commit_at(track.line, position) == one.commit_at(track.line, position)
+        and if one.commit_at(track.line, position) is some(commit) {
+          other.tally_at(commit, track.environment, track.test)
+            == one.tally_at(commit, track.environment, track.test)
+        }
+    }
+  }
+
+  claim other.begins_with(track, at, whole) and other.ends_with(track, at, whole)
 }
 
 // Any read of a timeline gives the same first `count` commits as a read that goes to its end.
