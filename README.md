@@ -38,13 +38,37 @@ A maintainer quarantines the test.
     curl -X PUT '127.0.0.1:8080/quarantine?test=login' --json '{"reason": "Times out"}' \
       -H 'Authorization: Bearer [REDACTED]'
 
+### Pull requests
+A pull request's run gives a `base`, which is where it left main. The runner needs a full clone,
+with the pull request's own head checked out. The base's position is how many first-parent commits
+the two branches share. Unlike `git merge-base`, that's right even after main has been merged in.
+
+    git rev-list --first-parent origin/main > main-commits
+    git rev-list --first-parent HEAD | grep -cFxf main-commits    # the base's position, here 43
+    git rev-list --count --first-parent HEAD                      # the run's position, here 44
+
+    curl 127.0.0.1:8080/runs -H 'Authorization: Bearer [REDACTED]' --json '{
+      "id": "build-3", "branch": "pr", "commit": "0a9b8c", "position": 44, "environment": "linux",
+      "revision": 0, "base": {"branch": "main", "position": 43},
+      "tests": [{"name": "login", "attempts": [{"outcome": "failed", "duration_ms": 930}]}]}'
+
+`/runs/build-3` then says `broken_on_base`, since `login` was already broken on main.
+
+Raise `revision` whenever the branch is amended or rebased, as by counting its forced pushes. It's a
+whole number up to 10^15, as a position is, and is 0 if it's left out. A base may give a `revision`
+too. It may be another revision of the same branch, and needn't have runs yet.
+
+A revision has one base, which holds for all its runs once any of them gives it. A base that's after
+the run's own position gets 400. A run gets 409 `base_conflict` if it would give its revision a
+second base, a commit before its base's position, or a chain of bases that leads back to itself.
+
 ## Routes
 Any token may read. A maintainer may also post runs.
 
 | Route | Who | What it does |
 |-|-|-|
 | `POST /runs` | runner | Saves a run, with 201. The same run again gets 200, and another with its id gets 409 |
-| `GET /runs?branch=` | | Lists runs, newest first. Add `only_set_aside=true` for the machines' failures |
+| `GET /runs?branch=` | | Lists every revision's runs, newest first. Add `only_set_aside=true` for the machines' failures |
 | `GET /runs/ID` | | Gives the run's `conclusion`, and the `cause` of each failure |
 | `GET /tests?branch=&environment=` | | Lists each test's label, and its span if it's broken. Add `label=flaky` to filter |
 | `GET /history?branch=&environment=&test=` | | Gives the same for one test, and its results on each known commit |
@@ -55,6 +79,9 @@ Any token may read. A maintainer may also post runs.
 | `DELETE /quarantine?test=` | maintainer | Releases it |
 | `GET /healthz` | no token | Says that the server is up |
 
+`/runs/ID` judges a run on its own revision. `/tests`, `/history` and `/breakages` take `revision=`,
+and otherwise use the branch's highest. A revision with no runs reads as an unknown branch does.
+
 `/tests` and `/history` take `at=POSITION`, to leave out later commits. Lists take a `limit` of up
 to 200, and all but `/waste` return a `next` to pass back as `cursor`. An empty one gives the first
 page. An attempt's `outcome` is `passed`, `failed` or `skipped`. A run may have 10,000 tests and
@@ -63,10 +90,15 @@ post may wait for its turn. A runner that gets a 5xx, or no reply, should post t
 
 ## How it decides
 A run is **set aside** if at least 10 tests ran, and 90% of those had a failed attempt. Neither its
-results nor any skip count as evidence. A branch has the commits that its runs have named. One is
-*tested* once any branch's run has passed or failed the test on it, in that environment, and it's a
-*flake* if the test did both. Labels, spans and causes look only at tested commits. A test has a
-label on each branch, in each environment:
+results nor any skip count as evidence. A revision has the commits that its runs have named, and
+**inherits** those that its base has, or itself inherits, at or before the base's position. If both
+have one at that position, its own is used. Follow its bases until one names another branch, and the
+lowest of their positions is its **fork**. If none does, it has no fork. In `/history`,
+`is_inherited` is true just at or before the fork.
+
+A commit is *tested* once any branch's run has passed or failed the test on it, in that environment,
+and it's a *flake* if the test did both. Labels, spans and causes look only at tested commits, own
+and inherited. A test has a label on each revision, in each environment:
 
 | Label | When |
 |-|-|
@@ -84,7 +116,8 @@ goes back to position 0. Posting a run for a commit inside it narrows it.
 |-|-|
 | `this_commit` | The span ends here, and the test passed on the commit's parent |
 | `commit_in_span` | The span ends here, so this commit did it, or an untested or `unclear` one before it |
-| `earlier_commit` | The span ends before this commit |
+| `earlier_commit` | The span ends before this commit, and after any fork |
+| `broken_on_base` | The span ends before this commit, and at or before the fork. It still blocks the run |
 | `flake` | The test has also passed on this commit |
 | `unclear` | The test has been flaky and isn't yet `broken` here, so retry it |
 | `machine` | The run was set aside, and other runs don't show that the failure is real |
@@ -99,10 +132,6 @@ follows a failure of that test on the same commit and environment, even in anoth
 run was set aside.
 
 ## Limits
-- **A branch inherits no commits that its runs haven't named.** So a test that's flaky or broken on
-  main is `broken` at its first failure on a new branch, with a span from 0.
-- **A rewritten branch needs a new name.** Under the old one, an amended commit's run gets 409, and
-  a rebased one is compared with the old commits, so it may be blamed wrongly.
 - **"Nearly everything" means 90% of at least 10 tests, even when a commit really did it.** Its runs
   are then set aside, and its tests keep their labels. And a dead machine that fails all 9 tests of
   a small shard does count against them. That share, the 20 commits and the three failures are fixed.
@@ -116,32 +145,43 @@ run was set aside.
 - **Gaps between tested commits slow a read,** though their length seldom matters. A page of 200
   tests takes 0.2 s in an environment that runs every hundredth commit, and 0.01 s with no gaps. A
   gap is read commit by commit where branches disagree about those commits' positions, or where
-  another branch has tested commits of its own at the same positions.
+  another branch has tested commits of its own at the same positions. So **run on main the tests
+  that pull requests run.** If only they have run 200 tests, for 5,000 of main's commits, a page of
+  those takes 8 s on a pull request that has a base, and a longer read may be refused.
+- **A chain of bases is followed once for each request.** A chain of 10,000 adds about 0.15 s to a
+  read, and 0.03 s to a post that makes it longer.
 
 ## What's proved, and what's tested
 **Proved of every change that any route makes to the stored data:**
-- A saved run never changes or goes away, and nor does its set-aside mark or the commit at a position.
+- A saved run never changes or goes away, and nor does its set-aside mark, a revision's base or its
+  own commit at a position.
 - Only a caller with a maintainer's role changes the quarantine.
 - A change either leaves the history alone or adds one run, with a new id. That run is set aside by
   the rule above, and each of its attempts is counted once, under its own commit, environment and
   test. Only a passed attempt counts as a pass, and a run that's set aside adds no pass or failure.
+- A revision gets a base just when one of its own runs gives it. No run that's saved gives a second
+  one, or leaves its revision with a commit before its base.
 - A test's wasted time goes up by just the time of that run's retries, on the day that it arrived.
   A run that's set aside charges no test, and its own retries go to the machines' total.
 
-The first two are also checked on every write. The last two aren't, so they cover data that this
+The first two are also checked on every write. The others aren't, so they cover data that this
 program saved, and not data that was edited some other way.
 
 **Proved of the answers, for any history that those changes can build:**
-- A test's tested commits are read back newest first, with none left out, whichever branch tested
-  them. Its label follows the table above, and is the one that its whole history gives, though a
-  read may stop 20 commits from the last pass. Quarantine has no part in it.
+- A test's tested commits are just its revision's own and inherited ones, however long the chain of
+  bases. Results on any other commit don't change them, and so don't change a cause.
+- They're read back newest first, with none left out, whichever branch tested them. The test's label
+  follows the table above, and is the one that its whole history gives, though a read may stop 20
+  commits from the last pass. Quarantine has no part in it.
 - A test is flaky only if saved runs that weren't set aside have both passed and failed it on one
   commit, in one environment. It's healthy or flaky only if it passed on its newest tested commit.
 - A broken test's span is just the positions after its last pass, through the first where it's
-  broken, tested or not. None of them is told `earlier_commit`, and later failures don't move it.
+  broken, tested or not. None of them is told `earlier_commit` or `broken_on_base`, and later
+  failures don't move it.
 - Given a test's tested commits, the list of its breakages has each one, and no others.
 - Given those commits, a failure's cause follows its table exactly. It's `this_commit` only if saved
   runs show that the parent passed and this commit never did, and `unclear` only if they show a flake.
+  It's never `broken_on_base` if the test passed anywhere from the fork through this commit.
 - A failure is `machine` just when its run was set aside, and the runs that count have passed the
   test on that commit or haven't failed it. Any other has the cause and span that those runs give.
 - A run is `clear` if it wasn't set aside, it ran something, and each test that failed in it is in
@@ -153,14 +193,17 @@ It's also proved that every route but `/healthz` asks for a token.
 that return, so they don't show that a request is accepted, or that it doesn't panic. They take a
 runner's word for positions, so a commit's "parent" is whatever has the position before it. And they
 end at the functions that work out an answer. These are only tested:
-- Reading a request, passing its branch, environment, test and position on to those functions, and
+- Reading a request, finding a branch's highest revision, passing those on to the functions, and
   writing their answer as JSON. So are the limits on a run, which role a token has, and who may post.
+- That a loop of bases is refused, and which error a refused run gets.
 - Which tests `/tests` lists, which failures `/runs/ID` lists, each commit's line in `/history`, the
   order of `/breakages`, and adding up and ranking the days in `/waste`. These are compared with a
   plain model, as are labels, spans, causes and conclusions. It's tried on three branches, two
   environments and two tests, with histories of up to 24 commits, and on one test with up to 40.
+  Bases and refusals are compared on four revisions of two branches, and chains on up to 13.
 - Filters, paging, the lists of runs and of the quarantine, and telling a repeated run from another
   with its id.
 - That an accepted run is kept through races, crashes and disk faults.
-- That an older release's data is upgraded and gets the same answers, even if the upgrade is cut off.
+- That an older release's data is upgraded and gets the same answers, and that the first
+  release's does even if the upgrade is cut off.
 - That 2 GB is enough to save a crowd of the largest runs, and to rank about 200,000 retried tests.

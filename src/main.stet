@@ -7,11 +7,13 @@
 //   change keep to integrity.stet, and evidence.stet proves that the tables then match the runs.
 // - A span leaves out a commit that could have broken the test, or one in it is cleared. See the
 //   claims on `status` and on `timeline.breakage`, and `blame.span_clears_none_of_its_commits`.
-// - A run is changed. `State.rules` refuses that, whichever route tries.
+// - A run is changed, even by a new revision. `State.rules` refuses that, whichever route tries.
 // - A run is counted twice. By integrity.stet, it's only counted in the change that adds its id.
 // - Someone who isn't a maintainer changes the quarantine. `State.rules` refuses that too.
 // - A run is called clear despite a real failure. See the claims on `diagnose` and `conclude` in
 //   diagnosis.stet.
+// - A run is judged on a commit that its revision neither has nor inherits. See the claims on
+//   `State.lineage` and `diagnosis.explain`, and `state.other_commits_change_nothing`.
 
 import cores
 import semaphore { Semaphore }
