@@ -1,10 +1,10 @@
 # Notes
 
 ## Open questions
-- Should a run be refused if its revision also inherits its commit, at an earlier position? The
-  ticket has `commit_moved` compare only a revision's own runs, so it's accepted, and the commit's
-  results count at both positions. At the later one it may then be told `broken_on_base` or
-  `earlier_commit` for a span that has the earlier one. Positions that git counts never do this.
+- Which `verdict` should `/history` give a commit whose environments disagree? The ticket doesn't
+  say. Going by the summed counts would call a pass on `linux` and a failure on `mac` `flaked`, which
+  breaks rule 1. So it's the worst of their own verdicts: `failed`, then `flaked`, `passed` and
+  `untested`. `failed` comes first so that a flake in one can't hide a real failure in another.
 
 ## Rules that must always hold
 1. My test is only called flaky once it has both passed and failed on one commit, in one environment.
@@ -20,12 +20,16 @@
    and has never passed on that commit, in that environment.
 8. A run is judged only on its revision's own and inherited commits. Results on any other commit
    never change its causes.
+9. In a history over all environments, a commit's counts are the sums of what those environments' own
+   histories give it.
+10. An environment's label and span are the same whether I name it or not.
 
 ## Other rules
 - A commit's attempts are added up over every branch and revision that built it, so a pass on one
   and a failure on another make a flake. A run names its commit, and gives its base, for its
   revision in every environment, even if it's set aside.
 - `/tests` lists only the tests that the revision's own runs have named in that environment.
+- `/history` finds its environments again for each page, so a run that arrives in between may add one.
 - A commit has one position among a revision's own runs. A run that gives it another gets 409.
 - A run is refused for the first of these that applies: a 400, `id_taken`, `position_taken`,
   `commit_moved` and `base_conflict`.

@@ -137,6 +137,9 @@ run was set aside.
   a small shard does count against them. That share, the 20 commits and the three failures are fixed.
 - **Stray failures can still end a span early:** three in a row, or one in a test with no recent
   flake. A later commit that really breaks the test is then told `earlier_commit`.
+- **A run is accepted even if its revision inherits its commit at an earlier position.** The commit's
+  results then count at both positions, and at the later one it may be told `broken_on_base` or
+  `earlier_commit` for a span that has the earlier one. Positions that git counts never do this.
 - **A run that skips a broken test may be `clear`,** though the test stays `broken`.
 - **Building again after a machine's failure isn't counted as waste,** for the test or the machine.
 - **Very old breakages are slower to explain,** since each is read back to its last pass. A run with
