@@ -1,5 +1,6 @@
 // The routes that show what has become of each test.
 import crc
+import format { Flat }
 import json { Json }
 import server/http { Request }
 import server/verbs { Verbs }
@@ -8,7 +9,7 @@ import ./evidence
 import ./paging { default_page_size, PageSize }
 import ./report { Branch, Environment, Line, Position, Revision, TestName, max_position }
 import ./state { database, recent_is_enough, State, Stretch, Track }
-import ./tally { Verdict }
+import ./tally { Verdict, worst_verdict }
 import ./timeline { Breakage, Label, Span, Tested }
 
 pub fn add_routes(edit router: http.Router<Text>) {
@@ -28,20 +29,22 @@ data Status {
 
 Status is Json { writes_null = true }
 
-// The revision and the environment that a request reads, with the lineage that its tests all share.
-type Scope { state: read State, line: Line, environment: Text, lineage: List<Stretch> }
+// The revision that a request reads, with the lineage that its environments and tests all share.
+type Scope { state: read State, line: Line, lineage: List<Stretch> }
   claim @state.is_lineage(@line, @lineage)
 
-fn Scope.new(state: State, branch: Text, revision: Revision?, environment: Text) -> Scope {
+fn Scope.new(state: State, branch: Text, revision: Revision?) -> Scope {
   line = state.line(branch, revision)
-  Scope { state, line, environment, lineage: state.lineage(line) }
+  Scope { state, line, lineage: state.lineage(line) }
 }
 
-fn Scope.track(self, test: Text) -> Track { Track { line: @line, environment: @environment, test } }
+fn Scope.track(self, environment: Text, test: Text) -> Track {
+  Track { line: @line, environment, test }
+}
 
-fn status(scope: Scope, test: Text, at: Position) -> Status {
+fn status(scope: Scope, environment: Text, test: Text, at: Position) -> Status {
   spec state = scope.state
-  spec track = Track { line: scope.line, environment: scope.environment, test }
+  spec track = Track { line: scope.line, environment, test }
   spec is_valid = evidence.is_valid(state)
 
   // These depend on the test's whole timeline and nothing else, so a quarantine can't change them.
@@ -85,7 +88,7 @@ fn status(scope: Scope, test: Text, at: Position) -> Status {
     if is_valid { evidence.reads_miss_nothing(state, track) }
   }
 
-  recent = scope.state.recent_timeline(scope.track(test), scope.lineage, at)
+  recent = scope.state.recent_timeline(scope.track(environment, test), scope.lineage, at)
   found = Status {
     test,
     label: timeline.label(recent),
@@ -131,10 +134,10 @@ TestList is Json { writes_null = true }
 
 fn list_tests(_: Developer, request: Request, query: TestsQuery) -> TestList {
   database.read(request, state => {
-    scope = Scope(state, query.branch, query.revision, query.environment)
+    scope = Scope(state, query.branch, query.revision)
     tracks = state.tracks.all().under((query.branch, scope.line.revision, query.environment))
     page = tracks.page(query.cursor, query.limit, ((_, _, _, test), _) => {
-      found = status(scope, test, query.at)
+      found = status(scope, query.environment, test, query.at)
       if query.label is none or query.label == found.label { some(found) } else { none }
     })
 
@@ -145,7 +148,7 @@ fn list_tests(_: Developer, request: Request, query: TestsQuery) -> TestList {
 data HistoryQuery is http.Query {
   branch: Branch,
   revision: Revision? = none,
-  environment: Environment,
+  environment: Environment? = none,
   test: TestName,
   at: Position = max_position,
   cursor: Text = "",
@@ -163,34 +166,68 @@ data Entry {
   is_inherited: Bool,
 }
 
-data History { status: Status, commits: List<Entry>, next: Text? }
+data EnvironmentStatus { environment: Text, status: Flat<Status> }
+
+// A reply has `status` if the request named an environment, and otherwise `environments`.
+data History {
+  status: Status??,
+  environments: List<EnvironmentStatus>??,
+  commits: List<Entry>,
+  next: Text?,
+}
+
 History is Json { writes_null = true }
 
-// Lists every commit that the revision has or inherits, so that the untested ones show too.
 fn history(_: Developer, request: Request, query: HistoryQuery) -> History {
-  database.read(request, state => {
-    scope = Scope(state, query.branch, query.revision, query.environment)
-    track = scope.track(query.test)
-    fork = state.fork(scope.line)
-    prefix = cursor_prefix(scope.line)
-    newest = min(query.at, cursor_position(query.cursor, prefix) else max_position)
+  database.read(request, state => history_in(Scope(state, query.branch, query.revision), query))
+}
 
-    // One more than a page is read, since the next page begins there.
-    var commits = List<Entry>()
-    for stretch in scope.lineage {
-      if commits.size > query.limit { break }
-      if stretch.oldest > newest { continue }
-      last = stretch.line.place(min(newest, stretch.newest))
-      rows = state.commits.all().under(stretch.line.key()).through(last).reversed()
-      for row in rows.limit(query.limit + 1 - commits.size) {
-        commits.push(entry(state, track, fork, row.key().2, row.value()))
-      }
+fn history_in(scope: Scope, query: HistoryQuery) -> History {
+  if query.environment is some(environment) {
+    (commits, next) = page_of_commits(scope, [environment], query)
+    found = status(scope, environment, query.test, query.at)
+    return History { status: some(found), environments: none, commits, next }
+  }
+
+  environments = scope.state.environments(scope.line, query.test)
+  (commits, next) = page_of_commits(scope, environments, query)
+  statuses = environments.map(environment => {
+    EnvironmentStatus {
+      environment,
+      status: Flat(status(scope, environment, query.test, query.at)),
     }
-
-    next = commits.get(query.limit).map(first => "{prefix}{first.position}")
-    commits.truncate(query.limit)
-    History { status: status(scope, query.test, query.at), commits, next }
   })
+
+  History { status: none, environments: some(statuses), commits, next }
+}
+
+// Lists every commit that the revision has or inherits, so that the untested ones show too. Returns
+// one page of them, and the cursor for the next.
+fn page_of_commits(
+  scope: Scope,
+  environments: [Text],
+  query: HistoryQuery,
+) -> (List<Entry>, Text?) {
+  state = scope.state
+  fork = state.fork(scope.line)
+  prefix = cursor_prefix(scope.line)
+  newest = min(query.at, cursor_position(query.cursor, prefix) else max_position)
+
+  // One more than a page is read, since the next page begins there.
+  var commits = List<Entry>()
+  for stretch in scope.lineage {
+    if commits.size > query.limit { break }
+    if stretch.oldest > newest { continue }
+    last = stretch.line.place(min(newest, stretch.newest))
+    rows = state.commits.all().under(stretch.line.key()).through(last).reversed()
+    for row in rows.limit(query.limit + 1 - commits.size) {
+      commits.push(entry(scope, environments, query.test, fork, row.key().2, row.value()))
+    }
+  }
+
+  next = commits.get(query.limit).map(first => "{prefix}{first.position}")
+  commits.truncate(query.limit)
+  (commits, next)
 }
 
 // A cursor is this prefix and a position. As with the store's own cursors, one from another branch
@@ -203,16 +240,23 @@ fn cursor_position(cursor: Str, prefix: Str) -> Position? {
   Position.of(try digits.to_int())
 }
 
-fn entry(state: State, track: Track, fork: Position?, position: Int, commit: Str) -> Entry {
-  tally = state.tally(track, commit)
+fn entry(
+  scope: Scope,
+  environments: [Text],
+  test: Text,
+  fork: Position?,
+  position: Int,
+  commit: Str,
+) -> Entry {
+  tallies = environments.map(it => scope.state.tally(scope.track(it, test), commit))
   Entry {
     position,
     commit,
-    verdict: tally.verdict(),
-    passes: tally.passes,
-    failures: tally.failures,
-    skips: tally.skips,
-    set_aside: tally.set_aside,
+    verdict: worst_verdict(tallies),
+    passes: tallies.sum(tally => tally.passes),
+    failures: tallies.sum(tally => tally.failures),
+    skips: tallies.sum(tally => tally.skips),
+    set_aside: tallies.sum(tally => tally.set_aside),
     is_inherited: fork is some(last) and position <= last,
   }
 }
@@ -231,8 +275,8 @@ BreakageList is Json { writes_null = true }
 
 fn list_breakages(_: Developer, request: Request, query: BreakagesQuery) -> BreakageList {
   database.read(request, state => {
-    scope = Scope(state, query.branch, query.revision, query.environment)
-    track = scope.track(query.test)
+    scope = Scope(state, query.branch, query.revision)
+    track = scope.track(query.environment, query.test)
     found = timeline.breakages(state.whole_timeline(track, scope.lineage))
       .filter(breakage => breakage.span.to_position <= (query.cursor else max_position))
 

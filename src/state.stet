@@ -110,6 +110,24 @@ pub fn State.line(self, branch: Text, given: Revision?) -> Line {
   Line { branch, revision }
 }
 
+// Returns each environment in which the line's own runs have named the test, in byte order.
+pub fn State.environments(self, line: Line, test: Text) -> List<Text> {
+  var found = List<Text>(), next = @environment_after(line, none)
+  while next is some(environment) {
+    if @tracks.has(Track { line, environment, test }.key()) { found.push(environment) }
+    next = @environment_after(line, environment)
+  }
+
+  found
+}
+
+// Returns the line's next environment, or its first, without reading the tests in between.
+fn State.environment_after(self, line: Line, previous: Text?) -> Text? {
+  var rows = @tracks.all().under(line.key())
+  if previous is some(name) { rows = rows.after((line.branch, line.revision, name)) }
+  (take rows).first()?.key().2
+}
+
 // One test on one revision of a branch, in one environment. Each has a history of its own.
 pub data Track { line: Line, environment: Text, test: Text }
 

@@ -86,3 +86,12 @@ pub fn Tally.verdict(self) -> Verdict {
     (true, true) => :flaked
   }
 }
+
+// Returns one verdict for a commit's tallies in several environments, which is the worst of theirs.
+// Adding them up first would make a flake of a test that passes in one and fails in another.
+pub fn worst_verdict(tallies: [Tally]) -> Verdict {
+  if tallies.any(tally => tally.verdict() is :failed) { return :failed }
+  if tallies.any(tally => tally.verdict() is :flaked) { return :flaked }
+  if tallies.any(tally => tally.verdict() is :passed) { return :passed }
+  :untested
+}
