@@ -3,7 +3,9 @@ import json { Json }
 import server/scenarios { day, kill, move_clock, start }
 import ./helpers { developer, maintainer, on, post, result_of, run_at, token_settings, with_tests }
 import ./main
-import ./model { BreakageList, Diagnosis, History, Model, TestList, Track, WasteReport }
+import ./model {
+  BreakageList, Diagnosis, History, Model, TestList, Track, WasteReport, WholeHistory,
+}
 import ./report { Base, Report }
 
 with scenarios
@@ -106,6 +108,19 @@ fn compare_histories(model: Model, branch: Str, environment: Str, at: Int, given
   }
 }
 
+fn compare_whole_histories(model: Model, branch: Str, at: Int, given: Int? = none) {
+  var scope = "branch={branch}"
+  revision = given else model.highest_revision(branch)
+  if given is not none { scope.add("&revision={revision}") }
+  for name in Name.all {
+    path = "/history?{scope}&test={name.name}"
+    expect served<WholeHistory>("{path}&at={at}")
+      == model.whole_history(branch, name.name, at, revision)
+    expect served<WholeHistory>(path)
+      == model.whole_history(branch, name.name, newest_position, revision)
+  }
+}
+
 fn compare(runs: [Posted], is_long: Bool, at: Place) {
   scenarios.run(main.main, settings: token_settings, () => {
     var model = Model {}
@@ -124,6 +139,7 @@ fn compare(runs: [Posted], is_long: Bool, at: Place) {
     kill()
     start([])
     for line in Line.all {
+      compare_whole_histories(model, line.name, commit_number(at, is_long))
       for machine in Machine.all {
         compare_histories(model, line.name, machine.name, commit_number(at, is_long))
       }
@@ -218,7 +234,15 @@ data Start { version: Version, distance: Distance }
 type Distance = Int where -1 <= it <= 3
 
 // A run of a version's own commit, or else of one that any of them may have, at any position.
-data Revised { version: Version, place: Place, tries: Tries, start: Start?, common: Place? }
+data Revised {
+  version: Version,
+  place: Place,
+  tries: Tries,
+  start: Start?,
+  common: Place?,
+  on_mac: Tries?,
+}
+
 type Revising = List<Revised> where it.size <= 24
 
 fn Revised.report(self, id: Str) -> Report {
@@ -242,12 +266,21 @@ test "the server agrees with the model on revisions and bases, and on which are 
         expect post(report).text_at("error") == code
       } else {
         post_to_both(edit model, report)
+        tries = run.on_mac else continue
+        post_to_both(edit model, Report {
+          ..report,
+          id: "m{index}",
+          environment: "mac",
+          tests: [result_of("login", tries.letters)],
+        })
       }
     }
 
     for branch in ["trunk", "fix"] {
       compare_histories(model, branch, "linux", at)
       compare_histories(model, branch, "linux", at, given: 0)
+      compare_whole_histories(model, branch, at)
+      compare_whole_histories(model, branch, at, given: 0)
     }
 
     for run in model.runs {

@@ -1,5 +1,6 @@
 // A plain model of the service, which works everything out afresh from the list of runs. It's
 // written from the rules in README.md and NOTES.md, and calls none of the server's code.
+import format { Flat }
 import json { Json }
 import ./report { Attempt, Base, Report }
 
@@ -31,6 +32,8 @@ pub data Entry {
 }
 
 pub data History is Json { status: Status, commits: List<Entry> }
+pub data EnvironmentStatus { environment: Text, status: Flat<Status> }
+pub data WholeHistory is Json { environments: List<EnvironmentStatus>, commits: List<Entry> }
 pub data Breakage { span: Span, passed_again: Commit? }
 pub data BreakageList is Json { breakages: List<Breakage> }
 pub data Failure { test: Text, cause: Text, breakage: Span?, is_quarantined: Bool }
@@ -223,6 +226,35 @@ pub fn Model.status(self, track: Track, at: Int) -> Status {
 
 pub fn Model.history(self, track: Track, at: Int) -> History {
   History { status: @status(track, at), commits: @entries(track, at).reversed() }
+}
+
+// Adds up the histories of the environments in which the revision's own runs have named the test.
+pub fn Model.whole_history(self, branch: Str, test: Str, at: Int, revision: Int) -> WholeHistory {
+  runs = @runs_of(branch, revision).filter(run => run.tests.any(it => it.name == test))
+  names = Set.of(runs.map(run => "{run.environment}")).keys().sorted()
+
+  // No run has an empty environment, so each commit starts out untested.
+  var commits = @entries(Track { branch, environment: "", test, revision }, at).reversed()
+  var environments = List<EnvironmentStatus>()
+  for environment in names {
+    own = @history(Track { branch, environment, test, revision }, at)
+    environments.push(EnvironmentStatus { environment, status: Flat(own.status) })
+    for index, entry in own.commits { commits[index].add(entry) }
+  }
+
+  WholeHistory { environments, commits }
+}
+
+fn Entry.add(edit self, other: Entry) {
+  @passes += other.passes
+  @failures += other.failures
+  @skips += other.skips
+  @set_aside += other.set_aside
+  if severity(other.verdict) > severity(@verdict) { @verdict = other.verdict }
+}
+
+fn severity(verdict: Str) -> Int {
+  ["untested", "passed", "flaked", "failed"].find(verdict) else panic("not a verdict")
 }
 
 pub fn Model.tests(self, branch: Str, environment: Str, at: Int, revision: Int) -> TestList {
