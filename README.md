@@ -207,6 +207,5 @@ end at the functions that work out an answer. These are only tested:
 - Filters, paging, the lists of runs and of the quarantine, and telling a repeated run from another
   with its id.
 - That an accepted run is kept through races, crashes and disk faults.
-- That an older release's data is upgraded and gets the same answers, and that the first
-  release's does even if the upgrade is cut off.
+- That each older release's data is upgraded and gets the same answers, even if the upgrade is cut off.
 - That 2 GB is enough to save a crowd of the largest runs, and to rank about 200,000 retried tests.

@@ -1,10 +1,12 @@
 // Starts the server on files that earlier releases wrote, with the layouts in saved/. first_layout/
-// has `saved_runs`, and second_layout/ has `runs_of_main` and then `saved_pr`.
+// has `saved_runs`, and second_layout/ has `runs_of_main` and then `saved_pr`. upgraded_layout/ is
+// first_layout/ as the second release left it, and is the only one with rows in `displaced`.
 import json
+import sim { FaultKind }
 import server/scenarios { kill, power_loss, start }
 import ./helpers {
   developer, expect_causes_from_main, labels, on, post, post_all, queued, run_at, run_of, runner,
-  suite_at, token_settings, told,
+  span_at, suite_at, token_settings, told,
 }
 import ./main
 import ./report { Report }
@@ -13,6 +15,7 @@ with scenarios
 
 const first_layout = embed "first_layout/"
 const second_layout = embed "second_layout/"
+const upgraded_layout = embed "upgraded_layout/"
 
 // A run on a branch that has commits of its own.
 fn run_on(branch: Str, position: Int, letters: Str) -> Report {
@@ -44,9 +47,9 @@ fn saved_runs() -> List<Report> {
   runs
 }
 
-fn with_old_data(scene: fn()) {
-  paths = first_layout.map(file => "data/{file.0}")
-  files = List.filled_by(paths.size, i => (paths[i][..], first_layout[i].1))
+fn with_old_data(layout: [(Str, [u8])], scene: fn()) {
+  paths = layout.map(file => "data/{file.0}")
+  files = List.filled_by(paths.size, i => (paths[i][..], layout[i].1))
   scenarios.run(main.main, autostart: false, settings: token_settings, files: files, scene)
 }
 
@@ -57,10 +60,19 @@ fn expect_todays_answers() {
   expect told("long40") == "earlier_commit, 11 to 20"
   expect told("retried") == "this_commit, 1 to 1"
   expect told("dead", 11) == "this_commit, 1 to 1" and told("dead", 12) == "machine, no span"
+
+  history = developer().get("/history?branch=long&test=login")
+  expect span_at(history, "environments.0.breakage") == "11 to 20"
+}
+
+// A read only finds this pass if the commit's old place is known.
+fn expect_later_pass_counts() {
+  post_all([Report { ..queued(98, "P"), commit: "long30" }])
+  expect told("long40") == "commit_in_span, 31 to 40"
 }
 
 test "runs that an older build saved get today's answers, and are still known as repeats" {
-  with_old_data(() => {
+  with_old_data(each(first_layout, upgraded_layout), () => {
     for _ in 0..2 {
       start([])
       expect_todays_answers()
@@ -71,43 +83,90 @@ test "runs that an older build saved get today's answers, and are still known as
 }
 
 test "a commit that an older build saved can be tested later, at another position" {
-  with_old_data(() => {
+  with_old_data(each(first_layout, upgraded_layout), () => {
     start([])
-    _ = post(Report { ..queued(98, "P"), commit: "long30" })
-    expect told("long40") == "commit_in_span, 31 to 40"
-  })
-}
-
-test "whatever fails during the upgrade, the next start finishes it" {
-  set_time_limit(120s)
-  with_old_data(() => {
-    simulate(() => start([]))
-    power_loss()
-    start([])
-    expect_todays_answers()
+    expect_later_pass_counts()
   })
 }
 
 fn saved_pr() -> Report { run_of("pr", 41, "F F F") }
 
+fn expect_answers_without_base() {
+  for failure in 0..3 { expect told("pr-0-41", failure) == "commit_in_span, 0 to 41" }
+  expect labels("main") == "healthy broken flaky"
+  expect developer().get("/runs/pr-0-41").int_at("revision") == 0
+  expect developer().get("/history?branch=main&test=c").text_at("environments.0.label") == "flaky"
+
+  body = json.encode(saved_pr())
+  expect body.contains(`,"revision":0`) and runner().post("/runs", body).status() == 200
+  expect runner().post("/runs", body.replace(`,"revision":0`, "")).status() == 200
+  expect post(on(saved_pr(), "main", 40)).text_at("error") == "id_taken"
+  expect post(Report { ..saved_pr(), id: "x", position: 42 }).text_at("error") == "commit_moved"
+}
+
+fn post_base() { post_all([on(run_of("pr", 42, "F F F"), "main", 40)]) }
+
 test "a run from before revisions keeps its answers, until a new run gives it a base" {
-  paths = second_layout.map(file => "data/{file.0}")
-  files = List.filled_by(paths.size, i => (paths[i][..], second_layout[i].1))
-  scenarios.run(main.main, settings: token_settings, files: files, () => {
-    for failure in 0..3 { expect told("pr-0-41", failure) == "commit_in_span, 0 to 41" }
-    expect labels("main") == "healthy broken flaky"
-    expect developer().get("/runs/pr-0-41").int_at("revision") == 0
-
-    body = json.encode(saved_pr())
-    expect body.contains(`,"revision":0`) and runner().post("/runs", body).status() == 200
-    expect runner().post("/runs", body.replace(`,"revision":0`, "")).status() == 200
-    expect post(on(saved_pr(), "main", 40)).text_at("error") == "id_taken"
-    expect post(Report { ..saved_pr(), id: "x", position: 42 }).text_at("error") == "commit_moved"
-
-    post_all([on(run_of("pr", 42, "F F F"), "main", 40)])
+  with_old_data(second_layout, () => {
+    start([])
+    expect_answers_without_base()
+    post_base()
     expect_causes_from_main()
     power_loss()
     start([])
     expect_causes_from_main()
+  })
+}
+
+// A test only has time for some of its faults. So each set of files has one test with every kind,
+// and another with just these, which are few enough that the gate tries them all.
+const cuts: List<FaultKind> = [:crash, :power_loss]
+
+fn after_faulty_upgrade(layout: [(Str, [u8])], kinds: [FaultKind], check: fn()) {
+  with_old_data(layout, () => {
+    simulate(only: kinds, () => start([]))
+    power_loss()
+    start([])
+    check()
+  })
+}
+
+test "whatever fails during the upgrade, the next start finishes it" {
+  set_time_limit(120s)
+  after_faulty_upgrade(first_layout, FaultKind.all, expect_todays_answers)
+}
+
+test "wherever the upgrade of the first release's data is cut off, the next start finishes it" {
+  set_time_limit(120s)
+  after_faulty_upgrade(first_layout, cuts, () => {
+    expect_todays_answers()
+    expect_later_pass_counts()
+  })
+}
+
+test "whatever fails during the upgrade of the second release's data, the next start finishes it" {
+  set_time_limit(120s)
+  after_faulty_upgrade(second_layout, FaultKind.all, expect_answers_without_base)
+}
+
+test "wherever the upgrade of the second release's data is cut off, the next start finishes it" {
+  set_time_limit(120s)
+  after_faulty_upgrade(second_layout, cuts, () => {
+    expect_answers_without_base()
+    post_base()
+    expect_causes_from_main()
+  })
+}
+
+test "whatever fails during the upgrade of upgraded data, the next start finishes it" {
+  set_time_limit(120s)
+  after_faulty_upgrade(upgraded_layout, FaultKind.all, expect_todays_answers)
+}
+
+test "wherever the upgrade of upgraded data is cut off, the next start finishes it" {
+  set_time_limit(120s)
+  after_faulty_upgrade(upgraded_layout, cuts, () => {
+    expect_todays_answers()
+    expect_later_pass_counts()
   })
 }
