@@ -248,7 +248,50 @@ fn entry(
   position: Int,
   commit: Str,
 ) -> Entry {
+  spec state = scope.state
+
+  claim result.position == position and result.commit == commit
+  claim result.passes == environments.sum(it => state.tally_at(commit, it, test).passes)
+  claim result.failures == environments.sum(it => state.tally_at(commit, it, test).failures)
+  claim result.skips == environments.sum(it => state.tally_at(commit, it, test).skips)
+  claim result.set_aside == environments.sum(it => state.tally_at(commit, it, test).set_aside)
+
+  // A commit is only called flaked if saved runs have passed and failed it in one environment.
+  claim if evidence.is_valid(state) and result.verdict is :flaked {
+    any environment in environments {
+      evidence.was_seen(state, commit, environment, test, :passed)
+        and evidence.was_seen(state, commit, environment, test, :failed)
+    }
+  }
+
+  // It's only called passed if a run has passed it, and none has failed it in any of them.
+  claim if evidence.is_valid(state) and result.verdict is :passed {
+    (any environment in environments {
+      evidence.was_seen(state, commit, environment, test, :passed)
+    })
+      and every environment in environments {
+        not evidence.was_seen(state, commit, environment, test, :failed)
+      }
+  }
+
+  // One environment's passes never hide that it has only failed in another.
+  claim if evidence.is_valid(state) {
+    (result.verdict is :failed) == any environment in environments {
+      evidence.was_seen(state, commit, environment, test, :failed)
+        and not evidence.was_seen(state, commit, environment, test, :passed)
+    }
+  }
+
+  // It's untested just when no run that counts has passed or failed it in any of them.
+  claim if evidence.is_valid(state) {
+    (result.verdict is :untested) == every environment in environments {
+      not evidence.was_seen(state, commit, environment, test, :passed)
+        and not evidence.was_seen(state, commit, environment, test, :failed)
+    }
+  }
+
   tallies = environments.map(it => scope.state.tally(scope.track(it, test), commit))
+  prove tallies == environments.map(it => state.tally_at(commit, it, test))
   Entry {
     position,
     commit,

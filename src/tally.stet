@@ -90,6 +90,18 @@ pub fn Tally.verdict(self) -> Verdict {
 // Returns one verdict for a commit's tallies in several environments, which is the worst of theirs.
 // Adding them up first would make a flake of a test that passes in one and fails in another.
 pub fn worst_verdict(tallies: [Tally]) -> Verdict {
+  // A flake takes a pass and a failure in one environment.
+  claim if result is :flaked {
+    any tally in tallies { tally.passes > 0 and tally.failures > 0 }
+  }
+
+  // No environment's passes hide another that has only failed.
+  claim (result is :failed) == any tally in tallies { tally.passes == 0 and tally.failures > 0 }
+
+  claim (result is :failed | :flaked) == any tally in tallies { tally.failures > 0 }
+  claim (result is :untested)
+    == every tally in tallies { tally.passes == 0 and tally.failures == 0 }
+
   if tallies.any(tally => tally.verdict() is :failed) { return :failed }
   if tallies.any(tally => tally.verdict() is :flaked) { return :flaked }
   if tallies.any(tally => tally.verdict() is :passed) { return :passed }
