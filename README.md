@@ -153,6 +153,9 @@ run was set aside.
   those takes 8 s on a pull request that has a base, and a longer read may be refused.
 - **A chain of bases is followed once for each request.** A chain of 10,000 adds about 0.15 s to a
   read, and 0.03 s to a post that makes it longer.
+- **A history over all environments reads each of them for each commit.** A page of 200 commits takes
+  0.02 s with 20 environments, 0.4 s with 1,000 and 4 s with 10,000. Dozens of long reads at once
+  may be refused.
 
 ## What's proved, and what's tested
 **Proved of every change that any route makes to the stored data:**

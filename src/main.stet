@@ -1,8 +1,8 @@
 // A service that tells unreliable tests from real breakage, and from runs where the machine failed.
 //
 // NOTES.md lists what must never happen. This is what stops it:
-// - A test is called flaky without passing and failing on one commit. See the claims on `status` and
-//   `entry` in histories.stet, which are about the saved runs, and on `timeline.label`.
+// - A test is called flaky without passing and failing on one commit. See the claims on `status`
+//   and `entry` in histories.stet, which are about the saved runs, and on `timeline.label`.
 // - A skip counts as a pass, or a run that was set aside counts at all. `State.rules` has every
 //   change keep to integrity.stet, and evidence.stet proves that the tables then match the runs.
 // - A span leaves out a commit that could have broken the test, or one in it is cleared. See the
