@@ -72,6 +72,7 @@ Any token may read. A maintainer may also post runs.
 | `GET /runs/ID` | | Gives the run's `conclusion`, and the `cause` of each failure |
 | `GET /tests?branch=&environment=` | | Lists each test's label, and its span if it's broken. Add `label=flaky` to filter |
 | `GET /history?branch=&environment=&test=` | | Gives the same for one test, and its results on each known commit |
+| `GET /history?branch=&test=` | | Adds those results up over all the test's environments, and labels it in each |
 | `GET /breakages?branch=&environment=&test=` | | Lists a test's breakages, past and present, with their spans |
 | `GET /waste?days=30` | | Ranks tests by wasted retry time, worst first, and counts their flakes |
 | `GET /quarantine` | | Lists the tests in quarantine |
@@ -81,6 +82,13 @@ Any token may read. A maintainer may also post runs.
 
 `/runs/ID` judges a run on its own revision. `/tests`, `/history` and `/breakages` take `revision=`,
 and otherwise use the branch's highest. A revision with no runs reads as an unknown branch does.
+
+If `/history` has no `environment`, or an empty one, it covers each environment in which the
+revision's own runs have named the test, even as a skip or in a run that was set aside. `at=` doesn't
+change which those are. In place of `status`, every page then has all the `environments`, in byte
+order, each with its `environment` and the fields of its own `status`. A commit's counts are added up
+over them, and its `verdict` is the worst of theirs: `failed`, then `flaked`, `passed` and `untested`.
+So a pass on `linux` and a failure on `mac` is `failed`, and not a flake.
 
 `/tests` and `/history` take `at=POSITION`, to leave out later commits. Lists take a `limit` of up
 to 200, and all but `/waste` return a `next` to pass back as `cursor`. An empty one gives the first
@@ -184,6 +192,10 @@ program saved, and not data that was edited some other way.
 - A broken test's span is just the positions after its last pass, through the first where it's
   broken, tested or not. None of them is told `earlier_commit` or `broken_on_base`, and later
   failures don't move it.
+- Given the environments that `/history` covers, a commit's counts are the sums of its counts in each.
+  It's `failed` just when the runs that count have only failed it in one of them, and `flaked` only
+  if they've both passed and failed it in one. It's `passed` only if they've passed it and failed it
+  in none, and `untested` just when they've done neither.
 - Given a test's tested commits, the list of its breakages has each one, and no others.
 - Given those commits, a failure's cause follows its table exactly. It's `this_commit` only if saved
   runs show that the parent passed and this commit never did, and `unclear` only if they show a flake.
@@ -202,10 +214,11 @@ end at the functions that work out an answer. These are only tested:
 - Reading a request, finding a branch's highest revision, passing those on to the functions, and
   writing their answer as JSON. So are the limits on a run, which role a token has, and who may post.
 - That a loop of bases is refused, and which error a refused run gets.
-- Which tests `/tests` lists, which failures `/runs/ID` lists, each commit's line in `/history`, the
-  order of `/breakages`, and adding up and ranking the days in `/waste`. These are compared with a
-  plain model, as are labels, spans, causes and conclusions. It's tried on three branches, two
-  environments and two tests, with histories of up to 24 commits, and on one test with up to 40.
+- Which tests `/tests` lists, which failures `/runs/ID` lists, which environments and commits
+  `/history` lists and which it marks as inherited, the order of `/breakages`, and adding up and
+  ranking the days in `/waste`. These are compared with a plain model, as are counts, verdicts,
+  labels, spans, causes and conclusions. It's tried on three branches, two environments and two
+  tests, with histories of up to 24 commits, and on one test with up to 40.
   Bases and refusals are compared on four revisions of two branches, and chains on up to 13.
 - Filters, paging, the lists of runs and of the quarantine, and telling a repeated run from another
   with its id.
