@@ -166,59 +166,63 @@ run was set aside.
   may be refused.
 
 ## What's proved, and what's tested
-**Proved of every change that any route makes to the stored data:**
-- A saved run never changes or goes away, and nor does its set-aside mark, a revision's base or its
-  own commit at a position.
+Here a test has *passed* or *failed* only if it did so in that environment, in a run that wasn't set
+aside. A pass in a run that was set aside never makes a flake, or clears a commit.
+
+**Proved of everything that a route saves:**
+- A saved run never changes or goes away. Nor does its set-aside mark, a revision's base, or the
+  commit that a revision's own runs have put at a position.
 - Only a caller with a maintainer's role changes the quarantine.
-- A change either leaves the history alone or adds one run, with a new id. That run is set aside by
-  the rule above, and each of its attempts is counted once, under its own commit, environment and
-  test. Only a passed attempt counts as a pass, and a run that's set aside adds no pass or failure.
-- A revision gets a base just when one of its own runs gives it. No run that's saved gives a second
-  one, or leaves its revision with a commit before its base.
-- A test's wasted time goes up by just the time of that run's retries, on the day that it arrived.
-  A run that's set aside charges no test, and its own retries go to the machines' total.
+- The history changes only by adding one run, with a new id. That run is set aside just when the rule
+  above says so, and each of its attempts is counted once, under its own commit, environment and
+  test. A skip never counts as a pass.
+- A revision gets a base just when one of its own runs gives it. It never gets a second one, or has a
+  commit of its own before its base.
+- A run adds just the time of its retries to each test's waste, on the day that it arrived. A retry
+  is the next attempt after a failure, not counting skips. If the run is set aside, its retries go to
+  the machines' total instead.
 
-The first two are also checked on every write. The others aren't, so they cover data that this
-program saved, and not data that was edited some other way.
+The first two are also checked on every write.
 
-**Proved of the answers, for any history that those changes can build:**
-- A test's tested commits are just its revision's own and inherited ones, however long the chain of
-  bases. Results on any other commit don't change them, and so don't change a cause.
-- They're read back newest first, with none left out, whichever branch tested them. The test's label
-  follows the table above, and is the one that its whole history gives, though a read may stop 20
-  commits from the last pass. Quarantine has no part in it.
-- A test is flaky only if saved runs that weren't set aside have both passed and failed it on one
-  commit, in one environment. It's healthy or flaky only if it passed on its newest tested commit.
-- A broken test's span is just the positions after its last pass, through the first where it's
-  broken, tested or not. None of them is told `earlier_commit` or `broken_on_base`, and later
-  failures don't move it.
-- Given the environments that `/history` covers, a commit's counts are the sums of its counts in each.
-  It's `failed` just when the runs that count have only failed it in one of them, and `flaked` only
-  if they've both passed and failed it in one. It's `passed` only if they've passed it and failed it
-  in none, and `untested` just when they've done neither.
-- Given a test's tested commits, the list of its breakages has each one, and no others.
-- Given those commits, a failure's cause follows its table exactly. It's `this_commit` only if saved
-  runs show that the parent passed and this commit never did, and `unclear` only if they show a flake.
-  It's never `broken_on_base` if the test passed anywhere from the fork through this commit.
-- A failure is `machine` just when its run was set aside, and the runs that count have passed the
-  test on that commit or haven't failed it. Any other has the cause and span that those runs give.
-- A run is `clear` if it wasn't set aside, it ran something, and each test that failed in it is in
-  quarantine or has passed on the same commit and environment. No other run is.
+**Proved of the answers:**
+- A test is judged on all of its revision's own and inherited commits, whichever branch tested them
+  and however long the chain of bases. Results on any other commit never change a label or a cause.
+- A test's label follows the table above. Quarantine has no part in it.
+- A test is flaky only if it has both passed and failed on one commit. It's healthy or flaky only if
+  it passed on its newest tested commit.
+- A broken test's span is just the positions after its last pass, tested or not, through the first
+  where it's broken. Failures on later commits don't move it. No run of that revision at one of those
+  positions is told `earlier_commit` or `broken_on_base`. Another revision's run of the same commit
+  may be, since it has a history of its own.
+- In `/history`, a commit's counts are the sums of its counts in the environments that are covered.
+  It's `failed` just when the test failed and never passed in one of them, and `untested` just when it
+  did neither in any. It's `flaked` only if the test did both in one, and `passed` only if it passed
+  in one and failed in none.
+- The list of a test's breakages has each one, and no others.
+- A failure's cause follows its table. It's `this_commit` only if the test passed on the parent and
+  never on this commit, and `unclear` only if the test has flaked. It's never `broken_on_base` if the
+  test passed anywhere from the fork through this commit.
+- A failure is `machine` just when its run was set aside, and in other runs of that commit the test
+  has passed or hasn't failed.
+- A run is `clear` just when it wasn't set aside, it ran something, and each test that failed in it
+  is in quarantine or has passed on the same commit.
 
 It's also proved that every route but `/healthz` asks for a token.
 
-**Where the proofs stop.** They take the store's word for what its tables do. They cover the calls
-that return, so they don't show that a request is accepted, or that it doesn't panic. They take a
-runner's word for positions, so a commit's "parent" is whatever has the position before it. And they
-end at the functions that work out an answer. These are only tested:
+**Where the proofs stop.** The proofs of the answers cover data that this program has saved from the
+start, and not data that was upgraded from an older release or edited some other way. All the proofs
+trust the store, and take a runner's word for positions, so a commit's "parent" is whatever has the
+position before it. They don't show that a request gets an answer, since it may still be refused, run
+out of time or panic. And they end at the functions that work out an answer. These are only tested:
 - Reading a request, finding a branch's highest revision, passing those on to the functions, and
-  writing their answer as JSON. So are the limits on a run, which role a token has, and who may post.
+  writing their answer as JSON. So are the limits on a run, checking a token and its role, and who
+  may post.
 - That a loop of bases is refused, and which error a refused run gets.
 - Which tests `/tests` lists, which failures `/runs/ID` lists, which environments and commits
-  `/history` lists and which it marks as inherited, the order of `/breakages`, and adding up and
-  ranking the days in `/waste`. These are compared with a plain model, as are counts, verdicts,
-  labels, spans, causes and conclusions. It's tried on three branches, two environments and two
-  tests, with histories of up to 24 commits, and on one test with up to 40.
+  `/history` lists, the `is_inherited` and `is_quarantined` marks, that `/breakages` is in order with
+  no repeats, and adding up and ranking the days in `/waste`. These are compared with a plain model,
+  as are counts, verdicts, labels, spans, causes and conclusions. It's tried on three branches, two
+  environments and two tests, with histories of up to 24 commits, and on one test with up to 40.
   Bases and refusals are compared on four revisions of two branches, and chains on up to 13.
 - Filters, paging, the lists of runs and of the quarantine, and telling a repeated run from another
   with its id.
