@@ -58,3 +58,64 @@ I saw each of these. They follow README.md or NOTES.md, but could hurt a user.
 I also saw the two cases that are already before the owner. A commit that's inherited at an earlier
 position is told `broken_on_base`, which the ticket accepts. A flake on `linux` and a failure on `mac`
 is `failed`, which is NOTES.md's open question.
+
+## 2027-01-07, at b72e0bd
+This looks where the review above didn't. I found one more bug: with README.md's git recipe, an
+ordinary push to main can get the wrong commit blamed. The code hasn't changed, so the bug above is
+still open.
+
+### What I tried
+It was on the built program, with 2 GB, except where I say otherwise.
+- README.md's recipe on real git repositories, with merges, fast-forwards and reused branch names.
+- `/waste` over up to five years and 1.8 million daily totals. A copy of the program that backdates
+  runs wrote the data. Every total and ranking agreed with my own sums, in 1.5 s or less.
+- Midnight, a clock that jumps, a full disk and power losses, in a simulated scene. Writes that fail
+  partway, under a limit on file size: each got 507, and posting it again counted it once.
+- Each data file cut short, emptied, removed or with a bit flipped, after a stop and after a kill.
+  Only item 5 below changed an answer. The folder reached through a link, opened twice, and replaced
+  while in use, which gets posts 503.
+- Reads of every kind of history during 500 large posts, the largest posts on one busy core, runners
+  that hang up, 8 MiB of bad JSON in seven shapes, idempotency keys and bad token settings.
+- 100,000 commits on one branch, and one commit on 3,000 branches.
+
+### Bug: after `git pull` and a plain `git push` to main, runs are refused and the wrong commit is blamed
+Each run is of main's new head, at the position that README.md's `git rev-list` gives. Nothing is
+amended, rebased or pushed by force, so `revision` stays 0, as README.md says. Merging main into a
+branch and then fast-forwarding main to it makes the same history as the pull does.
+
+**Input.**
+1. Main has commit A. A developer clones it and commits X, which breaks test `a`.
+2. Others push B, C, D and E. A to E each post P, at positions 1 to 5.
+3. The developer runs `git pull --no-rebase` and `git push`. Git counts the merge M as position 3.
+4. M posts F. So does a pull request on M, at 4, with the recipe's base of main 3.
+5. Y, Z and W are pushed to main, and each posts F, at 4, 5 and 6. None of them touches `a`.
+
+**Right answer.** `a` is `broken` from M on, with a span that has X. The pull request is told
+`broken_on_base`, and Y, Z and W are told `earlier_commit`. By SPEC.md and NOTES.md's rule 3, a span
+never clears the commit that did it. The program does give these answers if M starts revision 1, on
+the base main 1, but nothing tells a runner to do that.
+
+**What it did.** M, Y and Z got 409 `position_taken`, and `a` stayed `healthy` while main was red. The
+pull request was told `this_commit`. So was W, with the span 6 to 6.
+
+It also goes wrong with no 409 as a warning:
+- If B to E came in one push, so that only E was built, M and Y get 201. `a` is still `healthy`.
+- If main has just A and B, and the developer has X and one more commit, M is at 4 and gets 201. Its
+  span is 3 to 4, which leaves out X, untested at 2. Posting X to narrow it then gets 409.
+
+### For the owner to decide
+I saw each of these. None goes against README.md or NOTES.md, but each could hurt a user.
+1. **Two tests with one name, in different shards, hide a real failure.** `init` has F in one shard
+   and P in another. The failing run is `clear`, and `init` is `flaky`. In one run it would get 400.
+2. **A base with no `revision` means 0, though a read with none means the highest.** Main's revision 0
+   has P at 40, and its revision 1 has F at 41. A pull request on main 41 that fails at 42 is told
+   `commit_in_span`, and not `broken_on_base`. Posting again with the base's revision gets 409.
+3. **A branch's name can't simply be used again.** `fix` is merged and deleted. A new `fix`, from the
+   newer main, has had no forced push, so it posts revision 0 and gets 409 `base_conflict`.
+4. **A machine that dies early in a run makes the rest of the suite flaky.** 20 tests pass and 80
+   fail, which isn't set aside. After a good rebuild, all 80 are `flaky`.
+5. **A journal that's cut short after a kill loses accepted runs, and the server still starts.** With
+   half of it gone, 8 of 65 runs and the quarantine were missing, and only the log said that anything
+   was dropped. That's the store's way of starting. After a clean stop, it refuses to start.
+6. **A run that's posted while the clock is ahead counts as today's until that date.** One that was
+   100 days ahead was still in `/waste?days=1`, and first in `/runs`, once the clock was set back.
