@@ -8,14 +8,15 @@ import ../src/report { Attempt, Outcome, Report, TestResult }
 
 const token = "a-token-for-this-script"
 
-// Starts the server, and waits until it says that it's ready.
-pub fn start() -> exec.Child {
+// Starts the server on this folder of data, and waits until it says that it's ready.
+pub fn start(folder: Str = "data") -> exec.Child {
   program = settings.program("PROGRAM") else panic("PROGRAM isn't set")
   options = exec.Start {
     output: :pipe,
     error: :inherit,
     overrides: exec.any_environment(),
     settings: [
+      exec.any_env("DATA", folder),
       exec.EnvVar { name: "DEVELOPER_TOKENS", value: "dev:an-unused-developer-token" },
       exec.EnvVar { name: "RUNNER_TOKENS", value: "ci:a-token-for-this-script" },
       exec.EnvVar { name: "MAINTAINER_TOKENS", value: "mia:an-unused-maintainer-token" },
