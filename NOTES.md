@@ -23,6 +23,8 @@
 9. In a history over all environments, a commit's counts are the sums of what those environments' own
    histories give it.
 10. An environment's label and span are the same whether I name it or not.
+11. If my runner follows README.md, no pull, merge or reuse of a branch's name gets its runs refused.
+    A span still has the commit that broke the test, or the merge that brought it in.
 
 ## Other rules
 - A commit's attempts are added up over every branch and revision that built it, so a pass on one

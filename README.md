@@ -19,6 +19,7 @@ few seconds for each million test results, and the older release can't open it a
 
 A runner posts each run. `position` counts commits along the branch, as
 `git rev-list --count --first-parent HEAD` does, so a commit's parent has the position before it.
+The next section has the commands that a real runner needs, for main too.
 
     curl 127.0.0.1:8080/runs -H 'Authorization: Bearer [REDACTED]' --json '{
       "id": "build-1", "branch": "main", "commit": "a1b2c3", "position": 40, "environment": "linux",
@@ -38,25 +39,102 @@ A maintainer quarantines the test.
     curl -X PUT '127.0.0.1:8080/quarantine?test=login' --json '{"reason": "Times out"}' \
       -H 'Authorization: Bearer [REDACTED]'
 
-### Pull requests
-A pull request's run gives a `base`, which is where it left main. The runner needs a full clone,
-with the pull request's own head checked out. The base's position is how many first-parent commits
-the two branches share. Unlike `git merge-base`, that's right even after main has been merged in.
+### Positions, revisions and bases
+The service can't see git's parents, so runners follow one rule. **A branch starts its next
+`revision` whenever a push leaves its last head out of the new head's first parents.** An amend or a
+rebase does that, and so may a `git pull` and a plain push, or a new branch with an old name.
 
-    git rev-list --first-parent origin/main > main-commits
-    git rev-list --first-parent HEAD | grep -cFxf main-commits    # the base's position, here 43
-    git rev-list --count --first-parent HEAD                      # the run's position, here 44
+A revision keeps the `base` that it started with. A pull request's is on main's revision at the
+time, and main's is on its own revision before. Either is at the last first-parent commit that the
+two share. Main's first revision has none.
+
+Save these commands as place.sh. They follow that rule, for main and for a pull request.
+
+```bash
+set -eu
+branch=$1 known=$2 commit=$(git rev-parse HEAD)
+[ "$(git rev-parse --is-shallow-repository)" = false ] || { echo "Use a full clone" >&2; exit 1; }
+
+# Runners take turns, and fetch during theirs, so that none sees an older head than the last did.
+exec 9>> "$known.lock"
+flock 9
+touch "$known"
+git fetch --quiet --prune origin '+refs/heads/*:refs/remotes/origin/*' 9>&-
+
+# Each row is a branch, a commit, its position, its revision and that revision's base.
+rows() { awk -v branch="$1" '$1 == branch ""' "$known"; }
+row_of_commit() { rows "$1" | grep " $commit " | tail -n 1 | grep .; }
+first_parents() { git rev-list --first-parent --reverse "$1"; }
+keeps_last_head() { first_parents "$2" | grep -q "^$(rows "$1" | tail -n 1 | cut -d ' ' -f 2)"; }
+line_of_main() { rows main | awk '{ at[n = $3] = $2 } END { while (n) print at[n--] }'; }
+
+# Adds rows for a branch's new head, and for the commits that lead to it.
+pushed() {
+  read -r _ last from revision base < <(rows "$1" | tail -n 1) || revision=$((${FIRST:-0} - 1))
+  [ "$last" != "$2" ] || return 0
+  parents=$(first_parents "$2")
+  if [ -z "$last" ] || ! keeps_last_head "$1" "$2"; then
+    revision=$((revision + 1))
+    from=$(grep -Fxf <(line_of_main) <<< "$parents" | awk 'END { print NR }')
+    base=$(rows main | tail -n 1 | awk -v from="$from" '{
+      print "{\"branch\": \"main\", \"position\": " from ", \"revision\": " $4 "}" }')
+  fi
+
+  cp "$known" "$known.new"
+  awk -v branch="$1" -v head="$2" -v from="$from" -v rest="$revision ${base:-null}" \
+    'NR > from || $1 == head "" { print branch, $1, NR, rest }' <<< "$parents" >> "$known.new"
+  mv "$known.new" "$known"
+}
+
+main=$(git rev-parse --verify refs/remotes/origin/main)
+head=$(git rev-parse --verify --quiet "refs/remotes/origin/$branch" || true)
+[ "$branch" = main ] || pushed main "$main"
+
+# This commit may be a push that no runner has seen, on a branch that has since moved on or gone.
+if ! row_of_commit "$branch" > /dev/null; then
+  if [ -z "$head" ] || keeps_last_head "$branch" "$commit"; then pushed "$branch" "$commit"; fi
+fi
+
+[ -z "$head" ] || pushed "$branch" "$head"
+if ! row=$(row_of_commit "$branch" || row_of_commit main); then
+  pushed "$commit" "$commit"
+  row=$(row_of_commit "$commit")
+fi
+
+read -r branch _ position revision base <<< "$row"
+printf '{"branch": "%s", "commit": "%s", "position": %s, "revision": %s, "base": %s}\n' \
+  "${branch//\"/\\\"}" "$commit" "$position" "$revision" "$base"
+```
+
+Run it as each build starts. Give it the branch's name, and a file to keep its rows in.
+
+    bash place.sh pr ~/known-commits
+
+- **It needs** git, bash, awk, `flock`, and a full clone that can fetch from `origin`. Check out the
+  commit that's being built, and not a trial merge of it. Give a pull request from a fork a name
+  that no branch of `origin` has, such as `pr-7`.
+- **Keep the file for good,** with the rows of deleted branches, so that a name can be used again.
+  All of a repository's runners share that one file, on a disk where `flock` works for all of them.
+- **If the server has runs that the file doesn't know of,** start a new file, and from then on set
+  `FIRST` in the runners' environment to a number above every revision so far. Each branch then
+  starts at that revision, and main's inherits nothing.
+
+Post the fields that it prints, and the same ones if that run has to be posted again.
 
     curl 127.0.0.1:8080/runs -H 'Authorization: Bearer [REDACTED]' --json '{
       "id": "build-3", "branch": "pr", "commit": "0a9b8c", "position": 44, "environment": "linux",
-      "revision": 0, "base": {"branch": "main", "position": 43},
+      "revision": 0, "base": {"branch": "main", "position": 43, "revision": 0},
       "tests": [{"name": "login", "attempts": [{"outcome": "failed", "duration_ms": 930}]}]}'
 
 `/runs/build-3` then says `broken_on_base`, since `login` was already broken on main.
 
-Raise `revision` whenever the branch is amended or rebased, as by counting its forced pushes. It's a
-whole number up to 10^15, as a position is, and is 0 if it's left out. A base may give a `revision`
-too. It may be another revision of the same branch, and needn't have runs yet.
+Building an older commit, as when narrowing a span, gives it the newest revision that added it to
+the branch. If the branch only inherits it, `branch` is printed as `main`. A commit that was dropped
+before any runner saw it gets a branch of its own, which is named after the commit.
+
+A `revision` is a whole number up to 10^15, as a position is. It's 0 if it's left out, **in a base
+too**, though a read with none means the highest. A base may be any revision of any branch, and
+needn't have runs yet.
 
 A revision has one base, which holds for all its runs once any of them gives it. A base that's after
 the run's own position gets 400. A run gets 409 `base_conflict` if it would give its revision a
@@ -145,6 +223,16 @@ run was set aside.
   a small shard does count against them. That share, the 20 commits and the three failures are fixed.
 - **Stray failures can still end a span early:** three in a row, or one in a test with no recent
   flake. A later commit that really breaks the test is then told `earlier_commit`.
+- **A runner that misses a new revision gets the wrong commit blamed,** since the service can't tell.
+  Its runs get 409 `position_taken` where the old commits were built, so a broken test may stay
+  `healthy`. Those that are accepted are judged on commits that the branch no longer has, so a span
+  may leave out the commit that broke the test, and an innocent one may be told `this_commit`.
+- **Merging a broken main into a pull request gets the merge told `this_commit`,** if the test passed
+  on the commit before it. The revision keeps its base, so it doesn't inherit main's later commits.
+  After a rebase it's told `broken_on_base`. For the same reason, a branch that's fast-forwarded to a
+  broken main gets a span of main's commits, as does a new one whose name was last merged that way.
+- **A revision inherits nothing until it has a run,** since only a run gives its base. If one of
+  main's is never built, the revisions on it lose main's earlier results, and spans may go back to 0.
 - **A run is accepted even if its revision inherits its commit at an earlier position.** The commit's
   results then count at both positions, and at the later one it may be told `broken_on_base` or
   `earlier_commit` for a span that has the earlier one. Positions that git counts never do this.
@@ -226,6 +314,9 @@ out of time or panic. And they end at the functions that work out an answer. The
   Bases and refusals are compared on four revisions of two branches, and chains on up to 13.
 - Filters, paging, the lists of runs and of the quarantine, and telling a repeated run from another
   with its id.
+- That place.sh gets no run refused, and that a span then has the commit that broke the test or the
+  merge that brought it in. It's taken from this page, and run on real repositories with drawn
+  histories of pulls, merges, rebases and reused names, and with late builds.
 - That an accepted run is kept through races, crashes and disk faults.
 - That each older release's data is upgraded and gets the same answers, even if the upgrade is cut off.
 - That 2 GB is enough to save a crowd of the largest runs, and to rank about 200,000 retried tests.

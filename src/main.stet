@@ -16,6 +16,8 @@
 //   `State.lineage` and `diagnosis.explain`, and `state.other_commits_change_nothing`.
 // - A history over all environments disagrees with their own. Both come from the same `entry` and
 //   `status`, so see the claims on those.
+// - A runner that follows README.md is refused, or gets a span that misses the breaking commit.
+//   test/git_histories.stet runs README.md's commands on drawn histories.
 
 import cores
 import semaphore { Semaphore }

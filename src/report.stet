@@ -14,7 +14,7 @@ pub type TestName = Text where 1 <= it.size <= 1_000
 pub type Position = Int where 0 <= it <= max_position
 pub const max_position = 1_000_000_000_000_000
 
-// A runner raises a branch's revision when it's amended or rebased.
+// A runner raises a branch's revision when a push leaves its last head out of its first parents.
 pub type Revision = Int where 0 <= it <= max_position
 
 // One revision of one branch. Each has its own commits.

@@ -132,6 +132,60 @@ fn stacked(git: Project) {
   told(git, "X", "this_commit, 4 to 4")
 }
 
+// E's build starts after M is pushed, and D's after a runner has seen that.
+fn late_builds(git: Project) {
+  diverge(git)
+  land(git, "main", "B", "2 in 0")
+  for name in ["C", "D", "E"] { git.commit(name) }
+  git.push("main")
+  pull(git)
+  built_at(git, "main", "E", "5 in 0")
+  built_at(git, "main", "D", "4 in 0")
+  after_pull(git)
+}
+
+// P is amended, and no runner has seen it by the time that the new commit is built.
+fn dropped_commit(git: Project) {
+  land(git, "main", "A", "1 in 0")
+  _ = git.work("git checkout -qb pr")
+  git.commit("P", breaks: true)
+  git.push("pr")
+  _ = git.work("git reset -q --hard A")
+  land(git, "pr", "Q", "2 in 0 on 1 in 0")
+  run = git.build("P", "pr", "P")
+  check("the dropped commit's branch", run.branch, run.commit)
+  told(git, "P", "this_commit, 2 to 2")
+  check("the inherited commit's branch", git.build("A-again", "pr", "A").branch, "main")
+}
+
+fn main_merged_in(git: Project) {
+  land(git, "main", "A", "1 in 0")
+  _ = git.work("git branch pr")
+  land(git, "pr", "P", "2 in 0 on 1 in 0")
+  land(git, "main", "X", "2 in 0", breaks: true)
+  _ = git.work("git checkout -q pr && git merge -q main && git tag M")
+  git.push("pr")
+  built_at(git, "pr", "M", "3 in 0 on 1 in 0")
+  told(git, "M", "this_commit, 3 to 3")
+
+  _ = git.work("git rebase -q main && git tag R")
+  git.push("pr")
+  built_at(git, "pr", "R", "3 in 1 on 2 in 0")
+  told(git, "R", "broken_on_base, 2 to 2")
+}
+
+fn lost_file(git: Project) {
+  diverge(git)
+  others_push(git)
+  pull(git)
+  _ = git.work("rm ../known")
+  again = Project { ..git, first_revision: 100 }
+  built_at(again, "main", "M", "3 in 100")
+  _ = git.work("git branch pr M")
+  land(again, "pr", "P", "4 in 100 on 3 in 100")
+  told(git, "P", "broken_on_base, 0 to 3")
+}
+
 fn main() {
   with_project("pull", pull_and_push)
   with_project("one-push", pull_after_one_push)
@@ -141,4 +195,8 @@ fn main() {
   with_project("narrowing", narrowing)
   with_project("reused-name", reused_name)
   with_project("stacked", stacked)
+  with_project("late-builds", late_builds)
+  with_project("dropped-commit", dropped_commit)
+  with_project("main-merged-in", main_merged_in)
+  with_project("lost-file", lost_file)
 }

@@ -9,7 +9,7 @@ import ./built
 const readme: Str = embed "../README.md"
 
 // The folder has `origin`, the developers' clone `work`, and a fresh clone for each run.
-pub data Project { folder: Text, api: web.Client }
+pub data Project { folder: Text, api: web.Client, first_revision: Int? = none }
 
 pub fn with_project<E>(folder: Str, scene: fn(Project) fails E) {
   _ = shell(
@@ -20,10 +20,11 @@ pub fn with_project<E>(folder: Str, scene: fn(Project) fails E) {
       git -C origin config uploadpack.allowAnySHA1InWant true
       git init -q -b main work
       git -C work remote add origin ../origin
-      touch forced-pushes
       """,
   )
 
+  commands = readme.cut_text("```bash\n").1 else panic("README.md has no commands")
+  _ = shell(folder, "cat > place.sh << 'END'\n{commands.cut_text("```").0}END")
   server = built.start("{folder}/data")
   scene(Project { folder, api: built.runner() })
   built.stop(server)
@@ -46,26 +47,19 @@ pub fn Project.work(self, lines: Str) -> Text { shell("{@folder}/work", lines) }
 
 // Adds a commit to the branch that's checked out, and tags it with its name.
 pub fn Project.commit(self, name: Str, breaks: Bool = false) {
-  file: Str = if breaks { "broken" } else { name }
+  file = if breaks { "broken" } else { "{name}.txt" }
   _ = @work("echo {name} > {file} && git add {file} && git commit -qm {name} && git tag {name}")
 }
 
 // Pushes a branch, by force if it has to.
-pub fn Project.push(self, branch: Str) {
-  _ = @work(
-    "git push -q origin {branch} || (git push -qf origin {branch}; echo {branch} >> ../forced-pushes)"
-  )
-}
+pub fn Project.push(self, branch: Str) { _ = @work("git push -qf origin {branch}") }
 
 // What README.md's commands give a run.
 pub data Place is Json { branch: Text, commit: Text, position: Int, revision: Int, base: Base? }
 
 fn Project.place(self, clone: Str, branch: Str) -> Place {
-  commands = readme.lines().filter(line => line.starts_with("    git rev-list")).join("\n")
-  counts = shell(clone, commands).lines().filter_map(line => line.to_int())
-  revision = shell(@folder, "grep -cx {branch} forced-pushes || true").to_int() else panic("count")
-  base = if branch == "main" { none } else { some(Base { branch: "main", position: counts[0] }) }
-  Place { branch, commit: shell(clone, "git rev-parse HEAD"), position: counts[1], revision, base }
+  setting = @first_revision.map(first => "FIRST={first}") else ""
+  json.decode<Place>(shell(clone, "{setting} bash ../place.sh {branch} ../known"))
 }
 
 // Builds a commit for a branch, and returns the run. Panics unless that gets 201.
