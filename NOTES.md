@@ -1,10 +1,7 @@
 # Notes
 
 ## Open questions
-- Which `verdict` should `/history` give a commit whose environments disagree? The ticket doesn't
-  say. Going by the summed counts would call a pass on `linux` and a failure on `mac` `flaked`, which
-  breaks rule 1. So it's the worst of their own verdicts: `failed`, then `flaked`, `passed` and
-  `untested`. `failed` comes first so that a flake in one can't hide a real failure in another.
+None.
 
 ## Rules that must always hold
 1. My test is only called flaky once it has both passed and failed on one commit, in one environment.
