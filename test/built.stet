@@ -1,7 +1,7 @@
 // What the scripts in test/ and slow/ share. Each starts in an empty folder, with the built
 // program's path in PROGRAM and its address in URL.
 import exec
-import json
+import json { Json }
 import settings
 import web
 import ../src/report { Attempt, Outcome, Report, TestResult }
@@ -42,6 +42,62 @@ pub fn runner() -> web.Client {
 pub fn check(api: web.Client, path: Url, list: Str, size: Int) {
   reply = json.parse(api.get(path).body)
   if reply.at(list).items().count() != size { panic("a list has the wrong size") }
+}
+
+pub data Listed { test: Text }
+pub data TestPage is Json { tests: List<Listed>, next: Text? }
+
+// Reads a page of /tests. Panics if that takes over 10 s, or if its `next` doesn't move on.
+pub fn test_page(api: web.Client, path: Url, cursor: Str = "") -> TestPage {
+  started = Clock.monotonic()
+  page = api.get_json<TestPage>("{path}&cursor={cursor}")
+  if Clock.monotonic() - started > 10s { panic("a page took over 10 s") }
+  if page.next == cursor { panic("a page's cursor didn't move on") }
+  page
+}
+
+// Follows `next` to the end, and panics unless the pages together have just these tests.
+pub fn check_tests(api: web.Client, path: Url, expected: [Text]) {
+  var found = List<Text>(), next: Text? = ""
+  while next is some(cursor) {
+    page = test_page(api, path, cursor)
+    found.append(page.tests.map(listed => listed.test))
+    next = page.next
+  }
+
+  if found != expected { panic("the pages have the wrong tests") }
+}
+
+// Posts a run of main's commit at this position on linux, with one test.
+pub fn post_commit(api: web.Client, position: Int) {
+  run = Report { ..suite_run(position, 0, 1, []), id: "linux-{position}", environment: "linux" }
+  _ = api.post_json<json.RawJson>("/runs", json.encode(run))
+}
+
+// A run of main's commit at this position on mac, with `count` tests from number `first` on. Those
+// in `flaky` fail and then pass, and the rest pass.
+pub fn suite_run(
+  position: Int,
+  first: Int,
+  count: Size,
+  flaky: [Int],
+  name_size: Int = 6,
+) -> Report {
+  (failed, passed) =
+    (Attempt { outcome: :failed, duration_ms: 1 }, Attempt { outcome: :passed, duration_ms: 1 })
+  tests = List.filled_by(count, i => TestResult {
+    name: (first + i).zero_pad(name_size),
+    attempts: if flaky.has(first + i) { [failed, passed] } else { [passed] },
+  })
+
+  Report {
+    id: "mac-{position}-{first}",
+    branch: "main",
+    commit: "c{position}",
+    position,
+    environment: "mac",
+    tests,
+  }
 }
 
 // Each run has 10,000 tests, of which the first 8,000 flake.
