@@ -4,7 +4,7 @@ import server/scenarios { day, kill, move_clock, start }
 import ./helpers { developer, maintainer, on, post, result_of, run_at, token_settings, with_tests }
 import ./main
 import ./model {
-  BreakageList, Diagnosis, History, Model, TestList, Track, WasteReport, WholeHistory,
+  BreakageList, Diagnosis, History, Model, Status, TestList, Track, WasteReport, WholeHistory,
 }
 import ./report { Base, Report }
 
@@ -346,6 +346,43 @@ test "the server's worst offenders are the model's, for any days and limit" (
     for limit in 1..=6 {
       expect served<WasteReport>("/waste?days={days}&limit={limit}")
         == WasteReport { ..whole, tests: copy whole.tests.first_items(limit) }
+    }
+  })
+}
+
+// A test's attempts on two commits, which between them can give it any label.
+type Suite = List<(Tries, Tries)> where 1 <= it.size <= 9
+data TestPage is Json { tests: List<Status>, next: Text? }
+
+test "the pages of a filter have each test that the model gives that label, once and in order" (
+  suite: Suite,
+  limit: Few,
+) {
+  set_time_limit(120s)
+  scenarios.run(main.main, settings: token_settings, () => {
+    var model = Model {}
+    for position in [1, 2] {
+      tests = List.filled_by(suite.size, i => {
+        result_of("t{i}", if position == 1 { suite[i].0.letters } else { suite[i].1.letters })
+      })
+
+      post_to_both(edit model, Report { ..run_at("r{position}", position, "P"), tests })
+    }
+
+    for label in ["healthy", "flaky", "broken", "unknown"] {
+      path = "/tests?branch=main&environment=linux&label={label}&limit={limit}"
+      var found = List<Status>(), next: Text? = ""
+      while next is some(cursor) {
+        page = served<TestPage>("{path}&cursor={cursor}")
+
+        // A suite this small gets whole pages, and no empty one at the end.
+        expect page.tests.size <= limit and (page.next is none or page.tests.size == limit)
+        expect cursor == "" or not page.tests.is_empty()
+        found.append(page.tests)
+        next = page.next
+      }
+
+      expect found == model.tests("main", "linux", 2, 0).tests.filter(it => it.label == label)
     }
   })
 }
