@@ -22,12 +22,16 @@ None.
 10. An environment's label and span are the same whether I name it or not.
 11. If my runner follows README.md, no pull, merge or reuse of a branch's name gets its runs refused.
     A span still has the commit that broke the test, or the merge that brought it in.
+12. Following `next` to the end gives each test that has the label once, in order, and no other.
+13. A label filter answers each page within seconds, however many tests the suite has.
 
 ## Other rules
 - A commit's attempts are added up over every branch and revision that built it, so a pass on one
   and a failure on another make a flake. A run names its commit, and gives its base, for its
   revision in every environment, even if it's set aside.
 - `/tests` lists only the tests that the revision's own runs have named in that environment.
+- A page that's filtered by label keeps to one revision, but a run that arrives while it's being
+  filled counts for the tests that are still to be judged.
 - `/history` finds its environments again for each page, so a run that arrives in between may add one.
 - A commit has one position among a revision's own runs. A run that gives it another gets 409.
 - A run is refused for the first of these that applies: a 400, `id_taken`, `position_taken`,

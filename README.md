@@ -170,9 +170,12 @@ So a pass on `linux` and a failure on `mac` is `failed`, and not a flake.
 
 `/tests` and `/history` take `at=POSITION`, to leave out later commits. Lists take a `limit` of up
 to 200, and all but `/waste` return a `next` to pass back as `cursor`. An empty one gives the first
-page. An attempt's `outcome` is `passed`, `failed` or `skipped`. A run may have 10,000 tests and
-8 MiB, so post a larger suite in shards, each with its own id. Runs are saved one at a time, so a
-post may wait for its turn. A runner that gets a 5xx, or no reply, should post the same run again.
+page. **Only a null `next` ends a list.** A page of `/tests?label=` is sent after about 5 s, so it
+may be short or even empty, with a `next` that moves on.
+
+An attempt's `outcome` is `passed`, `failed` or `skipped`. A run may have 10,000 tests and 8 MiB, so
+post a larger suite in shards, each with its own id. Runs are saved one at a time, so a post may
+wait for its turn. A runner that gets a 5xx, or no reply, should post the same run again.
 
 ## How it decides
 A run is **set aside** if at least 10 tests ran, and 90% of those had a failed attempt. Neither its
@@ -247,8 +250,10 @@ run was set aside.
   another branch has tested commits of its own at the same positions. So **run on main the tests
   that pull requests run.** If only they have run 200 tests, for 5,000 of main's commits, a page of
   those takes 8 s on a pull request that has a base, and a longer read may be refused.
-- **A chain of bases is followed once for each request.** A chain of 10,000 adds about 0.15 s to a
-  read, and 0.03 s to a post that makes it longer.
+- **A filter by label judges each test in turn.** With no gaps, 10,000 tests take about 1 s and fit
+  on one page, and 400,000 take 30 s over several. A busy server gets through fewer on each page.
+- **A chain of bases is followed once for each request,** and by a filter about every 700 tests. A
+  chain of 10,000 adds about 0.15 s each time, and 0.03 s to a post that makes it longer.
 - **A history over all environments reads each of them for each commit.** A page of 200 commits takes
   0.02 s with 20 environments, 0.4 s with 1,000 and 4 s with 10,000. Dozens of long reads at once
   may be refused.
@@ -314,6 +319,8 @@ out of time or panic. And they end at the functions that work out an answer. The
   Bases and refusals are compared on four revisions of two branches, and chains on up to 13.
 - Filters, paging, the lists of runs and of the quarantine, and telling a repeated run from another
   with its id.
+- That following a label filter's `next` gives each test with that label once, in order, and that
+  each page comes within 10 s, for up to 400,000 tests.
 - That place.sh gets no run refused, and that a span then has the commit that broke the test or the
   merge that brought it in. It's taken from this page, and run on real repositories with drawn
   histories of pulls, merges, rebases and reused names, and with late builds.

@@ -186,7 +186,8 @@ fn explain(
     return failure
   }
 
-  recent = state.recent_timeline(run.track(test.name), lineage, run.position)
+  var cost = 0
+  recent = state.recent_timeline(run.track(test.name), lineage, run.position, edit cost)
   proof {
     if is_known {
       evidence.reads_miss_nothing(state, track)

@@ -2,7 +2,9 @@
 import crc
 import format { Flat }
 import json { Json }
+import system
 import server/http { Request }
+import server/store
 import server/verbs { Verbs }
 import ./access { Developer }
 import ./evidence
@@ -13,7 +15,7 @@ import ./tally { Verdict, worst_verdict }
 import ./timeline { Breakage, Label, Span, Tested }
 
 pub fn add_routes(edit router: http.Router<Text>) {
-  // A filter by label may have to look at every test.
+  // A page that's filtered by label may take a few seconds.
   router.with(http.Options { slow: :cut }, group => group.read("GET /tests", list_tests))
   router.read("GET /history", history)
   router.read("GET /breakages", list_breakages)
@@ -42,7 +44,13 @@ fn Scope.track(self, environment: Text, test: Text) -> Track {
   Track { line: @line, environment, test }
 }
 
-fn status(scope: Scope, environment: Text, test: Text, at: Position) -> Status {
+// The tests that the revision's own runs have named in this environment, in order.
+fn Scope.tracks(self, environment: Text) -> store.Iter<(Text, Int, Text, Text), (), store.OnDisk> {
+  @state.tracks.all().under((@line.branch, @line.revision, environment))
+}
+
+// Adds what it reads to `cost`, as `State.recent_timeline` does.
+fn status(scope: Scope, environment: Text, test: Text, at: Position, edit cost: Int) -> Status {
   spec state = scope.state
   spec track = Track { line: scope.line, environment, test }
   spec is_valid = evidence.is_valid(state)
@@ -88,7 +96,7 @@ fn status(scope: Scope, environment: Text, test: Text, at: Position) -> Status {
     if is_valid { evidence.reads_miss_nothing(state, track) }
   }
 
-  recent = scope.state.recent_timeline(scope.track(environment, test), scope.lineage, at)
+  recent = scope.state.recent_timeline(scope.track(environment, test), scope.lineage, at, edit cost)
   found = Status {
     test,
     label: timeline.label(recent),
@@ -133,16 +141,79 @@ data TestList { tests: List<Status>, next: Text? }
 TestList is Json { writes_null = true }
 
 fn list_tests(_: Developer, request: Request, query: TestsQuery) -> TestList {
+  if query.label is not none { return filter_tests(request, query) }
+
   database.read(request, state => {
     scope = Scope(state, query.branch, query.revision)
-    tracks = state.tracks.all().under((query.branch, scope.line.revision, query.environment))
-    page = tracks.page(query.cursor, query.limit, ((_, _, _, test), _) => {
-      found = status(scope, query.environment, test, query.at)
-      if query.label is none or query.label == found.label { some(found) } else { none }
+    var cost = 0
+    page = scope.tracks(query.environment).page(query.cursor, query.limit, ((_, _, _, test), _) => {
+      some(status(scope, query.environment, test, query.at, edit cost))
     })
 
     TestList { tests: page.items, next: page.next }
   })
+}
+
+// Labels aren't stored, so a filter judges each test in turn, and sends what it has after this
+// long. It goes by the clock, since a row can take 30 times as long in a large store.
+const filter_time = 5s
+
+// A read can't look at the clock, so a filter makes several, of about this cost. That's usually
+// 0.06 s. A number of tests wouldn't do, since one test may need thousands of commits.
+const cost_per_read = 20_000
+
+fn filter_tests(request: Request, query: TestsQuery) -> TestList {
+  started = Clock.monotonic()
+  var filter = Filter { query }
+  loop {
+    filter = database.read(request, state => filter.advanced(state, cost_per_read))
+    if filter.stage != :searching or Clock.monotonic() - started >= filter_time {
+      return filter.page()
+    }
+  }
+}
+
+// A page that's being filled. Its query's cursor is just after the tests that it has dealt with.
+type Filter { query: TestsQuery, tests: List<Status> = [], stage: Stage = :searching }
+
+// A page is only `full` once another match is found, so that a list doesn't end with an empty one.
+type Stage = searching | full | ended
+
+// Judges more tests, until that has cost `max_cost`, and always at least one.
+fn Filter.advanced(take self, state: State, max_cost: Int) -> Filter {
+  TestsQuery { branch, revision, environment, label, at, cursor, limit } = @query
+  scope = Scope(state, branch, revision)
+  @query.revision = scope.line.revision  // in case the branch is rewritten before the next read
+
+  // Only `page` can read or make one of the store's cursors, and it can't be stopped partway.
+  start = scope.tracks(environment).page(cursor, 1, (key, _) => some(key))
+  first = start.items.first() else return Filter { ..self, stage: :ended }
+
+  var dealt_with = 0, cost = 0
+  for row in scope.tracks(environment).from(first) {
+    found = status(scope, environment, row.key().3, at, edit cost)
+    if found.label == label {
+      if @tests.size == limit {
+        @stage = :full
+        break
+      }
+
+      @tests.push(found)
+    }
+
+    dealt_with += 1
+    if cost >= max_cost { break }
+  }
+
+  // A page of no rows would still take one, and skip that test.
+  if dealt_with == 0 { return self }
+  end = scope.tracks(environment).page(cursor, dealt_with, (_, _) => some(()), system.no_limit)
+  @query.cursor = end.next else return Filter { ..self, stage: :ended }
+  self
+}
+
+fn Filter.page(self) -> TestList {
+  TestList { tests: @tests, next: if @stage is :ended { none } else { some(@query.cursor) } }
 }
 
 data HistoryQuery is http.Query {
@@ -183,9 +254,10 @@ fn history(_: Developer, request: Request, query: HistoryQuery) -> History {
 }
 
 fn history_in(scope: Scope, query: HistoryQuery) -> History {
+  var cost = 0
   if query.environment is some(environment) {
     (commits, next) = page_of_commits(scope, [environment], query)
-    found = status(scope, environment, query.test, query.at)
+    found = status(scope, environment, query.test, query.at, edit cost)
     return History { status: some(found), environments: none, commits, next }
   }
 
@@ -194,7 +266,7 @@ fn history_in(scope: Scope, query: HistoryQuery) -> History {
   statuses = environments.map(environment => {
     EnvironmentStatus {
       environment,
-      status: Flat(status(scope, environment, query.test, query.at)),
+      status: Flat(status(scope, environment, query.test, query.at, edit cost)),
     }
   })
 

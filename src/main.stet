@@ -18,6 +18,8 @@
 //   `status`, so see the claims on those.
 // - A runner that follows README.md is refused, or gets a span that misses the breaking commit.
 //   test/git_histories.stet runs README.md's commands on drawn histories.
+// - A filter by label skips or repeats a test, or gives no answer. See `Filter` in histories.stet,
+//   its tests in histories.tests, and test/costly_suites.stet.
 
 import cores
 import semaphore { Semaphore }

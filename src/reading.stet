@@ -54,8 +54,15 @@ pub spec fn State.leads_to(self, track: Track, place: (Text, Int, Int)) -> Bool 
 }
 
 // Returns a timeline from position `at` back to where it can no longer matter: as far as the last
-// pass, and past the flakes that were remembered there.
-pub fn State.recent_timeline(self, track: Track, lineage: [Stretch], at: Position) -> List<Tested> {
+// pass, and past the flakes that were remembered there. It adds to `cost`, which counts 1 for each
+// commit that's looked at, and `seek_cost` for each search of a table.
+pub fn State.recent_timeline(
+  self,
+  track: Track,
+  lineage: [Stretch],
+  at: Position,
+  edit cost: Int,
+) -> List<Tested> {
   proved require @is_lineage(track.line, lineage)
   claim timeline.is_newest_first(result)
   claim if @leads_to_all(track) {
@@ -63,7 +70,7 @@ pub fn State.recent_timeline(self, track: Track, lineage: [Stretch], at: Positio
       and (@ends_with(track, at, result) or timeline.is_long_enough(result))
   }
 
-  @read_timeline(track, lineage, at, stops_early: true)
+  @read_timeline(track, lineage, at, stops_early: true, edit cost)
 }
 
 pub fn State.whole_timeline(self, track: Track, lineage: [Stretch]) -> List<Tested> {
@@ -72,11 +79,15 @@ pub fn State.whole_timeline(self, track: Track, lineage: [Stretch]) -> List<Test
     @begins_with(track, max_position, result) and @ends_with(track, max_position, result)
   }
 
-  @read_timeline(track, lineage, max_position, stops_early: false)
+  var cost = 0
+  @read_timeline(track, lineage, max_position, stops_early: false, edit cost)
 }
 
 // Stepping over untested commits costs about as much as looking at this many of them.
 const untested_before_step = 8
+
+// So does finding where a walk starts.
+const seek_cost = 8
 
 fn State.read_timeline(
   self,
@@ -84,6 +95,7 @@ fn State.read_timeline(
   lineage: [Stretch],
   at: Position,
   stops_early: Bool,
+  edit cost: Int,
 ) -> List<Tested> {
   spec is_led = @leads_to_all(track)
   proved require @is_lineage(track.line, lineage)
@@ -112,6 +124,7 @@ fn State.read_timeline(
     // This reads on until the stretch ends, or too many commits in a row are untested.
     spec var unread: Int = newest
     next = Position.of(stretch.oldest - 1)
+    cost += seek_cost
     for row in @commits.all().under(line.key()).through(through).reversed() {
       invariant next == Position.of(stretch.oldest - 1) and stretch.oldest - 1 <= unread <= newest
       invariant timeline.is_newest_first(found) and is_older(unread, found)
@@ -125,6 +138,7 @@ fn State.read_timeline(
       position: Position = row.key().2
       commit = row.value()
       tally = @tally(track, commit)
+      cost += 1
       spec key = row.key()
       prove key.0 == line.branch and key.1 == line.revision
       prove position <= unread and @commits.row(line.place(position)) == commit
@@ -134,7 +148,7 @@ fn State.read_timeline(
         untested += 1
         if untested < untested_before_step { continue }
         untested = 0
-        next = @lead_before(track, lineage, position)
+        next = @lead_before(track, lineage, position, edit cost)
         break
       }
 
@@ -172,12 +186,19 @@ spec fn State.is_untested(self, track: Track, after: Int, through: Int) -> Bool 
 }
 
 // Returns the newest position before `end` where the line may have a tested commit.
-fn State.lead_before(self, track: Track, lineage: [Stretch], end: Position) -> Position? {
+fn State.lead_before(
+  self,
+  track: Track,
+  lineage: [Stretch],
+  end: Position,
+  edit cost: Int,
+) -> Position? {
   proved require @is_lineage(track.line, lineage)
   claim (result else -1) < end
   claim if @leads_to_all(track) { @is_untested(track, result else -1, end - 1) }
 
   var lead = @tested_before(track, end)
+  cost += seek_cost
   spec tested = lead
   for index in stretch_at(lineage, end)..lineage.size {
     invariant tested <= lead < end
@@ -187,6 +208,7 @@ fn State.lead_before(self, track: Track, lineage: [Stretch], end: Position) -> P
     if stretch.newest <= lead { break }
     if stretch.has_displaced {
       lead = max(lead, @displaced_before(stretch.line, min(end, stretch.newest + 1)))
+      cost += seek_cost
     }
   }
 

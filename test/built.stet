@@ -56,8 +56,10 @@ pub fn test_page(api: web.Client, path: Url, cursor: Str = "") -> TestPage {
   page
 }
 
-// Follows `next` to the end, and panics unless the pages together have just these tests.
-pub fn check_tests(api: web.Client, path: Url, expected: [Text]) {
+// Follows `next` to the end, and panics unless the pages together have just these tests, and
+// come within the time limit.
+pub fn check_tests(api: web.Client, path: Url, expected: [Text], time_limit: Duration = forever) {
+  started = Clock.monotonic()
   var found = List<Text>(), next: Text? = ""
   while next is some(cursor) {
     page = test_page(api, path, cursor)
@@ -66,6 +68,7 @@ pub fn check_tests(api: web.Client, path: Url, expected: [Text]) {
   }
 
   if found != expected { panic("the pages have the wrong tests") }
+  if Clock.monotonic() - started > time_limit { panic("the pages took too long") }
 }
 
 // Posts a run of main's commit at this position on linux, with one test.

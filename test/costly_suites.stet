@@ -3,6 +3,7 @@
 // answer in time, whatever the whole list would take.
 import json
 import random
+import tasks
 import web
 import ../src/report { Base, Report, Revision }
 import ./built { suite_run, test_page }
@@ -43,10 +44,18 @@ fn post_history(api: web.Client, branch: Str, shape: Shape) {
   }
 }
 
+fn check_pages(api: web.Client, path: Url) {
+  first = test_page(api, path)
+  if first.tests.size != 1 { panic("the first page doesn't have the flaky test") }
+  if first.next is some(cursor) and not test_page(api, path, cursor).tests.is_empty() {
+    panic("the second page has a test that isn't flaky")
+  }
+}
+
 fn main() {
   api = built.runner()
   server = built.start()
-  var rng = random.new(1)
+  var rng = random.new(1), paths = List<Url>()
   for index, commits_per_revision in [1, 1, 30, 2_000] {
     shape = Shape {
       commit_count: rng.between(800, 1_200),
@@ -56,13 +65,9 @@ fn main() {
     }
 
     post_history(api, "b{index}", shape)
-    path: Url = "/tests?branch=b{index}&environment=mac&label=flaky&limit={rng.between(1, 200)}"
-    first = test_page(api, path)
-    if first.tests.size != 1 { panic("the first page doesn't have the flaky test") }
-    if first.next is some(cursor) and not test_page(api, path, cursor).tests.is_empty() {
-      panic("the second page has a test that isn't flaky")
-    }
+    paths.push("/tests?branch=b{index}&environment=mac&label=flaky&limit={rng.between(1, 200)}")
   }
 
+  _ = tasks.map(paths, path => check_pages(api, path))
   built.stop(server)
 }

@@ -3,7 +3,7 @@
 import exec
 import json
 import tasks
-import ./built { check, large_run, retry_ms_per_run, start }
+import ./built { check, check_tests, large_run, retry_ms_per_run, start }
 
 fn main() {
   api = built.runner()
@@ -30,7 +30,12 @@ fn main() {
   check(api, "/tests?branch={branch}&environment={environment}&label=flaky&limit=200", "tests", 200)
 
   // This looks at every test.
-  check(api, "/tests?branch={branch}&environment={environment}&label=broken", "tests", 0)
+  check_tests(
+    api,
+    "/tests?branch={branch}&environment={environment}&label=broken",
+    [],
+    time_limit: 30s,
+  )
 
   waste = json.parse(api.get("/waste").body)
   if waste.at("retry_ms").int() != (3 + shards.size) * retry_ms_per_run { panic("a run was lost") }

@@ -2,7 +2,7 @@
 // followed the chain again for each test, it would run out of time.
 import json
 import ../src/report { Base, Report }
-import ./built { check, large_run }
+import ./built { check, check_tests, large_run }
 
 const revision_count = 3_000
 
@@ -42,7 +42,7 @@ fn main() {
   _ = api.post_json<json.RawJson>("/runs", json.encode(last))
 
   // This looks at every test.
-  check(api, "/tests?branch=pr&environment=mac&label=broken", "tests", 0)
+  check_tests(api, "/tests?branch=pr&environment=mac&label=broken", [], time_limit: 30s)
   check(api, "/history?branch=pr&environment=mac&test=00000&limit=200", "commits", 200)
   check(api, "/breakages?branch=pr&environment=mac&test=00000", "breakages", 0)
   check(api, "/runs/last?limit=200", "failures", 200)

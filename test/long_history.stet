@@ -2,7 +2,7 @@
 // If a read looked at each of them for each test, it would run out of time.
 import json
 import ../src/report { Report }
-import ./built { check, large_run }
+import ./built { check, check_tests, large_run }
 
 const commit_count = 3_000
 
@@ -26,7 +26,7 @@ fn main() {
   _ = api.post_json<json.RawJson>("/runs", json.encode(Report { ..suite, position: commit_count }))
 
   // This looks at every test.
-  check(api, "/tests?branch=main&environment=mac&label=broken", "tests", 0)
+  check_tests(api, "/tests?branch=main&environment=mac&label=broken", [], time_limit: 30s)
   check(api, "/runs/suite?limit=200", "failures", 200)
   built.stop(server)
 }

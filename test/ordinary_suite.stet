@@ -13,5 +13,18 @@ fn main() {
   page = test_page(api, "/tests?branch=main&environment=mac&label=flaky")
   names = page.tests.map(listed => listed.test).join(" ")
   if names != "000000 005000 009999" or page.next is not none { panic("the page isn't whole") }
+
+  // A full page has a `next` only if there's another match, however far on that is.
+  path: Url = "/tests?branch=main&environment=mac&label=flaky&limit=1"
+  var cursor = ""
+  for name in ["000000", "005000", "009999"] {
+    one = test_page(api, path, cursor)
+    if one.tests.map(listed => listed.test) != [name] or (one.next is none) != (name == "009999") {
+      panic("a page of one isn't whole")
+    }
+
+    cursor = one.next else ""
+  }
+
   built.stop(server)
 }
