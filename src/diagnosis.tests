@@ -1,7 +1,7 @@
 import server/scenarios
 import ./helpers {
-  dead_run_at, developer, post, post_series, queued, run_at, suite_at, token_settings, told,
-  with_tests,
+  dead_run_at, developer, labels, post, post_series, queued, result_of, run_at, suite_at,
+  token_settings, told, with_tests,
 }
 import ./main
 import ./report { Report }
@@ -143,5 +143,36 @@ test "a failure in a run that was set aside is judged on the other runs of its c
 
     _ = post(other)
     expect told("dead") == expected
+  })
+}
+
+fn conclusion_of(run_id: Str) -> Text { developer().get("/runs/{run_id}").text_at("conclusion") }
+
+test "a retry that's set aside doesn't clear its commit, but a run that counts does" {
+  with_server(() => {
+    _ = post(suite_at("sound", 40, "P", others: 88))
+    _ = post(suite_at("first", 41, "F", others: 88))
+    _ = post(suite_at("retry", 41, "FP"))
+    expect conclusion_of("first") == "blocked" and conclusion_of("retry") == "set_aside"
+    for failure in 0..12 {
+      for id in ["first", "retry"] { expect told(id, failure) == "this_commit, 41 to 41" }
+    }
+
+    _ = post(suite_at("rebuild", 41, "P", others: 88))
+    expect conclusion_of("first") == "clear"
+    for failure in 0..12 {
+      expect told("first", failure) == "flake, no span"
+      expect told("retry", failure) == "machine, no span"
+    }
+  })
+}
+
+test "two shards' tests with one name are one test, so a failure and a pass make a flake" {
+  with_server(() => {
+    _ = post(Report { ..run_at("shard1", 1, "F"), tests: [result_of("init", "F")] })
+    expect conclusion_of("shard1") == "blocked"
+    _ = post(Report { ..run_at("shard2", 1, "P"), tests: [result_of("init", "P")] })
+    expect conclusion_of("shard1") == "clear" and told("shard1") == "flake, no span"
+    expect labels("main") == "flaky"
   })
 }

@@ -1,7 +1,7 @@
 import server/scenarios { Reply }
 import ./helpers {
-  dead_run_at, developer, post, post_series, queued, result_of, run_at, run_of, span_at,
-  token_settings, told, with_tests,
+  dead_run_at, developer, maintainer, on, post, post_all, post_series, queued, result_of, run_at,
+  run_of, span_at, token_settings, told, with_tests,
 }
 import ./main
 import ./recording
@@ -179,6 +179,27 @@ test "a filter's page is empty if there are no tests, and an unknown cursor give
     _ = post(with_tests(run_at("a", 1, "P"), 2, "FP"))
     expect developer().get("{path}&limit=1&cursor=odd").body
       == developer().get("{path}&limit=1").body
+  })
+}
+
+// Returns the names that /tests lists for main and linux, as in "a c".
+fn names_listed(query: Str) -> Text {
+  reply = developer().get("/tests?branch=main&environment=linux&{query}")
+  List.filled_by(reply.int_at("tests.size"), i => reply.text_at("tests.{i}.test")).join(" ")
+}
+
+test "a filter goes by the position and the revision, and not by the quarantine" {
+  with_server(() => {
+    post_all([run_of("main", 1, "FP F P"), run_of("main", 2, "P P F")])
+    expect names_listed("label=broken") == "c" and names_listed("label=broken&at=1") == "b"
+    expect names_listed("label=unknown&at=0") == "a b c"
+
+    post_all([on(run_of("main", 2, "P F P", revision: 1), "main", 1)])
+    expect names_listed("label=broken") == "b" and names_listed("label=broken&revision=0") == "c"
+
+    _ = maintainer().put("/quarantine?test=a", `{"reason":"slow"}`)
+    flaky = developer().get("/tests?branch=main&environment=linux&label=flaky")
+    expect names_listed("label=flaky") == "a" and flaky.json_at("tests.0.is_quarantined") == "true"
   })
 }
 

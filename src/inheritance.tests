@@ -1,8 +1,8 @@
 // Judging a revision by the commits that it inherits.
 import server/scenarios
 import ./helpers {
-  developer, expect_causes_from_main, labels, maintainer, on, post_all, run_of, runs_of_main,
-  suite_at, span_at, token_settings, told,
+  developer, expect_causes_from_main, labels, maintainer, on, post_all, result_of, run_of,
+  runs_of_main, suite_at, span_at, token_settings, told,
 }
 import ./main
 import ./report { Report }
@@ -189,5 +189,20 @@ test "a failure from the base blocks a run until it's quarantined, and only its 
     expect developer().get("/runs/pr-0-41").text_at("conclusion") == "blocked"
     _ = maintainer().put("/quarantine?test=a", `{"reason":"broken on main"}`)
     expect developer().get("/runs/pr-0-41").text_at("conclusion") == "clear"
+  })
+}
+
+test "a failing test that a pull request adds has a span from 0, and isn't listed on main" {
+  with_server(() => {
+    tests = [result_of("a", "P"), result_of("new", "F")]
+    pr = Report { ..on(run_of("pr", 41, "P"), "main", 40), tests: copy tests[..] }
+    post_all([run_of("main", 40, "P"), pr])
+    diagnosis = developer().get("/runs/pr-0-41")
+    expect diagnosis.text_at("conclusion") == "blocked"
+      and told("pr-0-41") == "commit_in_span, 0 to 41"
+    expect diagnosis.json_at("failures.0.breakage.last_pass") == "null"
+
+    list = developer().get("/tests?branch=main&environment=linux")
+    expect list.int_at("tests.size") == 1 and list.text_at("tests.0.test") == "a"
   })
 }

@@ -239,3 +239,19 @@ test "a client can page through every list in the same way, starting from an emp
     }
   })
 }
+
+test "every list takes a limit of 1 to 200" {
+  with_server(() => {
+    _ = post(run_at("a", 1, "F"))
+    track = "branch=main&environment=linux&test=login"
+    for route in ["runs", "runs/a", "tests", "history", "breakages", "waste", "quarantine"] {
+      for (limit, status) in [(0, 400), (1, 200), (200, 200), (201, 400)] {
+        expect developer().get("/{route}?{track}&limit={limit}").status() == status
+      }
+    }
+  })
+}
+
+test "the health check needs no token" {
+  with_server(() => expect anonymous().get("/healthz").status() == 200)
+}

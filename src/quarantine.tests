@@ -1,3 +1,4 @@
+import json
 import server/scenarios { Reply, TestClient, anonymous, wait }
 import ./helpers {
   dead_run_at, developer, maintainer, post, run_at, runner, token_settings, with_tests,
@@ -84,5 +85,21 @@ test "the quarantine is listed by name, in pages" {
     second = developer().get("/quarantine?limit=1&cursor={first.text_at("next")}")
     expect first.text_at("tests.0.test") == "login" and second.text_at("tests.0.test") == "search"
     expect second.json_at("next") == "null"
+  })
+}
+
+fn quarantine_for(reason: Str) -> Reply {
+  maintainer().put("/quarantine?test=login", json.object().put("reason", reason).finish())
+}
+
+test "a reason has 1 to 2,000 bytes, and one that's refused leaves the last in place" {
+  with_server(() => {
+    longest = "r".repeat(2_000)
+    expect quarantine_for(longest).status() == 200
+    for bad in ["r".repeat(0), "r".repeat(2_001), "é".repeat(1_001)] {
+      expect quarantine_for(bad).status() == 400
+    }
+
+    expect developer().get("/quarantine").text_at("tests.0.reason") == longest
   })
 }

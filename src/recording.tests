@@ -2,7 +2,9 @@
 import json
 import tasks
 import server/scenarios
-import ./helpers { developer, labels, on, post, post_all, run_of, runner, token_settings }
+import ./helpers {
+  developer, labels, on, post, post_all, run_of, runner, token_settings, with_tests,
+}
 import ./main
 
 with scenarios
@@ -112,5 +114,24 @@ test "when two runs' bases conflict and they race, only one is accepted" {
 
     statuses = simulate(only: [], () => tasks.map_index(2, i => post(reports[i]).status()))
     expect statuses.sorted() == [201, 409]
+  })
+}
+
+test "a run may have 10,000 tests and no more, and a base of null is the same as none" {
+  set_time_limit(120s)
+  with_server(() => {
+    body = json.encode(with_tests(run_of("main", 1, "P"), 9_999, "P"))
+    extra = `{"name":"extra","attempts":[{"outcome":"passed","duration_ms":100}]}`
+    expect runner().post("/runs", body.replace(`"tests":[`, `"tests":[` + "{extra},")).status()
+      == 400
+    expect developer().get("/runs?branch=main").int_at("runs.size") == 0
+
+    saved = runner().post("/runs", body.replace(`"tests":`, `"base":null,"tests":`))
+    expect saved.status() == 201 and saved.int_at("tests_run") == 10_000
+    for shown in [saved, developer().get("/runs/main-0-1")] {
+      expect not shown.body.contains("base")
+    }
+
+    expect not body.contains("base") and runner().post("/runs", body).status() == 200
   })
 }

@@ -1,7 +1,7 @@
 // A branch that's amended or rebased.
 import json
 import server/scenarios
-import ./helpers { developer, labels, post, post_all, run_of, runner, token_settings, told }
+import ./helpers { developer, labels, on, post, post_all, run_of, runner, token_settings, told }
 import ./main
 import ./report { Report }
 
@@ -68,5 +68,17 @@ test "a revision has a position's limits" {
 
     expect runner().post("/runs", body.replace(":7", ":1000000000000000")).int_at("revision")
       == 1_000_000_000_000_000
+  })
+}
+
+test "a new revision gets past a mistaken position, and the mistaken run stays" {
+  with_server(() => {
+    post_all([run_of("main", 40, "P"), run_of("main", 4_000, "P"), run_of("main", 41, "FFF")])
+    expect told("main-0-41") == "this_commit, 41 to 41" and labels("main") == "healthy"
+
+    again = Report { ..run_of("main", 41, "F", revision: 1), commit: "main-0-41" }
+    post_all([on(again, "main", 40)])
+    expect labels("main") == "broken"
+    expect developer().get("/runs/main-0-4000").int_at("position") == 4_000
   })
 }
