@@ -1,12 +1,12 @@
 // A service that tells unreliable tests from real breakage, and from runs where the machine failed.
 //
 // NOTES.md lists what must never happen. This is what stops it:
-// - A test is called flaky without passing and failing on one commit. See the claims on `status`
-//   and `entry` in histories.stet, which are about the saved runs, and on `timeline.label`.
+// - A test is called flaky without passing and failing on one commit. See the claims on
+//   `status.judge` and `history.entry`, which are about the saved runs, and on `timeline.label`.
 // - A skip counts as a pass, or a run that was set aside counts at all. `State.rules` has every
 //   change keep to integrity.stet, and evidence.stet proves that the tables then match the runs.
 // - A span leaves out a commit that could have broken the test, or one in it is cleared. See the
-//   claims on `status` and on `timeline.breakage`, and `blame.span_clears_none_of_its_commits`.
+//   claims on `status.judge` and `timeline.breakage`, and `blame.span_clears_none_of_its_commits`.
 // - A run is changed, even by a new revision. `State.rules` refuses that, whichever route tries.
 // - A run is counted twice. By integrity.stet, it's only counted in the change that adds its id.
 // - Someone who isn't a maintainer changes the quarantine. `State.rules` refuses that too.
@@ -14,12 +14,12 @@
 //   diagnosis.stet.
 // - A run is judged on a commit that its revision neither has nor inherits. See the claims on
 //   `State.lineage` and `diagnosis.explain`, and `state.other_commits_change_nothing`.
-// - A history over all environments disagrees with their own. Both come from the same `entry` and
-//   `status`, so see the claims on those.
+// - A history over all environments disagrees with their own. Both come from the same
+//   `history.entry` and `status.judge`, so see the claims on those.
 // - A runner that follows README.md is refused, or gets a span that misses the breaking commit.
 //   test/git_histories.stet runs README.md's commands on drawn histories.
-// - A filter by label skips or repeats a test, or gives no answer. See `Filter` in histories.stet,
-//   its tests in histories.tests, and test/costly_suites.stet.
+// - A filter by label skips or repeats a test, or gives no answer. See label_filter.stet, its
+//   tests, and test/costly_suites.stet.
 
 import cores
 import semaphore { Semaphore }
@@ -30,13 +30,15 @@ import server/http
 import server/saved_state
 import server/saved_state_disk
 import ./access
+import ./breakages
 import ./diagnosis
-import ./histories
+import ./history
 import ./offenders
 import ./places
 import ./quarantine
 import ./runs
 import ./state { database }
+import ./test_list
 
 fn add_routes(edit router: http.Router<Text>) {
   // Every route but the health check asks for a token.
@@ -46,7 +48,9 @@ fn add_routes(edit router: http.Router<Text>) {
 
   runs.add_routes(edit router)
   diagnosis.add_routes(edit router)
-  histories.add_routes(edit router)
+  test_list.add_routes(edit router)
+  history.add_routes(edit router)
+  breakages.add_routes(edit router)
   offenders.add_routes(edit router)
   quarantine.add_routes(edit router)
   router.health("/healthz", () => true)
