@@ -186,8 +186,7 @@ fn explain(
     return failure
   }
 
-  var cost = 0
-  recent = state.recent_timeline(run.track(test.name), lineage, run.position, edit cost)
+  recent = state.read_recent(run.track(test.name), lineage, run.position).timeline
   proof {
     if is_known {
       evidence.reads_miss_nothing(state, track)

@@ -53,10 +53,9 @@ fn show(_: Developer, request: Request, query: HistoryQuery) -> History {
 }
 
 fn history_in(scope: Scope, query: HistoryQuery) -> History {
-  var cost = 0
   if query.environment is some(environment) {
     (commits, next) = page_of_commits(scope, [environment], query)
-    found = judge(scope, environment, query.test, query.at, edit cost)
+    found = judge(scope, environment, query.test, query.at).status
     return History { status: some(found), environments: none, commits, next }
   }
 
@@ -65,7 +64,7 @@ fn history_in(scope: Scope, query: HistoryQuery) -> History {
   statuses = environments.map(environment => {
     EnvironmentStatus {
       environment,
-      status: Flat(judge(scope, environment, query.test, query.at, edit cost)),
+      status: Flat(judge(scope, environment, query.test, query.at).status),
     }
   })
 

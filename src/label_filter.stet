@@ -43,14 +43,16 @@ fn Filter.advanced(take self, state: State, max_cost: Int) -> Filter {
 
   var dealt_with = 0, cost = 0
   for row in scope.tracks(environment).from(first) {
-    found = judge(scope, environment, row.key().3, at, edit cost)
-    if found.label == label {
+    (_, _, _, test) = row.key()
+    judgment = judge(scope, environment, test, at)
+    cost += judgment.cost
+    if judgment.status.label == label {
       if @tests.size == limit {
         @stage = :full
         break
       }
 
-      @tests.push(found)
+      @tests.push(judgment.status)
     }
 
     dealt_with += 1

@@ -53,24 +53,21 @@ pub spec fn State.leads_to(self, track: Track, place: (Text, Int, Int)) -> Bool 
   }
 }
 
-// Returns a timeline from position `at` back to where it can no longer matter: as far as the last
-// pass, and past the flakes that were remembered there. It adds to `cost`, which counts 1 for each
-// commit that's looked at, and `seek_cost` for each search of a table.
-pub fn State.recent_timeline(
-  self,
-  track: Track,
-  lineage: [Stretch],
-  at: Position,
-  edit cost: Int,
-) -> List<Tested> {
+// A timeline, and the work that it took to read. That's 1 for each commit that was looked at, and
+// `seek_cost` for each search of a table.
+pub data Reading { timeline: List<Tested>, cost: Int }
+
+// Reads a timeline from position `at` back to where it can no longer matter: as far as the last
+// pass, and past the flakes that were remembered there.
+pub fn State.read_recent(self, track: Track, lineage: [Stretch], at: Position) -> Reading {
   proved require @is_lineage(track.line, lineage)
-  claim timeline.is_newest_first(result)
+  claim timeline.is_newest_first(result.timeline)
   claim if @leads_to_all(track) {
-    @begins_with(track, at, result)
-      and (@ends_with(track, at, result) or timeline.is_long_enough(result))
+    @begins_with(track, at, result.timeline)
+      and (@ends_with(track, at, result.timeline) or timeline.is_long_enough(result.timeline))
   }
 
-  @read_timeline(track, lineage, at, stops_early: true, edit cost)
+  @read_timeline(track, lineage, at, stops_early: true)
 }
 
 pub fn State.whole_timeline(self, track: Track, lineage: [Stretch]) -> List<Tested> {
@@ -79,8 +76,7 @@ pub fn State.whole_timeline(self, track: Track, lineage: [Stretch]) -> List<Test
     @begins_with(track, max_position, result) and @ends_with(track, max_position, result)
   }
 
-  var cost = 0
-  @read_timeline(track, lineage, max_position, stops_early: false, edit cost)
+  @read_timeline(track, lineage, max_position, stops_early: false).timeline
 }
 
 // Stepping over untested commits costs about as much as looking at this many of them.
@@ -95,17 +91,17 @@ fn State.read_timeline(
   lineage: [Stretch],
   at: Position,
   stops_early: Bool,
-  edit cost: Int,
-) -> List<Tested> {
+) -> Reading {
   spec is_led = @leads_to_all(track)
   proved require @is_lineage(track.line, lineage)
-  claim timeline.is_newest_first(result)
-  claim if is_led { @begins_with(track, at, result) }
+  claim timeline.is_newest_first(result.timeline)
+  claim if is_led { @begins_with(track, at, result.timeline) }
   claim if is_led {
-    @ends_with(track, at, result) or (stops_early and timeline.is_long_enough(result))
+    @ends_with(track, at, result.timeline)
+      or (stops_early and timeline.is_long_enough(result.timeline))
   }
 
-  var found = List<Tested>(), from_last_pass = 0, untested = 0, next: Position? = at
+  var found = List<Tested>(), from_last_pass = 0, untested = 0, cost = 0, next: Position? = at
   while next is some(end) {
     invariant if is_led { @has_read(track, at, next else -1, found) }
     invariant from_last_pass == 0 or has_pass_at(found, found.size - from_last_pass)
@@ -157,11 +153,11 @@ fn State.read_timeline(
       if from_last_pass > 0 or tested.has_passed() { from_last_pass += 1 }
       spec unread = position - 1
       found.push(tested)
-      if stops_early and from_last_pass >= flake_memory { return found }
+      if stops_early and from_last_pass >= flake_memory { return Reading { timeline: found, cost } }
     }
   }
 
-  found
+  Reading { timeline: found, cost }
 }
 
 spec fn has_pass_at(found: [Tested], index: Int) -> Bool {
@@ -298,7 +294,7 @@ proof fn keys_are_in_order(line: Line, at: Position, position: Position) {
   claim is_in_order(line.place(at), line, at, position)
 }
 
-// What `recent_timeline` leaves unread would change neither the label nor the span.
+// What `read_recent` leaves unread would change neither the label nor the span.
 pub proof fn recent_is_enough(
   state: State,
   track: Track,

@@ -16,8 +16,10 @@ pub data Status {
 
 pub Status is Json { writes_null = true }
 
-// Adds what it reads to `cost`, as `State.recent_timeline` does.
-pub fn judge(scope: Scope, environment: Text, test: Text, at: Position, edit cost: Int) -> Status {
+// The cost is that of the `Reading` behind the status.
+pub data Judgment { status: Status, cost: Int }
+
+pub fn judge(scope: Scope, environment: Text, test: Text, at: Position) -> Judgment {
   spec state = scope.state
   spec track = Track { line: scope.line, environment, test }
   spec is_valid = evidence.is_valid(state)
@@ -29,16 +31,16 @@ pub fn judge(scope: Scope, environment: Text, test: Text, at: Position, edit cos
         and state.ends_with(track, at, whole)
         and timeline.label(whole) returns label
         and timeline.breakage(whole) returns span {
-      result.label == label and result.breakage == span
+      result.status.label == label and result.status.breakage == span
     }
   }
 
   // Nobody's test is called flaky unless saved runs have passed and failed it on one commit.
-  claim if is_valid and result.label is :flaky { evidence.has_flaked(state, track) }
+  claim if is_valid and result.status.label is :flaky { evidence.has_flaked(state, track) }
 
   // A test only looks well if it really passed on the newest commit that tested it.
-  claim if is_valid and result.label is :healthy | :flaky {
-    result.last_tested_position is some(last)
+  claim if is_valid and result.status.label is :healthy | :flaky {
+    result.status.last_tested_position is some(last)
       and Position.of(last) is some(newest)
       and newest <= at
       and evidence.has_passed_at(state, track, newest)
@@ -48,14 +50,14 @@ pub fn judge(scope: Scope, environment: Text, test: Text, at: Position, edit cos
   }
 
   // A test that has been tested, and has never flaked, always gets an answer.
-  claim if is_valid and result.label is :unknown and not evidence.has_flaked(state, track) {
+  claim if is_valid and result.status.label is :unknown and not evidence.has_flaked(state, track) {
     every position: Position {
       if position <= at { not evidence.was_tested(state, track, position) }
     }
   }
 
-  claim (result.label is :broken) == (result.breakage is not none)
-  claim if is_valid and result.breakage is some(span) {
+  claim (result.status.label is :broken) == (result.status.breakage is not none)
+  claim if is_valid and result.status.breakage is some(span) {
     evidence.is_true_span(state, track, at, span)
   }
 
@@ -63,7 +65,8 @@ pub fn judge(scope: Scope, environment: Text, test: Text, at: Position, edit cos
     if is_valid { evidence.reads_miss_nothing(state, track) }
   }
 
-  recent = scope.state.recent_timeline(scope.track(environment, test), scope.lineage, at, edit cost)
+  reading = scope.state.read_recent(scope.track(environment, test), scope.lineage, at)
+  recent = reading.timeline
   found = Status {
     test,
     label: timeline.label(recent),
@@ -91,5 +94,5 @@ pub fn judge(scope: Scope, environment: Text, test: Text, at: Position, edit cos
     }
   }
 
-  found
+  Judgment { status: found, cost: reading.cost }
 }

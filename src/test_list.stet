@@ -34,9 +34,8 @@ fn list(_: Developer, request: Request, query: TestsQuery) -> TestList {
 
   database.read(request, state => {
     scope = Scope(state, query.branch, query.revision)
-    var cost = 0
     page = scope.tracks(query.environment).page(query.cursor, query.limit, ((_, _, _, test), _) => {
-      some(judge(scope, query.environment, test, query.at, edit cost))
+      some(judge(scope, query.environment, test, query.at).status)
     })
 
     TestList { tests: page.items, next: page.next }
