@@ -9,7 +9,8 @@ import ./blame { Cause }
 import ./evidence
 import ./paging { default_page_size, PageSize }
 import ./report { Attempt, Position, Report, TestResult }
-import ./state { database, recent_is_enough, Run, State, Stretch, Track }
+import ./scope { Scope }
+import ./state { database, Run, State, Track }
 import ./timeline { Span, Tested }
 
 pub fn add_routes(edit router: http.Router<Text>) { router.read("GET /runs/:id", show) }
@@ -67,7 +68,7 @@ fn diagnose(state: State, id: Text, query: FailuresQuery) -> Diagnosis {
   failed = report.tests.filter(test => test.has_failed())
   cursor = query.cursor else 0
   rest = failed[min(cursor, failed.size)..]
-  lineage = state.lineage(run.line())
+  scope = Scope.of_line(state, run.line())
   fork = state.fork(run.line())
   proof {
     if evidence.is_valid(state) { evidence.run_is_counted(state, id, run, report) }
@@ -77,7 +78,7 @@ fn diagnose(state: State, id: Text, query: FailuresQuery) -> Diagnosis {
     id,
     run: format.Flat(run),
     conclusion: conclude(state, run, report.tests),
-    failures: rest.first_items(query.limit).map(test => explain(state, run, lineage, fork, test)),
+    failures: rest.first_items(query.limit).map(test => explain(scope, run, fork, test)),
     next: if rest.size > query.limit { some("{cursor + query.limit}") } else { none },
   }
 }
@@ -120,20 +121,15 @@ fn conclude(state: State, run: Run, tests: [TestResult]) -> Conclusion {
   :clear
 }
 
-fn explain(
-  state: State,
-  run: Run,
-  lineage: [Stretch],
-  fork: Position?,
-  test: TestResult,
-) -> Failure {
+fn explain(scope: Scope, run: Run, fork: Position?, test: TestResult) -> Failure {
+  spec state = scope.state
   spec track = Track { line: run.line(), environment: run.environment, test: test.name }
   spec has_passed = evidence.was_seen(state, run.commit, run.environment, test.name, :passed)
   spec has_failed = evidence.was_seen(state, run.commit, run.environment, test.name, :failed)
   spec is_real = not run.is_set_aside or (has_failed and not has_passed)
   spec is_known = evidence.is_valid(state) and is_real
   spec parent_passed = run.position > 0 and evidence.has_passed_at(state, track, run.position - 1)
-  proved require state.is_lineage(run.line(), lineage) and fork == state.fork_of(run.line())
+  proved require scope.line == run.line() and fork == state.fork_of(run.line())
   proved require if evidence.is_valid(state) { evidence.is_placed(state, run, test.name) }
 
   // A machine is never blamed for a test that has only failed on this commit in runs that count.
@@ -149,8 +145,7 @@ fn explain(
   // The cause and the span are those of the test's whole timeline, up to the run's commit.
   claim every whole: List<Tested> {
     if is_known
-        and state.begins_with(track, run.position, whole)
-        and state.ends_with(track, run.position, whole)
+        and state.is_whole_timeline(track, run.position, whole)
         and timeline.breakage(whole) returns span
         and blame.cause(whole, fork) returns cause {
       result.breakage == span and result.cause == cause
@@ -172,49 +167,19 @@ fn explain(
     }
   }
 
-  is_quarantined = state.quarantine.has(test.name)
-  failure = Failure {
-    test: test.name,
-    attempts: test.attempts,
-    cause: :machine,
-    breakage: none,
-    is_quarantined,
-  }
-
   // A run that was set aside is no evidence, but other runs may show that this failure is real.
-  if run.is_set_aside and state.tally(run.track(test.name), run.commit).verdict() != :failed {
-    return failure
+  is_machine =
+    run.is_set_aside and scope.state.tally(run.track(test.name), run.commit).verdict() != :failed
+  (cause, breakage): (Cause, Span?) = if is_machine {
+    (:machine, none)
+  } else {
+    recent = scope.read_recent(run.environment, test.name, run.position).timeline
+
+    // The timeline starts at the run's own commit, so the cause is about the right one.
+    prove if is_known { recent.size > 0 and recent[0].position == run.position }
+    (blame.cause(recent, fork), timeline.breakage(recent))
   }
 
-  recent = state.read_recent(run.track(test.name), lineage, run.position).timeline
-  proof {
-    if is_known {
-      evidence.reads_miss_nothing(state, track)
-      evidence.read_is_faithful(state, track, run.position, recent)
-      evidence.span_is_true(state, track, run.position, recent)
-
-      // The timeline starts at the run's own commit, so the cause is about the right one.
-      prove recent.size > 0 and recent[0].position == run.position
-    }
-  }
-
-  found = Failure {
-    ..failure,
-    cause: blame.cause(recent, fork),
-    breakage: timeline.breakage(recent),
-  }
-
-  prove every whole: List<Tested> {
-    if is_known
-        and state.begins_with(track, run.position, whole)
-        and state.ends_with(track, run.position, whole)
-        and timeline.breakage(whole) returns span
-        and blame.cause(whole, fork) returns cause {
-      found.breakage == span and found.cause == cause
-    }
-  } by {
-    recent_is_enough(state, track, run.position, recent, whole)
-  }
-
-  found
+  is_quarantined = scope.state.quarantine.has(test.name)
+  Failure { test: test.name, attempts: test.attempts, cause, breakage, is_quarantined }
 }

@@ -31,6 +31,10 @@ pub spec fn State.ends_with(self, track: Track, at: Position, found: [Tested]) -
   }
 }
 
+pub spec fn State.is_whole_timeline(self, track: Track, at: Position, found: [Tested]) -> Bool {
+  @begins_with(track, at, found) and @ends_with(track, at, found)
+}
+
 spec fn is_older(position: Int, found: [Tested]) -> Bool {
   found.size == 0 or position < found[found.size - 1].position
 }
@@ -72,9 +76,7 @@ pub fn State.read_recent(self, track: Track, lineage: [Stretch], at: Position) -
 
 pub fn State.whole_timeline(self, track: Track, lineage: [Stretch]) -> List<Tested> {
   proved require @is_lineage(track.line, lineage)
-  claim if @leads_to_all(track) {
-    @begins_with(track, max_position, result) and @ends_with(track, max_position, result)
-  }
+  claim if @leads_to_all(track) { @is_whole_timeline(track, max_position, result) }
 
   @read_timeline(track, lineage, max_position, stops_early: false).timeline
 }
@@ -304,7 +306,7 @@ pub proof fn recent_is_enough(
 ) {
   require state.begins_with(track, at, recent)
   require state.ends_with(track, at, recent) or timeline.is_long_enough(recent)
-  require state.begins_with(track, at, whole) and state.ends_with(track, at, whole)
+  require state.is_whole_timeline(track, at, whole)
   claim timeline.label(recent) == timeline.label(whole)
   claim timeline.breakage(recent) == timeline.breakage(whole)
 
@@ -321,7 +323,7 @@ pub proof fn other_commits_change_nothing(
   at: Position,
   whole: [Tested],
 ) {
-  require one.begins_with(track, at, whole) and one.ends_with(track, at, whole)
+  require one.is_whole_timeline(track, at, whole)
   require every position: Position {
     if position <= at {
       other.commit_at(track.line, position) == one.commit_at(track.line, position)
@@ -332,7 +334,7 @@ pub proof fn other_commits_change_nothing(
     }
   }
 
-  claim other.begins_with(track, at, whole) and other.ends_with(track, at, whole)
+  claim other.is_whole_timeline(track, at, whole)
 }
 
 // Any read of a timeline gives the same first `count` commits as a read that goes to its end.
@@ -345,7 +347,7 @@ proof fn reads_agree(
   count: Int,
 ) {
   require state.begins_with(track, at, part) and 0 <= count <= part.size
-  require state.begins_with(track, at, whole) and state.ends_with(track, at, whole)
+  require state.is_whole_timeline(track, at, whole)
   claim count <= whole.size and part[..count] == whole[..count]
   decreases count
 

@@ -3,7 +3,7 @@ import json { Json }
 import ./evidence
 import ./report { Position }
 import ./scope { Scope }
-import ./state { recent_is_enough, Track }
+import ./state { Reading, Track }
 import ./timeline { Label, Span, Tested }
 
 pub data Status {
@@ -27,8 +27,7 @@ pub fn judge(scope: Scope, environment: Text, test: Text, at: Position) -> Judgm
   // These depend on the test's whole timeline and nothing else, so a quarantine can't change them.
   claim every whole: List<Tested> {
     if is_valid
-        and state.begins_with(track, at, whole)
-        and state.ends_with(track, at, whole)
+        and state.is_whole_timeline(track, at, whole)
         and timeline.label(whole) returns label
         and timeline.breakage(whole) returns span {
       result.status.label == label and result.status.breakage == span
@@ -61,13 +60,8 @@ pub fn judge(scope: Scope, environment: Text, test: Text, at: Position) -> Judgm
     evidence.is_true_span(state, track, at, span)
   }
 
-  proof {
-    if is_valid { evidence.reads_miss_nothing(state, track) }
-  }
-
-  reading = scope.state.read_recent(scope.track(environment, test), scope.lineage, at)
-  recent = reading.timeline
-  found = Status {
+  Reading { timeline: recent, cost } = scope.read_recent(environment, test, at)
+  status = Status {
     test,
     label: timeline.label(recent),
     last_tested_position: recent.first()?.position,
@@ -75,24 +69,5 @@ pub fn judge(scope: Scope, environment: Text, test: Text, at: Position) -> Judgm
     is_quarantined: scope.state.quarantine.has(test),
   }
 
-  prove every whole: List<Tested> {
-    if is_valid
-        and state.begins_with(track, at, whole)
-        and state.ends_with(track, at, whole)
-        and timeline.label(whole) returns label
-        and timeline.breakage(whole) returns span {
-      found.label == label and found.breakage == span
-    }
-  } by {
-    recent_is_enough(state, track, at, recent, whole)
-  }
-
-  proof {
-    if is_valid {
-      evidence.read_is_faithful(state, track, at, recent)
-      evidence.span_is_true(state, track, at, recent)
-    }
-  }
-
-  Judgment { status: found, cost: reading.cost }
+  Judgment { status, cost }
 }
