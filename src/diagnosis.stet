@@ -130,7 +130,7 @@ fn explain(scope: Scope, run: Run, fork: Position?, test: TestResult) -> Failure
   spec is_known = evidence.is_valid(state) and is_real
   spec parent_passed = run.position > 0 and evidence.has_passed_at(state, track, run.position - 1)
   proved require scope.line == run.line() and fork == state.fork_of(run.line())
-  proved require if evidence.is_valid(state) { evidence.is_placed(state, run, test.name) }
+  proved require if evidence.is_valid(state) { evidence.has_failure_on_line(state, run, test.name) }
 
   // A machine is never blamed for a test that has only failed on this commit in runs that count.
   claim if evidence.is_valid(state) { (result.cause is :machine) == (not is_real) }

@@ -1,6 +1,7 @@
 // What the saved runs show, in terms of the runs as they were posted, and the proof that the other
 // tables always agree with them. The routes' claims are worded with these. None of it runs.
 import ./integrity
+import ./keys { CommitKey, place_of }
 import ./report { Outcome, Position, Report }
 import ./state { Run, State, Track }
 import ./timeline { Span, Tested }
@@ -71,7 +72,7 @@ pub spec fn is_true_span(state: State, track: Track, at: Position, span: Span) -
 
 // Whether the run's commit is on its line, and has a failure of this test unless the run was set
 // aside.
-pub spec fn is_placed(state: State, run: Run, test: Text) -> Bool {
+pub spec fn has_failure_on_line(state: State, run: Run, test: Text) -> Bool {
   state.commit_at(run.line(), run.position) == run.commit
     and (run.is_set_aside or state.tally_at(run.commit, run.environment, test).failures > 0)
 }
@@ -95,7 +96,10 @@ spec fn runs_agree(state: State) -> Bool {
 }
 
 spec fn tallies_agree(state: State) -> Bool {
-  every key: (Text, Text, Text) { tally_agrees(state, key.0, key.1, key.2) }
+  every key: (Text, Text, Text) {
+    (commit, environment, test) = key
+    tally_agrees(state, commit, environment, test)
+  }
 }
 
 spec fn tally_agrees(state: State, commit: Text, environment: Text, test: Text) -> Bool {
@@ -105,9 +109,9 @@ spec fn tally_agrees(state: State, commit: Text, environment: Text, test: Text) 
 }
 
 spec fn places_agree(state: State) -> Bool {
-  integrity.marks_displaced(state) and every place: (Text, Int, Int) {
-    if state.commits.row(place) is some(commit) {
-      state.places.row((commit, place.0, place.1, place.2)) is not none
+  integrity.marks_displaced(state) and every key: CommitKey {
+    if state.commits.row(key) is some(commit) {
+      state.places.row(place_of(commit, key)) is not none
     }
   }
 }
@@ -151,8 +155,12 @@ proof fn run_keeps_valid(before: State, after: State, report: Report, run: Run) 
   require integrity.keeps_places(before, after)
   claim is_valid(after)
 
-  prove every key: (Text, Text, Text) { tally_agrees(after, key.0, key.1, key.2) } by {
-    run_keeps_tally(before, after, report, run, key.0, key.1, key.2)
+  prove every key: (Text, Text, Text) {
+    (commit, environment, name) = key
+    tally_agrees(after, commit, environment, name)
+  } by {
+    (commit, environment, name) = key
+    run_keeps_tally(before, after, report, run, commit, environment, name)
   }
 }
 
@@ -234,6 +242,6 @@ pub proof fn run_is_counted(state: State, id: Text, run: Run, report: Report) {
   }
 
   claim every test in report.tests {
-    if test.has_failed() { is_placed(state, run, test.name) }
+    if test.has_failed() { has_failure_on_line(state, run, test.name) }
   }
 }

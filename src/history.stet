@@ -6,6 +6,7 @@ import server/http { Request }
 import server/verbs { Verbs }
 import ./access { Developer }
 import ./evidence
+import ./keys { position_in }
 import ./paging { default_page_size, PageSize }
 import ./report { Branch, Environment, Line, Position, Revision, TestName, max_position }
 import ./scope { Scope }
@@ -88,10 +89,12 @@ fn page_of_commits(
   for stretch in scope.lineage {
     if commits.size > query.limit { break }
     if stretch.oldest > newest { continue }
-    last = stretch.line.place(min(newest, stretch.newest))
+    last = stretch.line.commit_key(min(newest, stretch.newest))
     rows = state.commits.all().under(stretch.line.key()).through(last).reversed()
     for row in rows.limit(query.limit + 1 - commits.size) {
-      commits.push(entry(scope, environments, query.test, fork, row.key().2, row.value()))
+      commits.push(
+        entry(scope, environments, query.test, fork, position_in(row.key()), row.value())
+      )
     }
   }
 

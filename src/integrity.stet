@@ -1,5 +1,6 @@
 // What a change may do to the history. `State.rules` has this proved of every route, so the tables
 // that labels are read from only ever hold what the saved runs put there. None of it runs.
+import ./keys { commit_in, commit_key_in, Place, place_of, position_in }
 import ./report { has_distinct_names, Report, TestResult }
 import ./state { Run, State }
 import ./tally { Tally }
@@ -20,19 +21,19 @@ pub spec fn is_allowed(before: State, after: State, now: Moment) -> Bool {
 // No place is forgotten, and no displaced commit is left unmarked. An extra row in either table
 // can only make a read slower.
 pub spec fn keeps_places(before: State, after: State) -> Bool {
-  (every key: (Text, Text, Int, Int) {
-    if before.places.row(key) is not none { after.places.row(key) is not none }
+  (every place: Place {
+    if before.places.row(place) is not none { after.places.row(place) is not none }
   }) and (not marks_displaced(before) or marks_displaced(after))
 }
 
 pub spec fn marks_displaced(state: State) -> Bool {
-  every one: (Text, Text, Int, Int) {
-    every other: (Text, Text, Int, Int) {
+  every one: Place {
+    every other: Place {
       if state.places.row(one) is not none
           and state.places.row(other) is not none
-          and one.0 == other.0
-          and one.3 != other.3 {
-        state.displaced.row((one.1, one.2, one.3)) is not none
+          and commit_in(one) == commit_in(other)
+          and position_in(commit_key_in(one)) != position_in(commit_key_in(other)) {
+        state.displaced.row(commit_key_in(one)) is not none
       }
     }
   }
@@ -76,19 +77,18 @@ pub spec fn describes(run: Run, report: Report) -> Bool {
 
 // The run's id is new, so it can't be counted twice, and its position has no other commit.
 spec fn saves(before: State, after: State, report: Report, run: Run) -> Bool {
-  place = report.line().place(report.position)
+  key = report.line().commit_key(report.position)
   before.reports.row(report.id) is none
     and after.reports.row(report.id) == report
     and after.reports.differs_only_at(before.reports, report.id)
     and before.runs.row(report.id) is none
     and after.runs.row(report.id) == run
     and after.runs.differs_only_at(before.runs, report.id)
-    and (before.commits.row(place) is none or before.commits.row(place) == report.commit)
-    and after.commits.row(place) == report.commit
-    and after.commits.differs_only_at(before.commits, place)
-    and (before.commits.row(place) is not none
-      or after.places.row((report.commit, report.branch, report.revision, report.position))
-        is not none)
+    and (before.commits.row(key) is none or before.commits.row(key) == report.commit)
+    and after.commits.row(key) == report.commit
+    and after.commits.differs_only_at(before.commits, key)
+    and (before.commits.row(key) is not none
+      or after.places.row(place_of(report.commit, key)) is not none)
 }
 
 // A run can only give a base to its own revision, which has no other, and no commit before it.

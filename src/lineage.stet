@@ -8,9 +8,11 @@ pub spec fn State.commit_at(self, line: Line, position: Position) -> Text? {
 }
 
 spec fn State.commit_within(self, line: Line, position: Position, steps: Int) -> Text? {
+  // A proof's text may be any bytes, of any size, and the prover can't see through the recursion
+  // that this one came from a table. So this lets other proofs use it in a key, as `tally_at` does.
   claim if result is some(commit) { commit.size <= Size.max_items() and is_utf8(commit) }
 
-  if @commits.row(line.place(position)) is some(commit) { return commit }
+  if @commits.row(line.commit_key(position)) is some(commit) { return commit }
   base = try @bases.row(line.key())
   if steps <= 0 or position > base.position { return none }
   @commit_within(base.line(), position, steps - 1)
@@ -36,8 +38,8 @@ spec fn are_in_order(stretches: [Stretch]) -> Bool {
 spec fn State.is_stretch_of(self, line: Line, stretch: Stretch) -> Bool {
   @starts_from(stretch.line, stretch.oldest) and every position: Position {
     if stretch.oldest <= position <= stretch.newest {
-      @commit_at(line, position) == @commits.row(stretch.line.place(position))
-        and (stretch.has_displaced or @displaced.row(stretch.line.place(position)) is none)
+      @commit_at(line, position) == @commits.row(stretch.line.commit_key(position))
+        and (stretch.has_displaced or @displaced.row(stretch.line.commit_key(position)) is none)
     }
   }
 }
@@ -125,17 +127,17 @@ pub fn State.fork(self, line: Line) -> Position? {
 // Whether the line has named no commit before position `first`.
 pub spec fn State.starts_from(self, line: Line, first: Int) -> Bool {
   every position: Position {
-    if position < first { @commits.row(line.place(position)) is none }
+    if position < first { @commits.row(line.commit_key(position)) is none }
   }
 }
 
 // Returns the position of the oldest commit that the line has named.
 pub fn State.first_position(self, line: Line) -> Position? {
   claim @starts_from(line, result else (max_position + 1))
-  claim if result is some(first) { @commits.row(line.place(first)) is not none }
+  claim if result is some(first) { @commits.row(line.commit_key(first)) is not none }
 
   row = try @commits.all().under(line.key()).first()
-  first: Position = row.key().2
+  first: Position = position_in(row.key())
   first
 }
 

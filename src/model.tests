@@ -184,7 +184,7 @@ fn Model.tested(self, track: Track, at: Int) -> List<Entry> {
   @entries(track, at).filter(entry => entry.verdict != "untested")
 }
 
-fn Entry.place(self) -> Commit { Commit { position: @position, commit: @commit } }
+fn Entry.to_commit(self) -> Commit { Commit { position: @position, commit: @commit } }
 
 // Goes through all the tested commits, oldest first, and labels the test at each.
 fn judge(test: Str, tested: [Entry]) -> Status {
@@ -194,7 +194,7 @@ fn judge(test: Str, tested: [Entry]) -> Status {
     has_flaked = tested[..index + 1].last_items(20).any(it => it.verdict == "flaked")
     if entry.passes > 0 {
       label = if has_flaked { "flaky" } else { "healthy" }
-      last_pass = entry.place()
+      last_pass = entry.to_commit()
       failures = 0
       first_failure = none
       breakage = none
@@ -203,7 +203,7 @@ fn judge(test: Str, tested: [Entry]) -> Status {
 
     failures += entry.failures
     label = if has_flaked and failures < 3 { "unknown" } else { "broken" }
-    first = first_failure else entry.place()
+    first = first_failure else entry.to_commit()
     if label == "broken" and breakage is none {
       from_position = (last_pass?.position else -1) + 1
       breakage = Span {
@@ -279,7 +279,7 @@ pub fn Model.breakages(self, track: Track, newest: Int) -> BreakageList {
     next = tested.get(count)
     if next?.passes == 0 { continue }
     span = judge(track.test, tested[..count]).breakage else continue
-    breakages.push(Breakage { span, passed_again: next.map(entry => entry.place()) })
+    breakages.push(Breakage { span, passed_again: next.map(entry => entry.to_commit()) })
   }
 
   BreakageList { breakages }

@@ -66,7 +66,8 @@ fn comes_first(a: Day, b: Day) -> Bool { a.test < b.test }
 
 fn push_unless_empty(edit days: Heap<Day>, take rows: DayRows) {
   row = rows.next() else return
-  days.push(Day { test: row.key().1, waste: row.value(), rest: rows }, comes_first)
+  (_, test) = row.key()
+  days.push(Day { test, waste: row.value(), rest: rows }, comes_first)
 }
 
 // Visits each test once, with its waste from `first_day` on. There may be too many tests to hold in
@@ -74,8 +75,9 @@ fn push_unless_empty(edit days: Heap<Day>, take rows: DayRows) {
 fn for_each_total(state: State, first_day: Int, visit: fn(Str, Waste)) {
   var days = Heap<Day>(), next_day = first_day
   while state.waste.all().from(next_day).first() is some(row) {
-    push_unless_empty(edit days, state.waste.all().under(row.key().0))
-    next_day = row.key().0 + 1
+    (day, _) = row.key()
+    push_unless_empty(edit days, state.waste.all().under(day))
+    next_day = day + 1
   }
 
   var total = Waste {}

@@ -3,30 +3,31 @@
 import server/rules
 import server/store
 import ./integrity
-import ./report { Line }
+import ./keys { CommitKey, commit_key_in, place_of, position_in }
 import ./state { database, State }
 
-pub fn add(edit state: State, commit: Text, line: Line, position: Int) {
-  claim state.places.row((commit, line.branch, line.revision, position)) is not none
+// Adds the place of the commit that's at this key of `commits`.
+pub fn add(edit state: State, commit: Text, key: CommitKey) {
+  claim state.places.row(place_of(commit, key)) is not none
   claim integrity.keeps_places(old state, state)
 
-  state.places.put((commit, line.branch, line.revision, position), ())
-  others = state.places.all().under(commit).keys()
-  for done, other in others {
-    invariant every place: (Text, Int, Int) {
-      if (old state).displaced.row(place) is not none { state.displaced.row(place) is not none }
+  state.places.put(place_of(commit, key), ())
+  places = state.places.all().under(commit).keys()
+  for done, place in places {
+    invariant every marked: CommitKey {
+      if (old state).displaced.row(marked) is not none { state.displaced.row(marked) is not none }
     }
 
-    invariant every it in others[..done] {
-      if it.3 != position {
-        state.displaced.row((it.1, it.2, it.3)) is not none
-          and state.displaced.row(line.place(position)) is not none
+    invariant every it in places[..done] {
+      if position_in(commit_key_in(it)) != position_in(key) {
+        state.displaced.row(commit_key_in(it)) is not none and state.displaced.row(key) is not none
       }
     }
 
-    if other.3 == position { continue }
-    state.displaced.put((other.1, other.2, other.3), ())
-    state.displaced.put(line.place(position), ())
+    (_, branch, revision, position) = place
+    if position == position_in(key) { continue }
+    state.displaced.put((branch, revision, position), ())
+    state.displaced.put(key, ())
   }
 }
 
@@ -42,11 +43,11 @@ pub fn add_missing() {
   }
 }
 
-fn add_all(edit state: State, part: store.Range<(Text, Int, Int)>) {
+fn add_all(edit state: State, part: store.Range<CommitKey>) {
   claim integrity.keeps_places(old state, state)
 
-  for (branch, revision, position) in state.commits.keys_in(part) {
-    commit = state.commits.get((branch, revision, position)) else panic("a key has its row")
-    add(edit state, commit, Line { branch, revision }, position)
+  for key in state.commits.keys_in(part) {
+    commit = state.commits.get(key) else panic("a key has its row")
+    add(edit state, commit, key)
   }
 }

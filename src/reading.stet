@@ -42,17 +42,17 @@ spec fn is_older(position: Int, found: [Tested]) -> Bool {
 // Whether a read will find each tested commit, though it steps over the positions that neither
 // `tested` nor `displaced` leads it to.
 pub spec fn State.leads_to_all(self, track: Track) -> Bool {
-  every place: (Text, Int, Int) {
-    if @commits.row(place) is some(commit) {
+  every key: CommitKey {
+    if @commits.row(key) is some(commit) {
       tally = @tally_at(commit, track.environment, track.test)
-      if tally.passes > 0 or tally.failures > 0 { @leads_to(track, place) }
+      if tally.passes > 0 or tally.failures > 0 { @leads_to(track, key) }
     }
   }
 }
 
-pub spec fn State.leads_to(self, track: Track, place: (Text, Int, Int)) -> Bool {
-  position = place.2
-  @displaced.row(place) is not none or any branch: Text {
+pub spec fn State.leads_to(self, track: Track, key: CommitKey) -> Bool {
+  position = position_in(key)
+  @displaced.row(key) is not none or any branch: Text {
     @tested.row((track.environment, track.test, position, branch)) is not none
   }
 }
@@ -114,7 +114,7 @@ fn State.read_timeline(
     prove @is_stretch_of(track.line, stretch) and @is_untested(track, newest, end)
 
     // The prover has to be shown that `through` keeps just the positions up to `newest`.
-    through: CommitPrefix = line.place(newest)
+    through: CommitPrefix = line.commit_key(newest)
     prove every position: Position { is_in_order(through, line, newest, position) } by {
       keys_are_in_order(line, newest, position)
     }
@@ -129,17 +129,16 @@ fn State.read_timeline(
       invariant if is_led { @has_read(track, at, unread, found) }
       invariant from_last_pass == 0 or has_pass_at(found, found.size - from_last_pass)
       invariant every position: Position {
-        (_rest.rows_left().get(line.place(position)) is not none)
-          == (position <= unread and @commits.row(line.place(position)) is not none)
+        (_rest.rows_left().get(line.commit_key(position)) is not none)
+          == (position <= unread and @commits.row(line.commit_key(position)) is not none)
       }
 
-      position: Position = row.key().2
+      position: Position = position_in(row.key())
       commit = row.value()
       tally = @tally(track, commit)
       cost += 1
-      spec key = row.key()
-      prove key.0 == line.branch and key.1 == line.revision
-      prove position <= unread and @commits.row(line.place(position)) == commit
+      prove line_in(row.key()) == line
+      prove position <= unread and @commits.row(line.commit_key(position)) == commit
       prove @is_untested(track, position, unread)
       if tally.verdict() is :untested {
         spec unread = position - 1
@@ -217,7 +216,7 @@ fn State.lead_before(
 spec fn State.has_no_displaced(self, stretch: Stretch, after: Int, end: Int) -> Bool {
   every position: Position {
     if after < position < end and stretch.oldest <= position <= stretch.newest {
-      @displaced.row(stretch.line.place(position)) is none
+      @displaced.row(stretch.line.commit_key(position)) is none
     }
   }
 }
@@ -244,9 +243,9 @@ fn State.tested_before(self, track: Track, end: Position) -> Int {
 
   rows = @tested.all().under((track.environment, track.test)).before(limit)
   row = rows.reversed().first() else return -1
-  newest: Position = row.key().2
-  spec key = row.key()
-  prove key.0 == track.environment and key.1 == track.test
+  (environment, test, position, _) = row.key()
+  newest: Position = position
+  prove environment == track.environment and test == track.test
   newest
 }
 
@@ -270,30 +269,29 @@ proof fn tested_keys_are_in_order(track: Track, end: Position, position: Positio
 fn State.displaced_before(self, line: Line, end: Position) -> Int {
   claim result < end
   claim every position: Position {
-    if result < position < end { @displaced.row(line.place(position)) is none }
+    if result < position < end { @displaced.row(line.commit_key(position)) is none }
   }
 
-  limit: CommitPrefix = line.place(end)
+  limit: CommitPrefix = line.commit_key(end)
   prove every position: Position { is_in_order(limit, line, end, position) } by {
     keys_are_in_order(line, end, position)
   }
 
   row = @displaced.all().under(line.key()).before(limit).reversed().first() else return -1
-  newest: Position = row.key().2
-  spec key = row.key()
-  prove key.0 == line.branch and key.1 == line.revision
+  newest: Position = position_in(row.key())
+  prove line_in(row.key()) == line
   newest
 }
 
-type CommitPrefix = store.Prefix<(Text, Int, Int)>
+type CommitPrefix = store.Prefix<CommitKey>
 
 spec fn is_in_order(newest: CommitPrefix, line: Line, at: Int, position: Position) -> Bool {
-  key = line.place(position)
+  key = line.commit_key(position)
   newest.covers(key) == (position == at) and newest.follows(key) == (position < at)
 }
 
 proof fn keys_are_in_order(line: Line, at: Position, position: Position) {
-  claim is_in_order(line.place(at), line, at, position)
+  claim is_in_order(line.commit_key(at), line, at, position)
 }
 
 // What `read_recent` leaves unread would change neither the label nor the span.

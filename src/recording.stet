@@ -14,8 +14,8 @@ pub fn record(edit state: State, report: Report, now: Moment) -> Run {
     integrity.adds_run(old state, state, report, result) and result.received_at == now
   }
 
-  place_commit(edit state, report)
-  place_on_base(edit state, report)
+  save_commit(edit state, report)
+  save_base(edit state, report)
   run = Run {
     branch: report.branch,
     commit: report.commit,
@@ -98,23 +98,23 @@ fn charge_machine(edit state: State, run: Run, report: Report) {
 }
 
 // Spans are worked out from positions, so a run can't contradict an earlier one about them.
-fn place_commit(edit state: State, report: Report) {
-  place = report.line().place(report.position)
-  if state.commits.get(place) is some(commit) {
+fn save_commit(edit state: State, report: Report) {
+  key = report.line().commit_key(report.position)
+  if state.commits.get(key) is some(commit) {
     if commit == report.commit { return }
     fail error.conflict("The branch has another commit at this position.", code: "position_taken")
   }
 
-  if state.commits.has_conflict(place, report.commit) {
+  if state.commits.has_conflict(key, report.commit) {
     fail error.conflict("The branch has this commit at another position.", code: "commit_moved")
   }
 
-  state.commits.insert(place, report.commit)
-  places.add(edit state, report.commit, report.line(), report.position)
+  state.commits.insert(key, report.commit)
+  places.add(edit state, report.commit, key)
 }
 
-// The run's commit has been placed, so it's checked against the base along with the earlier ones.
-fn place_on_base(edit state: State, report: Report) {
+// The run's commit has been saved, so it's checked against the base along with the earlier ones.
+fn save_base(edit state: State, report: Report) {
   claim if succeeds { integrity.saves_base(old state, state, report) }
 
   line = report.line()

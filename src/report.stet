@@ -1,5 +1,6 @@
 // What a build runner posts about one run.
 import json { Json }
+import ./keys { CommitKey }
 
 pub type RunId = Text
   where 1 <= it.size <= 100 and is_plain_id(it),
@@ -22,7 +23,7 @@ pub data Line { branch: Text, revision: Int }
 
 pub fn Line.key(self) -> (Text, Int) { (@branch, @revision) }
 
-pub fn Line.place(self, position: Int) -> (Text, Int, Int) { (@branch, @revision, position) }
+pub fn Line.commit_key(self, position: Int) -> CommitKey { (@branch, @revision, position) }
 
 // Where a revision starts from.
 pub data Base is Json { branch: Branch, position: Position, revision: Revision = 0 }

@@ -7,6 +7,7 @@ import server/saved_state { Tx }
 import server/store { OnDisk, Table }
 import ./access { maintainer_role }
 import ./integrity
+import ./keys { CommitKey, line_in, position_in }
 import ./report {
   Base, Branch, CommitId, Environment, Line, Position, Report, Revision, max_position,
 }
@@ -46,6 +47,8 @@ RunIndexes is store.Indexes<Text, Run> {
   }
 }
 
+// By (branch, revision, commit). saved/ records the code of `add_keys` as part of the layout, so it
+// keeps its first wording, in which `place` is a `CommitKey`.
 pub data CommitIndexes { on_line: store.Index<(Text, Int, Text)> }
 
 CommitIndexes is store.Indexes<(Text, Int, Int), Text> {
@@ -106,7 +109,9 @@ pub fn State.tally(self, track: Track, commit: Str) -> Tally {
 
 // Returns the given revision of a branch, or else the highest that any of its runs has.
 pub fn State.line(self, branch: Text, given: Revision?) -> Line {
-  revision = given else @commits.all().under(branch).reversed().first()?.key().1 else 0
+  if given is some(revision) { return Line { branch, revision } }
+  row = @commits.all().under(branch).reversed().first() else return Line { branch, revision: 0 }
+  (_, revision, _) = row.key()
   Line { branch, revision }
 }
 
@@ -125,7 +130,9 @@ pub fn State.environments(self, line: Line, test: Text) -> List<Text> {
 fn State.environment_after(self, line: Line, previous: Text?) -> Text? {
   var rows = @tracks.all().under(line.key())
   if previous is some(name) { rows = rows.after((line.branch, line.revision, name)) }
-  (take rows).first()?.key().2
+  row = try (take rows).first()
+  (_, _, environment, _) = row.key()
+  environment
 }
 
 // One test on one revision of a branch, in one environment. Each has a history of its own.

@@ -82,7 +82,7 @@ fn failures_since_pass(timeline: [Tested]) -> Int {
 
 pub data Commit { position: Int, commit: Text }
 
-fn Tested.place(self) -> Commit { Commit { position: @position, commit: @commit } }
+fn Tested.to_commit(self) -> Commit { Commit { position: @position, commit: @commit } }
 
 // The commits that may have broken a test, from one position to another, including both. If the
 // test has never passed on the branch, the span goes back to its start.
@@ -129,12 +129,12 @@ pub fn breakage(timeline: [Tested]) -> Span? {
 
   if label(timeline) != :broken { return none }
   failing = failing_streak(timeline)
-  last_pass = timeline.get(failing).map(tested => tested.place())
+  last_pass = timeline.get(failing).map(tested => tested.to_commit())
   Span {
     from_position: if last_pass is some(pass) { pass.position + 1 } else { 0 },
     to_position: timeline[first_broken(timeline)].position,
     last_pass,
-    first_failure: timeline[failing - 1].place(),
+    first_failure: timeline[failing - 1].to_commit(),
   }
 }
 
@@ -228,7 +228,7 @@ pub fn breakages(timeline: [Tested]) -> List<Breakage> {
     // A streak of failures is one breakage, and is judged as it stood at its end.
     if following is some(tested) and not tested.has_passed() { continue }
     span = breakage(timeline[index..]) else continue
-    found.push(Breakage { span, passed_again: following.map(tested => tested.place()) })
+    found.push(Breakage { span, passed_again: following.map(tested => tested.to_commit()) })
   }
 
   found
