@@ -1,8 +1,7 @@
 // Takes the server and the plain model in model.tests through the same steps, and compares them.
 import json { Json }
 import server/scenarios { day, kill, move_clock, start }
-import ./helpers { developer, maintainer, on, post, result_of, run_at, token_settings, with_tests }
-import ./main
+import ./helpers { developer, maintainer, on, post, result_of, run_at, with_server, with_tests }
 import ./model {
   BreakageList, Diagnosis, History, Model, Status, TestList, Track, WasteReport, WholeHistory,
 }
@@ -122,7 +121,7 @@ fn compare_whole_histories(model: Model, branch: Str, at: Int, given: Int? = non
 }
 
 fn compare(runs: [Posted], is_long: Bool, at: Place) {
-  scenarios.run(main.main, settings: token_settings, () => {
+  with_server(() => {
     var model = Model {}
     if is_long {
       for number in 3..3 + stretch {
@@ -196,7 +195,7 @@ test "the server agrees with the model across long stretches of untested commits
   at: Number,
 ) {
   set_time_limit(120s)
-  scenarios.run(main.main, settings: token_settings, () => {
+  with_server(() => {
     var model = Model {}
     for index, run in runs {
       if run.is_early { post_to_both(edit model, run.report("r{index}")) }
@@ -258,7 +257,7 @@ test "the server agrees with the model on revisions and bases, and on which are 
   at: Place,
 ) {
   set_time_limit(120s)
-  scenarios.run(main.main, settings: token_settings, () => {
+  with_server(() => {
     var model = Model {}
     for index, run in runs {
       report = run.report("r{index}")
@@ -301,7 +300,7 @@ test "the server agrees with the model across untested commits in a chain of rev
   at: Number,
 ) {
   set_time_limit(120s)
-  scenarios.run(main.main, settings: token_settings, () => {
+  with_server(() => {
     var model = Model {}, revision = 0, base: Base? = none
     for number in 0..40 {
       skipped = report_of("s{number}", number, Posted { place: 0, login: :skips })
@@ -333,7 +332,7 @@ test "the server's worst offenders are the model's, for any days and limit" (
   days: Few,
 ) {
   set_time_limit(120s)
-  scenarios.run(main.main, settings: token_settings, () => {
+  with_server(() => {
     var model = Model {}
     for index, retried in retries {
       var result = result_of("t{retried.test}", if retried.passes { "FP" } else { "FF" })
@@ -359,7 +358,7 @@ test "the pages of a filter have each test that the model gives that label, once
   limit: Few,
 ) {
   set_time_limit(120s)
-  scenarios.run(main.main, settings: token_settings, () => {
+  with_server(() => {
     var model = Model {}
     for position in [1, 2] {
       tests = List.filled_by(suite.size, i => {

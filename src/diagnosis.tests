@@ -1,36 +1,28 @@
 import server/scenarios
 import ./helpers {
-  dead_run_at, developer, labels, post, post_series, queued, result_of, run_at, suite_at,
-  token_settings, told, with_tests,
+  conclusion_of, dead_run_at, developer, labels, post, post_series, queued, result_of, run_at,
+  suite_at, told, with_server, with_tests,
 }
-import ./main
 import ./report { Report }
 
 with scenarios
 
-fn with_server(scene: fn()) { scenarios.run(main.main, settings: token_settings, scene) }
-
-fn cause_in(run_id: Str) -> Text {
-  developer().get("/runs/{run_id}").text_at("failures.0.cause")
-}
-
 test "a commit is blamed alone only once its parent has passed" {
   with_server(() => {
     _ = post(run_at("mine", 3, "F"))
-    expect cause_in("mine") == "commit_in_span"
+    expect told("mine") == "commit_in_span, 0 to 3"
     _ = post(run_at("a", 1, "P"))
-    expect cause_in("mine") == "commit_in_span"
-    expect developer().get("/runs/mine").int_at("failures.0.breakage.from_position") == 2
+    expect told("mine") == "commit_in_span, 2 to 3"
     _ = post(run_at("b", 2, "P"))
-    expect cause_in("mine") == "this_commit"
+    expect told("mine") == "this_commit, 3 to 3"
 
     // A later commit's results don't matter, but a retry of this one does.
     _ = post(run_at("later", 4, "F"))
-    expect cause_in("mine") == "this_commit" and cause_in("later") == "earlier_commit"
+    expect told("mine") == "this_commit, 3 to 3" and told("later") == "earlier_commit, 3 to 3"
     _ = post(run_at("retry", 3, "P"))
-    expect cause_in("mine") == "flake" and cause_in("later") == "unclear"
+    expect told("mine") == "flake, no span" and told("later") == "unclear, no span"
     _ = post(run_at("later-retry", 4, "FF"))
-    expect cause_in("later") == "this_commit"
+    expect told("later") == "this_commit, 4 to 4"
   })
 }
 
@@ -38,7 +30,7 @@ test "the failures of a run that was set aside are put down to the machine" {
   with_server(() => {
     _ = post(run_at("a", 1, "P"))
     _ = post(dead_run_at("b", 2, "F"))
-    expect cause_in("b") == "machine"
+    expect told("b") == "machine, no span"
   })
 }
 
@@ -63,9 +55,9 @@ test "a pass in another environment, on another commit or on a dead machine does
     }
 
     _ = post(run_at("e", 2, "S"))
-    expect developer().get("/runs/mine").text_at("conclusion") == "blocked"
+    expect conclusion_of("mine") == "blocked"
     _ = post(run_at("retry", 2, "P"))
-    expect developer().get("/runs/mine").text_at("conclusion") == "clear"
+    expect conclusion_of("mine") == "clear"
   })
 }
 
@@ -121,9 +113,7 @@ test "real failures aren't put down to the machine when they're retried together
         == if failure < 12 { "this_commit, 1 to 1" } else { "machine, no span" }
     }
 
-    for id in ["retried", "dead"] {
-      expect developer().get("/runs/{id}").text_at("conclusion") == "set_aside"
-    }
+    for id in ["retried", "dead"] { expect conclusion_of(id) == "set_aside" }
   })
 }
 
@@ -145,8 +135,6 @@ test "a failure in a run that was set aside is judged on the other runs of its c
     expect told("dead") == expected
   })
 }
-
-fn conclusion_of(run_id: Str) -> Text { developer().get("/runs/{run_id}").text_at("conclusion") }
 
 test "a retry that's set aside doesn't clear its commit, but a run that counts does" {
   with_server(() => {

@@ -1,14 +1,11 @@
 // A test's history over all its environments.
 import server/scenarios { kill, Reply, start }
 import ./helpers {
-  developer, maintainer, on, post_all, result_of, run_of, span_at, token_settings, with_tests,
+  developer, maintainer, on, post_all, result_of, run_of, span_at, with_server, with_tests,
 }
-import ./main
 import ./report { Report }
 
 with scenarios
-
-fn with_server(scene: fn()) { scenarios.run(main.main, settings: token_settings, scene) }
 
 // A run of the test "a".
 fn run_in(

@@ -1,6 +1,7 @@
 // Clients and sample data for the tests.
 import json
 import server/scenarios { Reply, TestClient, as_user }
+import ./main
 import ./report { Attempt, Base, Report, TestResult }
 
 pub const token_settings: List<Text> = [
@@ -8,6 +9,8 @@ pub const token_settings: List<Text> = [
   "RUNNER_TOKENS=ci:ci-token-0123456789",
   "MAINTAINER_TOKENS=mia:mia-token-0123456789",
 ]
+
+pub fn with_server(scene: fn()) { scenarios.run(main.main, settings: token_settings, scene) }
 
 fn client(name: Str) -> TestClient {
   as_user(name).with_header("authorization", "Bearer {name}-token-0123456789")
@@ -77,6 +80,10 @@ pub fn told(run_id: Str, failure: Int = 0) -> Text {
   reply.text_at("failures.0.cause") + ", " + span_at(reply, "failures.0.breakage")
 }
 
+pub fn conclusion_of(run_id: Str) -> Text {
+  developer().get("/runs/{run_id}").text_at("conclusion")
+}
+
 // A run of main's commit at this position, on a merge queue's branch.
 pub fn queued(position: Int, letters: Str) -> Report {
   Report { ..run_at("queued{position}", position, letters), branch: "queue" }
@@ -110,7 +117,7 @@ pub fn runs_of_main() -> List<Report> {
 
 // Checks what pr's run at 41 is told, once it's on those, if it fails all three.
 pub fn expect_causes_from_main() {
-  expect developer().get("/runs/pr-0-41").text_at("conclusion") == "blocked"
+  expect conclusion_of("pr-0-41") == "blocked"
   expect told("pr-0-41", 0) == "this_commit, 41 to 41"
   expect told("pr-0-41", 1) == "broken_on_base, 39 to 39"
   expect told("pr-0-41", 2) == "unclear, no span"

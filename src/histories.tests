@@ -1,15 +1,12 @@
 // What /history, /tests and /breakages say of a test.
 import server/scenarios { Reply }
 import ./helpers {
-  dead_run_at, developer, post, post_series, queued, result_of, run_at, span_at, token_settings,
-  told, with_tests,
+  dead_run_at, developer, post, post_series, queued, result_of, run_at, span_at, told, with_server,
+  with_tests,
 }
-import ./main
 import ./report { Report }
 
 with scenarios
-
-fn with_server(scene: fn()) { scenarios.run(main.main, settings: token_settings, scene) }
 
 fn login_history(more: Str = "") -> Reply {
   developer().get("/history?branch=main&environment=linux&test=login{more}")
@@ -104,11 +101,6 @@ test "tests are listed by name, with their labels" {
   })
 }
 
-fn login_span() -> (Int, Int) {
-  reply = login_history()
-  (reply.int_at("status.breakage.from_position"), reply.int_at("status.breakage.to_position"))
-}
-
 test "a span has the commits that were skipped, set aside or never run, until results narrow it" {
   with_server(() => {
     _ = post(run_at("a", 10, "P"))
@@ -117,12 +109,12 @@ test "a span has the commits that were skipped, set aside or never run, until re
     _ = post(Report { ..run_at("d", 13, "P"), environment: "mac" })
     _ = post(dead_run_at("e", 15, "F"))
     _ = post(run_at("f", 16, "F"))
-    expect login_span() == (11, 16)
+    expect span_at(login_history(), "status.breakage") == "11 to 16"
     expect login_history().text_at("status.breakage.last_pass.commit") == "c10"
 
     _ = post(run_at("g", 13, "P"))
     _ = post(run_at("h", 14, "F"))
-    expect login_span() == (14, 14)
+    expect span_at(login_history(), "status.breakage") == "14 to 14"
   })
 }
 
@@ -130,7 +122,7 @@ test "a span stays where it is, however long the test goes on failing" {
   with_server(() => {
     _ = post(run_at("a", 1, "P"))
     for position in 3..30 { _ = post(run_at("r{position}", position, "F")) }
-    expect login_span() == (2, 3)
+    expect span_at(login_history(), "status.breakage") == "2 to 3"
   })
 }
 
@@ -174,9 +166,9 @@ test "every route gives a span that ends where the test is first broken, whateve
 // The flake is the 20th tested commit from the first failure, or the 21st.
 test "a span's end depends on a flake that has long been forgotten" {
   with_server(() => {
-    (passes, span) = each((18, (19, 20)), (19, (20, 20)))
+    (passes, span) = each((18, "19 to 20"), (19, "20 to 20"))
     post_series("FP" + " P".repeat(passes) + " F".repeat(25))
-    expect login_span() == span
+    expect span_at(login_history(), "status.breakage") == span
   })
 }
 
@@ -204,7 +196,7 @@ test "a pass on another branch is found behind many skips, at any position there
     skips = each(7, 8, 9, 20)
     post_series("F S" + " S".repeat(skips) + " F", first: 3)
     if not is_first { _ = post(queue_run) }
-    expect login_span() == (5, 5 + skips)
+    expect span_at(login_history(), "status.breakage") == "5 to {5 + skips}"
   })
 }
 
@@ -228,7 +220,7 @@ test "any run names a commit for its branch, but only the branch's own runs list
     for position in [1, 2] { _ = post(queued(position, "F")) }
     other = Report { ..run_at("a", 1, "P"), tests: [result_of("search", "S")] }
     _ = post(each(other, Report { ..other, environment: "mac" }, with_tests(other, 10, "F")))
-    expect verdicts() == "failed" and login_span() == (0, 1)
+    expect verdicts() == "failed" and span_at(login_history(), "status.breakage") == "0 to 1"
     expect not developer().get("/tests?branch=main&environment=linux").contains("login")
   })
 }

@@ -1,15 +1,12 @@
 // Judging a revision by the commits that it inherits.
 import server/scenarios
 import ./helpers {
-  developer, expect_causes_from_main, labels, maintainer, on, post_all, result_of, run_of,
-  runs_of_main, suite_at, span_at, token_settings, told,
+  conclusion_of, developer, expect_causes_from_main, labels, maintainer, on, post_all, result_of,
+  run_of, runs_of_main, span_at, suite_at, told, with_server,
 }
-import ./main
 import ./report { Report }
 
 with scenarios
-
-fn with_server(scene: fn()) { scenarios.run(main.main, settings: token_settings, scene) }
 
 // Pages through the history of "a" on pr, one commit at a time. An inherited one is in brackets.
 fn commits_of_pr(more: Str = "") -> Text {
@@ -176,7 +173,7 @@ test "a retry that's set aside is still told of the base's breakage, unless that
     ])
 
     for (id, conclusion) in [("first", "blocked"), ("second", "set_aside")] {
-      expect developer().get("/runs/{id}").text_at("conclusion") == conclusion
+      expect conclusion_of(id) == conclusion
       for failure in 0..12 { expect told(id, failure) == expected }
     }
   })
@@ -186,9 +183,9 @@ test "a failure from the base blocks a run until it's quarantined, and only its 
   with_server(() => {
     post_all([run_of("main", 40, "F P"), on(run_of("pr", 41, "F"), "main", 40)])
     expect told("pr-0-41") == "broken_on_base, 0 to 40" and labels("pr") == "broken"
-    expect developer().get("/runs/pr-0-41").text_at("conclusion") == "blocked"
+    expect conclusion_of("pr-0-41") == "blocked"
     _ = maintainer().put("/quarantine?test=a", `{"reason":"broken on main"}`)
-    expect developer().get("/runs/pr-0-41").text_at("conclusion") == "clear"
+    expect conclusion_of("pr-0-41") == "clear"
   })
 }
 

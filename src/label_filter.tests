@@ -1,15 +1,12 @@
 import server/scenarios
 import ./helpers {
-  developer, maintainer, on, post, post_all, result_of, run_at, run_of, token_settings, with_tests,
+  developer, maintainer, on, post, post_all, result_of, run_at, run_of, with_server, with_tests,
 }
-import ./main
 import ./recording
 import ./report { Report }
 import ./timeline { Label }
 
 with scenarios
-
-fn with_server(scene: fn()) { scenarios.run(main.main, settings: token_settings, scene) }
 
 // A test's attempts on one commit, which give it that label.
 table Sample | letters: Str | label: Label {

@@ -5,14 +5,12 @@ import server/access_test { Customer }
 import server/request_search
 import server/scenarios { anonymous, power_loss, start, wait }
 import ./helpers {
-  dead_run_at, developer, maintainer, on, post, post_series, result_of, run_at, runner,
-  token_settings, with_tests,
+  dead_run_at, developer, maintainer, on, post, post_series, result_of, run_at, runner, with_server,
+  with_tests,
 }
 import ./report { Report }
 
 with scenarios
-
-fn with_server(scene: fn()) { scenarios.run(main, settings: token_settings, scene) }
 
 test "a run outlasts a power loss, and its id can't be given to another" {
   with_server(() => {

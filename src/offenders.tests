@@ -1,10 +1,7 @@
 import server/scenarios { Reply, day, move_clock }
-import ./helpers { dead_run_at, developer, post, run_at, token_settings, with_tests }
-import ./main
+import ./helpers { dead_run_at, developer, post, run_at, with_server, with_tests }
 
 with scenarios
-
-fn with_server(scene: fn()) { scenarios.run(main.main, settings: token_settings, scene) }
 
 fn waste_report(query: Str = "") -> Reply { developer().get("/waste?{query}") }
 

@@ -1,19 +1,14 @@
 import json
 import server/scenarios { Reply, TestClient, anonymous, wait }
 import ./helpers {
-  dead_run_at, developer, maintainer, post, run_at, runner, token_settings, with_tests,
+  conclusion_of, dead_run_at, developer, maintainer, post, run_at, runner, with_server, with_tests,
 }
-import ./main
 
 with scenarios
-
-fn with_server(scene: fn()) { scenarios.run(main.main, settings: token_settings, scene) }
 
 fn put_in_quarantine(client: TestClient, test: Str) -> Reply {
   client.put("/quarantine?test={test.percent_encode()}", `{"reason":"times out"}`)
 }
-
-fn conclusion_of(run_id: Str) -> Text { developer().get("/runs/{run_id}").text_at("conclusion") }
 
 test "only a maintainer can quarantine a test or release it" {
   with_server(() => {

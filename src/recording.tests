@@ -2,14 +2,9 @@
 import json
 import tasks
 import server/scenarios
-import ./helpers {
-  developer, labels, on, post, post_all, run_of, runner, token_settings, with_tests,
-}
-import ./main
+import ./helpers { developer, labels, on, post, post_all, run_of, runner, with_server, with_tests }
 
 with scenarios
-
-fn with_server(scene: fn()) { scenarios.run(main.main, settings: token_settings, scene) }
 
 fn refusal(report: Report) -> Text {
   reply = post(report)

@@ -1,13 +1,10 @@
 // A branch that's amended or rebased.
 import json
 import server/scenarios
-import ./helpers { developer, labels, on, post, post_all, run_of, runner, token_settings, told }
-import ./main
+import ./helpers { developer, labels, on, post, post_all, run_of, runner, told, with_server }
 import ./report { Report }
 
 with scenarios
-
-fn with_server(scene: fn()) { scenarios.run(main.main, settings: token_settings, scene) }
 
 test "a revision's commits are compared only with its own, and the older runs stay as they were" {
   with_server(() => {
