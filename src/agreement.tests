@@ -1,7 +1,7 @@
 // Takes the server and the plain model in model.tests through the same steps, and compares them.
 import json { Json }
 import server/scenarios { day, kill, move_clock, start }
-import ./helpers { developer, maintainer, on, post, result_of, run_at, with_server, with_tests }
+import ./helpers { dead, developer, maintainer, on, post, post_new, result_of, run_of, with_server }
 import ./model {
   BreakageList, Diagnosis, History, Model, Status, TestList, Track, WasteReport, WholeHistory,
 }
@@ -12,7 +12,7 @@ with scenarios
 // There are few of each, so that runs often meet on a commit.
 type Line = trunk | queue | fix
 type Machine = linux | mac
-type Name = login | search
+type Name = a | b
 type Place = Int where 0 <= it <= 5
 
 table Tries   | letters: Str {
@@ -27,8 +27,8 @@ table Tries   | letters: Str {
 
 data Posted {
   place: Place,
-  login: Tries,
-  search: Tries? = none,
+  a: Tries,
+  b: Tries? = none,
   line: Line = :trunk,
   machine: Machine = :linux,
   is_dead: Bool = false,
@@ -51,21 +51,14 @@ fn commit_number(place: Place, is_long: Bool) -> Int {
 
 // The branches have the same commits, but `fix` has them at different positions.
 fn report_of(id: Str, number: Int, run: Posted) -> Report {
-  var report = Report {
-    id,
-    branch: run.line.name,
-    commit: "c{number}",
-    position: if run.line == :fix { number + 1 } else { number },
-    environment: run.machine.name,
-    tests: [result_of("login", run.login.letters)],
-  }
-
-  if run.search is some(tries) { report.tests.push(result_of("search", tries.letters)) }
-  with_tests(report, if run.is_dead { 20 } else { 0 }, "F")
+  position = if run.line == :fix { number + 1 } else { number }
+  tests = "{run.a.letters} {run.b?.letters else "-"}"
+  words = if run.is_dead { dead(tests) } else { tests }
+  run_of(run.line.name, position, words, environment: run.machine.name, commit: "c{number}", id: id)
 }
 
 fn post_to_both(edit model: Model, report: Report) {
-  expect post(report).status() == 201
+  post_new(report)
   model.runs.push(report)
   model.days[report.id] = model.today
 }
@@ -125,7 +118,7 @@ fn compare(runs: [Posted], is_long: Bool, at: Place) {
     var model = Model {}
     if is_long {
       for number in 3..3 + stretch {
-        run = Posted { place: 0, login: :passes, search: :fails_once }
+        run = Posted { place: 0, a: :passes, b: :fails_once }
         post_to_both(edit model, report_of("s{number}", number, run))
       }
     }
@@ -166,11 +159,11 @@ test "the server agrees with the model, in any order of runs" (
 // The flakes are the 20th tested commit from place 3, and the 21st from place 4.
 test "the server agrees with the model where a flake is forgotten" {
   runs = [
-    Posted { place: 0, login: :fails_once, search: :fails_once },
-    Posted { place: 2, login: :flakes, search: :flakes },
-    Posted { place: 3, login: :passes, search: :fails_once },
-    Posted { place: 4, login: :fails_once, search: :fails_once },
-    Posted { place: 5, login: :passes, search: :fails_once },
+    Posted { place: 0, a: :fails_once, b: :fails_once },
+    Posted { place: 2, a: :flakes, b: :flakes },
+    Posted { place: 3, a: :passes, b: :fails_once },
+    Posted { place: 4, a: :fails_once, b: :fails_once },
+    Posted { place: 5, a: :passes, b: :fails_once },
   ]
 
   compare(runs, is_long: true, at: each(2, 3, 4))
@@ -182,7 +175,7 @@ type Number = Int where 0 <= it < 40
 type Scattering = List<Scattered> where it.size <= 8
 
 fn Scattered.report(self, id: Str) -> Report {
-  report = report_of(id, @number, Posted { place: 0, login: @tries, line: @line })
+  report = report_of(id, @number, Posted { place: 0, a: @tries, line: @line })
   if @is_forked {
     Report { ..report, branch: "fork", commit: "f{@number}", position: @number }
   } else {
@@ -202,15 +195,15 @@ test "the server agrees with the model across long stretches of untested commits
     }
 
     for number in 0..40 {
-      post_to_both(edit model, report_of("s{number}", number, Posted { place: 0, login: :skips }))
+      post_to_both(edit model, report_of("s{number}", number, Posted { place: 0, a: :skips }))
     }
 
     for index, run in runs {
       if not run.is_early { post_to_both(edit model, run.report("r{index}")) }
     }
 
-    track = Track { branch: "trunk", environment: "linux", test: "login" }
-    query = "branch=trunk&environment=linux&test=login"
+    track = Track { branch: "trunk", environment: "linux", test: "a" }
+    query = "branch=trunk&environment=linux&test=a"
     expect served<History>("/history?{query}&at={at}") == model.history(track, at)
     expect served<History>("/history?{query}") == model.history(track, 39)
     expect served<BreakageList>("/breakages?{query}") == model.breakages(track, 39)
@@ -247,7 +240,7 @@ type Revising = List<Revised> where it.size <= 24
 fn Revised.report(self, id: Str) -> Report {
   (branch, revision) = (@version.branch(), @version.revision())
   commit = if @common is some(number) { "c{number}" } else { "{branch}-{revision}-{@place}" }
-  report = Report { ..run_at(id, @place, @tries.letters), branch, revision, commit }
+  report = run_of(branch, @place, @tries.letters, revision, commit: commit, id: id)
   base = @start else return report
   on(report, base.version.branch(), max(@place - base.distance, 0), base.version.revision())
 }
@@ -270,7 +263,7 @@ test "the server agrees with the model on revisions and bases, and on which are 
           ..report,
           id: "m{index}",
           environment: "mac",
-          tests: [result_of("login", tries.letters)],
+          tests: [result_of("a", tries.letters)],
         })
       }
     }
@@ -303,7 +296,7 @@ test "the server agrees with the model across untested commits in a chain of rev
   with_server(() => {
     var model = Model {}, revision = 0, base: Base? = none
     for number in 0..40 {
-      skipped = report_of("s{number}", number, Posted { place: 0, login: :skips })
+      skipped = report_of("s{number}", number, Posted { place: 0, a: :skips })
       post_to_both(edit model, Report { ..skipped, revision, base })
       rewrite = rewrites.first_where(it => it.after == number) else continue
       base = Base { branch: "trunk", position: max(number - rewrite.dropped, 0), revision }
@@ -313,8 +306,8 @@ test "the server agrees with the model across untested commits in a chain of rev
     for index, run in runs { post_to_both(edit model, run.report("r{index}")) }
 
     highest = model.highest_revision("trunk")
-    track = Track { branch: "trunk", environment: "linux", test: "login", revision: highest }
-    query = "branch=trunk&environment=linux&test=login"
+    track = Track { branch: "trunk", environment: "linux", test: "a", revision: highest }
+    query = "branch=trunk&environment=linux&test=a"
     expect served<History>("/history?{query}&at={at}") == model.history(track, at)
     expect served<History>("/history?{query}") == model.history(track, 39)
     expect served<BreakageList>("/breakages?{query}") == model.breakages(track, 39)
@@ -337,7 +330,7 @@ test "the server's worst offenders are the model's, for any days and limit" (
     for index, retried in retries {
       var result = result_of("t{retried.test}", if retried.passes { "FP" } else { "FF" })
       result.attempts[1].duration_ms = retried.retry_ms
-      post_to_both(edit model, Report { ..run_at("r{index}", index, "P"), tests: [result] })
+      post_to_both(edit model, Report { ..run_of("main", index, "P"), tests: [result] })
       if retried.is_last_of_day { apply_to_both(edit model, :next_day) }
     }
 
@@ -361,11 +354,8 @@ test "the pages of a filter have each test that the model gives that label, once
   with_server(() => {
     var model = Model {}
     for position in [1, 2] {
-      tests = List.filled_by(suite.size, i => {
-        result_of("t{i}", if position == 1 { suite[i].0.letters } else { suite[i].1.letters })
-      })
-
-      post_to_both(edit model, Report { ..run_at("r{position}", position, "P"), tests })
+      words = suite.map(tries => if position == 1 { tries.0.letters } else { tries.1.letters })
+      post_to_both(edit model, run_of("main", position, words.join(" ")))
     }
 
     for label in ["healthy", "flaky", "broken", "unknown"] {

@@ -1,23 +1,8 @@
 // A test's history over all its environments.
 import server/scenarios { kill, Reply, start }
-import ./helpers {
-  developer, maintainer, on, post_all, result_of, run_of, span_at, with_server, with_tests,
-}
-import ./report { Report }
+import ./helpers { developer, maintainer, on, post_all, post_new, run_of, span_at, with_server }
 
 with scenarios
-
-// A run of the test "a".
-fn run_in(
-  environment: Str,
-  position: Int,
-  letters: Str,
-  branch: Str = "main",
-  revision: Int = 0,
-) -> Report {
-  run = run_of(branch, position, letters, revision)
-  Report { ..run, id: "{run.id}-{environment}", environment }
-}
 
 fn history(more: Str = "", branch: Str = "main") -> Reply {
   developer().get("/history?branch={branch}&test=a{more}")
@@ -47,8 +32,12 @@ fn environments(reply: Reply) -> List<Text> {
 }
 
 fn post_breakage() {
-  post_all([run_in("linux", 40, "P"), run_in("mac", 40, "P"), run_in("windows", 40, "S")])
-  post_all([run_in("linux", 41, "FF"), run_in("mac", 41, "F")])
+  post_all([
+    run_of("main", 40, "P"),
+    run_of("main", 40, "P", environment: "mac"),
+    run_of("main", 40, "S", environment: "windows"),
+  ])
+  post_all([run_of("main", 41, "FF"), run_of("main", 41, "F", environment: "mac")])
 }
 
 test "a history with no environment, or an empty one, adds them all up and labels each" {
@@ -86,7 +75,11 @@ test "every page has all the environments, and `at` only changes their labels" {
 
 test "environments are in byte order, and a flake stays in its own, but a quarantine covers all" {
   with_server(() => {
-    post_all([run_in("linux", 40, "FP"), run_in("Mac", 40, "S"), run_in("Mac", 41, "P")])
+    post_all([
+      run_of("main", 40, "FP"),
+      run_of("main", 40, "S", environment: "Mac"),
+      run_of("main", 41, "P", environment: "Mac"),
+    ])
     expect commits(history()) == ["41 passed passes=1", "40 flaked passes=1 failures=1 skips=1"]
     expect environments(history()) == ["Mac healthy", "linux flaky"]
     expect history().int_at("environments.1.last_tested_position") == 40
@@ -113,7 +106,7 @@ test "an environment is listed even if its name begins with another's" {
       "é",
     ]
     for i, environment in reverse names {
-      post_all([Report { ..run_in("e{i}", 40, "P P"), environment }])
+      post_new(run_of("main", 40, "P P", environment: environment, id: "e{i}"))
     }
 
     expect environments(history()) == names.map(name => "{name} healthy")
@@ -124,10 +117,10 @@ test "an environment is listed even if its name begins with another's" {
 test "a run that was set aside lists its environment, and one of other tests doesn't" {
   with_server(() => {
     post_all([
-      run_in("linux", 40, "P"),
-      with_tests(run_in("mac", 40, "F"), 9, "F"),
-      run_in("linux", 41, "S"),
-      Report { ..run_in(each("windows", "bsd"), 41, "P"), tests: [result_of("b", "P")] },
+      run_of("main", 40, "P"),
+      run_of("main", 40, "F*10", environment: "mac"),
+      run_of("main", 41, "S"),
+      run_of("main", 41, "- P", environment: each("windows", "bsd")),
     ])
 
     expect commits(history()) == ["41 untested skips=1", "40 passed passes=1 set_aside=1"]
@@ -137,20 +130,20 @@ test "a run that was set aside lists its environment, and one of other tests doe
 
 test "only a revision's own runs say which environments count, on inherited commits too" {
   with_server(() => {
-    post_all([run_in("linux", 40, "P"), run_in("mac", 40, "P")])
-    post_all([on(run_in("linux", 41, "F", "pr"), "main", 40)])
+    post_all([run_of("main", 40, "P"), run_of("main", 40, "P", environment: "mac")])
+    post_new(on(run_of("pr", 41, "F"), "main", 40))
     first = history(branch: "pr")
     expect environments(first) == ["linux broken 41 to 41"]
     expect commits(first) == ["41 failed failures=1", "40 passed passes=1"]
     expect first.json_at("commits.0.is_inherited") == "false"
     expect first.json_at("commits.1.is_inherited") == "true"
 
-    post_all([run_in("mac", 41, "S", "pr")])
+    post_new(run_of("pr", 41, "S", environment: "mac"))
     second = history(branch: "pr")
     expect environments(second) == ["linux broken 41 to 41", "mac healthy"]
     expect commits(second) == ["41 failed failures=1 skips=1", "40 passed passes=2"]
 
-    post_all([on(run_in("windows", 41, "P", "pr", revision: 1), "main", 40)])
+    post_new(on(run_of("pr", 41, "P", revision: 1, environment: "windows"), "main", 40))
     if each(false, true) {
       kill()
       start([])
@@ -194,7 +187,10 @@ test "environments that disagree make no flake, and none hides another's failure
       ("S", "F", "failed"),
       ("FP", "P", "flaked"),
     ] {
-      post_all([run_in(one, position, letters), run_in(other, position, other_letters)])
+      post_all([
+        run_of("main", position, letters, environment: one),
+        run_of("main", position, other_letters, environment: other),
+      ])
       expect history().text_at("commits.0.verdict") == verdict
     }
   })

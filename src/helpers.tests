@@ -35,36 +35,69 @@ pub fn result_of(name: Str, letters: Str) -> TestResult {
   TestResult { name, attempts: attempts(letters) }
 }
 
-// A run of one test, "login", on main and linux. The commit at position 7 is "c7".
-pub fn run_at(id: Str, position: Int, letters: Str) -> Report {
+// The tests are "a" to "z", and then "t26" and so on.
+pub fn test_name(index: Int) -> Text {
+  if index < 26 { "abcdefghijklmnopqrstuvwxyz"[index..index + 1] } else { "t{index}" }
+}
+
+// Each word has the next test's attempts. "F*12" is twelve tests, and "-" is one that's left out.
+fn results_of(words: Str) -> List<TestResult> {
+  var results = List<TestResult>(), index = 0
+  for word in words.words() {
+    (letters, count) = word.cut('*')
+    for _ in 0..((count else "1").to_int() else panic("not a count")) {
+      if letters != "-" { results.push(result_of(test_name(index), letters)) }
+      index += 1
+    }
+  }
+
+  results
+}
+
+// Adds twenty tests that failed to these words, so that their run is set aside.
+pub fn dead(words: Str) -> Text { "{words} F*20" }
+
+// A run with the tests that `words` gives. Unless they're given, its commit and its id are both
+// like "pr-0-41", for revision 0 and position 41. Off linux, the id is like "pr-0-41-mac".
+pub fn run_of(
+  branch: Str,
+  position: Int,
+  words: Str,
+  revision: Int = 0,
+  environment: Str = "linux",
+  commit: Str? = none,
+  id: Str? = none,
+) -> Report {
+  name = "{branch}-{revision}-{position}"
+  usual_id = if environment == "linux" { name } else { "{name}-{environment}" }
   Report {
-    id,
-    branch: "main",
-    commit: "c{position}",
+    id: id else usual_id,
+    branch,
+    commit: commit else name,
     position,
-    environment: "linux",
-    tests: [result_of("login", letters)],
+    environment,
+    tests: results_of(words),
+    revision,
   }
 }
 
-// The same run, with more tests that each made these attempts.
-pub fn with_tests(take report: Report, count: Int, letters: Str) -> Report {
-  for i in 0..count { report.tests.push(result_of("{letters}{i}", letters)) }
-  report
-}
-
-// A run in which "login" made these attempts, and twenty other tests failed.
-pub fn dead_run_at(id: Str, position: Int, letters: Str) -> Report {
-  with_tests(run_at(id, position, letters), 20, "F")
+// The same run, with this base.
+pub fn on(take report: Report, branch: Str, position: Int, revision: Int = 0) -> Report {
+  Report { ..report, base: Base { branch, position, revision } }
 }
 
 pub fn post(report: Report) -> Reply { runner().post("/runs", json.encode(report)) }
 
-// Posts a run for each word's attempts, from position `first` on. The run at position 7 is "r7".
+// Posts a run that has to be accepted as a new one.
+pub fn post_new(report: Report) { expect post(report).status() == 201 }
+
+pub fn post_all(reports: [Report]) {
+  for report in reports { post_new(report) }
+}
+
+// Posts a run of "a" for each word's attempts, on main's commits from position `first` on.
 pub fn post_series(words: Str, first: Int = 0) {
-  for index, letters in words.words().list() {
-    expect post(run_at("r{first + index}", first + index, letters)).status() == 201
-  }
+  for index, letters in words.words().list() { post_new(run_of("main", first + index, letters)) }
 }
 
 // Returns the span that's at `path` in a reply, as in "3 to 4".
@@ -84,32 +117,6 @@ pub fn conclusion_of(run_id: Str) -> Text {
   developer().get("/runs/{run_id}").text_at("conclusion")
 }
 
-// A run of main's commit at this position, on a merge queue's branch.
-pub fn queued(position: Int, letters: Str) -> Report {
-  Report { ..run_at("queued{position}", position, letters), branch: "queue" }
-}
-
-// A run of the tests "F0" to "F11", with these attempts, and of `others` more from "P0" on.
-pub fn suite_at(id: Str, position: Int, twelve: Str, others: Int = 0, rest: Str = "P") -> Report {
-  twelve_tests = List.filled_by(12, i => result_of("F{i}", twelve))
-  tests = twelve_tests + List.filled_by(others, i => result_of("P{i}", rest))
-  Report { ..run_at(id, position, "P"), branch: "suite", commit: "suite{position}", tests }
-}
-
-// A run of a commit that only this revision has. Its id and its commit are both like "pr-0-41".
-// Each word has the attempts of one test, and those are named "a", "b" and "c".
-pub fn run_of(branch: Str, position: Int, words: Str, revision: Int = 0) -> Report {
-  id = "{branch}-{revision}-{position}"
-  letters = words.words().list()
-  tests = List.filled_by(letters.size, i => result_of(["a", "b", "c"][i], letters[i]))
-  Report { id, branch, commit: id, position, environment: "linux", tests, revision }
-}
-
-// The same run, with this base.
-pub fn on(take report: Report, branch: Str, position: Int, revision: Int = 0) -> Report {
-  Report { ..report, base: Base { branch, position, revision } }
-}
-
 // On main, "a" is healthy, "b" is broken and "c" is flaky.
 pub fn runs_of_main() -> List<Report> {
   [run_of("main", 38, "P P FP"), run_of("main", 39, "P F P"), run_of("main", 40, "P F P")]
@@ -121,10 +128,6 @@ pub fn expect_causes_from_main() {
   expect told("pr-0-41", 0) == "this_commit, 41 to 41"
   expect told("pr-0-41", 1) == "broken_on_base, 39 to 39"
   expect told("pr-0-41", 2) == "unclear, no span"
-}
-
-pub fn post_all(reports: [Report]) {
-  for report in reports { expect post(report).status() == 201 }
 }
 
 // Returns the labels that /tests lists for linux, as in "healthy broken".

@@ -1,8 +1,8 @@
 // Judging a revision by the commits that it inherits.
 import server/scenarios
 import ./helpers {
-  conclusion_of, developer, expect_causes_from_main, labels, maintainer, on, post_all, result_of,
-  run_of, runs_of_main, span_at, suite_at, told, with_server,
+  conclusion_of, developer, expect_causes_from_main, labels, maintainer, on, post_all, post_new,
+  result_of, run_of, runs_of_main, span_at, told, with_server,
 }
 import ./report { Report }
 
@@ -23,9 +23,9 @@ fn commits_of_pr(more: Str = "") -> Text {
 
 test "a history has each base's commits up to its position, and a revision's own comes first there" {
   with_server(() => {
-    for position in 38..=42 { post_all([run_of("main", position, "P")]) }
+    for position in 38..=42 { post_new(run_of("main", position, "P")) }
     post_all([on(run_of("pr", 40, "P"), "main", 40), run_of("pr", 42, "P"), run_of("pr", 43, "P")])
-    post_all([on(run_of("pr", 44, "P", revision: 1), "pr", 42)])
+    post_new(on(run_of("pr", 44, "P", revision: 1), "pr", 42))
     expect commits_of_pr() == "pr-1-44 pr-0-42 [pr-0-40] [main-0-39] [main-0-38]"
     expect commits_of_pr("&at=41") == "[pr-0-40] [main-0-39] [main-0-38]"
     expect commits_of_pr("&at=38") == "[main-0-38]"
@@ -35,7 +35,7 @@ test "a history has each base's commits up to its position, and a revision's own
 test "a base holds for earlier runs and other environments, and breakages reach back into it" {
   with_server(() => {
     post_all([run_of("main", 38, "P"), run_of("main", 39, "F"), run_of("pr", 41, "P")])
-    post_all([Report { ..on(run_of("pr", 42, "S"), "main", 40), environment: "mac" }])
+    post_new(on(run_of("pr", 42, "S", environment: "mac"), "main", 40))
     list = developer().get("/breakages?branch=pr&environment=linux&test=a")
     expect list.int_at("breakages.size") == 1 and span_at(list, "breakages.0.span") == "39 to 39"
     expect list.text_at("breakages.0.passed_again.commit") == "pr-0-41"
@@ -45,7 +45,7 @@ test "a base holds for earlier runs and other environments, and breakages reach 
 test "a flake and the three failures are counted across a base" {
   with_server(() => {
     post_all([run_of("main", 39, "FP FP"), run_of("main", 40, "F FF")])
-    post_all([on(run_of("pr", 41, "F F"), "main", 40)])
+    post_new(on(run_of("pr", 41, "F F"), "main", 40))
     expect told("pr-0-41") == "unclear, no span"
     expect told("pr-0-41", 1) == "commit_in_span, 40 to 41"
   })
@@ -55,16 +55,16 @@ test "a chain of 300 revisions is followed to its end, and a commit in it can be
   set_time_limit(120s)
   with_server(() => {
     post_all([run_of("main", 38, "P"), run_of("main", 40, "P")])
-    post_all([on(run_of("long", 41, "S"), "main", 40)])
+    post_new(on(run_of("long", 41, "S"), "main", 40))
     for n in 1..=300 {
       run = run_of("long", 41 + n, if n < 300 { "S" } else { "F" }, revision: n)
-      post_all([on(run, "long", 40 + n, revision: n - 1)])
+      post_new(on(run, "long", 40 + n, revision: n - 1))
     }
 
     expect told("long-300-341") == "commit_in_span, 41 to 341"
-    post_all([Report { ..run_of("queue", 141, "P"), commit: "long-100-141" }])
+    post_new(run_of("queue", 141, "P", commit: "long-100-141"))
     expect told("long-300-341") == "commit_in_span, 142 to 341"
-    post_all([Report { ..run_of("queue", 7, "P"), commit: "long-200-241" }])
+    post_new(run_of("queue", 7, "P", commit: "long-200-241"))
     expect told("long-300-341") == "commit_in_span, 242 to 341"
   })
 }
@@ -77,7 +77,7 @@ test "a pull request's failures are told apart, in any order, and whatever main 
     post_all(runs)
     expect labels("main") == "healthy broken flaky"
 
-    if each(false, true) { post_all([run_of("main", 41, "F P")]) }
+    if each(false, true) { post_new(run_of("main", 41, "F P")) }
     expect_causes_from_main()
     expect commits_of_pr() == "pr-0-41 [main-0-40] [main-0-39] [main-0-38]"
   })
@@ -86,7 +86,7 @@ test "a pull request's failures are told apart, in any order, and whatever main 
 test "a late run of the base's commit says whose failure it is" {
   with_server(() => {
     post_all([run_of("main", 38, "P"), run_of("main", 42, "F")])
-    post_all([on(run_of("pr", 41, "F"), "main", 40)])
+    post_new(on(run_of("pr", 41, "F"), "main", 40))
     expect told("pr-0-41") == "commit_in_span, 39 to 41"
 
     (letters, at_41, at_42) = each(
@@ -139,10 +139,10 @@ test "a fork is where a revision's bases first name another branch" {
 test "a fork is the lowest position on the way, and there's none until another branch is named" {
   with_server(() => {
     post_all([run_of("main", 38, "P"), run_of("pr", 40, "F", revision: 1)])
-    post_all([on(run_of("pr", 39, "F", revision: 1), "pr", 39)])
+    post_new(on(run_of("pr", 39, "F", revision: 1), "pr", 39))
     expect told("pr-1-40") == "earlier_commit, 0 to 39" and commits_of_pr() == "pr-1-40 pr-1-39"
 
-    post_all([on(run_of("pr", 41, "P"), "main", 40)])
+    post_new(on(run_of("pr", 41, "P"), "main", 40))
     expect told("pr-1-40") == "broken_on_base, 39 to 39"
     expect commits_of_pr() == "pr-1-40 [pr-1-39] [main-0-38]"
   })
@@ -151,13 +151,13 @@ test "a fork is the lowest position on the way, and there's none until another b
 test "a run of the base's own commit isn't cleared, and that commit is listed once" {
   with_server(() => {
     post_all([run_of("main", 39, "P"), run_of("main", 40, "F")])
-    post_all([Report { ..on(run_of("pr", 40, "F"), "main", 40), commit: "main-0-40" }])
+    post_new(on(run_of("pr", 40, "F", commit: "main-0-40"), "main", 40))
     expect told("pr-0-40") == "this_commit, 40 to 40"
     expect commits_of_pr() == "[main-0-40] [main-0-39]"
     history = developer().get("/history?branch=pr&environment=linux&test=a")
     expect history.int_at("commits.0.failures") == 2
 
-    post_all([run_of("pr", 41, "F")])
+    post_new(run_of("pr", 41, "F"))
     expect told("pr-0-41") == "broken_on_base, 40 to 40"
   })
 }
@@ -166,10 +166,10 @@ test "a retry that's set aside is still told of the base's breakage, unless that
   with_server(() => {
     (rest, expected) = each(("P", "broken_on_base, 40 to 40"), ("F", "commit_in_span, 40 to 41"))
     post_all([
-      suite_at("sound", 39, "P", others: 88),
-      suite_at("broke", 40, "F", others: 88, rest: rest),
-      on(Report { ..suite_at("first", 41, "F", others: 88), branch: "pr" }, "suite", 40),
-      Report { ..suite_at("second", 41, "F"), branch: "pr" },
+      run_of("main", 39, "P*100"),
+      run_of("main", 40, "F*12 {rest}*88"),
+      on(run_of("pr", 41, "F*12 P*88", id: "first"), "main", 40),
+      run_of("pr", 41, "F*12", id: "second"),
     ])
 
     for (id, conclusion) in [("first", "blocked"), ("second", "set_aside")] {

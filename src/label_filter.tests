@@ -1,7 +1,5 @@
 import server/scenarios
-import ./helpers {
-  developer, maintainer, on, post, post_all, result_of, run_at, run_of, with_server, with_tests,
-}
+import ./helpers { developer, maintainer, on, post_all, post_new, run_of, test_name, with_server }
 import ./recording
 import ./report { Report }
 import ./timeline { Label }
@@ -38,10 +36,10 @@ test "pages that are cut short have each test with the label once, in order, and
   reads: Few,
   max_cost: SmallCost,
 ) {
-  tests = List.filled_by(suite.size, i => result_of("t{i}", suite[i].letters))
+  words = suite.map(sample => sample.letters).join(" ")
   var state = State {}
   for environment in ["bsd", "linux", "mac"] {
-    add_run(edit state, Report { ..run_at(environment, 1, "P"), environment, tests })
+    add_run(edit state, run_of("main", 1, words, environment: environment))
   }
 
   for label in Label.all {
@@ -57,7 +55,7 @@ test "pages that are cut short have each test with the label once, in order, and
 
     var expected = List<Text>()
     for i, sample in suite {
-      if sample.label == label { expected.push("t{i}") }
+      if sample.label == label { expected.push(test_name(i)) }
     }
 
     expect found == expected
@@ -80,7 +78,7 @@ test "a filter's page is empty if there are no tests, and an unknown cursor give
   with_server(() => {
     path = "/tests?branch=main&environment=linux&label=flaky"
     expect developer().get(path).body == `{"tests":[],"next":null}`
-    _ = post(with_tests(run_at("a", 1, "P"), 2, "FP"))
+    post_new(run_of("main", 1, "P FP FP"))
     expect developer().get("{path}&limit=1&cursor=odd").body
       == developer().get("{path}&limit=1").body
   })
@@ -98,7 +96,7 @@ test "a filter goes by the position and the revision, and not by the quarantine"
     expect names_listed("label=broken") == "c" and names_listed("label=broken&at=1") == "b"
     expect names_listed("label=unknown&at=0") == "a b c"
 
-    post_all([on(run_of("main", 2, "P F P", revision: 1), "main", 1)])
+    post_new(on(run_of("main", 2, "P F P", revision: 1), "main", 1))
     expect names_listed("label=broken") == "b" and names_listed("label=broken&revision=0") == "c"
 
     _ = maintainer().put("/quarantine?test=a", `{"reason":"slow"}`)

@@ -5,8 +5,8 @@ import server/access_test { Customer }
 import server/request_search
 import server/scenarios { anonymous, power_loss, start, wait }
 import ./helpers {
-  dead_run_at, developer, maintainer, on, post, post_series, result_of, run_at, runner, with_server,
-  with_tests,
+  dead, developer, maintainer, on, post, post_new, post_series, result_of, run_of, runner,
+  with_server,
 }
 import ./report { Report }
 
@@ -14,24 +14,24 @@ with scenarios
 
 test "a run outlasts a power loss, and its id can't be given to another" {
   with_server(() => {
-    expect post(run_at("a", 1, "P")).status() == 201
+    expect post(run_of("main", 1, "P", id: "one")).status() == 201
     power_loss()
     start([])
-    expect post(run_at("a", 1, "P")).status() == 200
-    expect post(run_at("a", 1, "F")).text_at("error") == "id_taken"
+    expect post(run_of("main", 1, "P", id: "one")).status() == 200
+    expect post(run_of("main", 1, "F", id: "one")).text_at("error") == "id_taken"
   })
 }
 
 test "a run that differs from a saved one in any way isn't taken for a repeat of it" {
   with_server(() => {
-    saved = run_at("a", 1, "P")
-    _ = post(saved)
+    saved = run_of("main", 1, "P")
+    post_new(saved)
     var slower = saved
     slower.tests[0].attempts[0].duration_ms += 1
     for other in [
       slower,
       Report { ..saved, branch: "fix" },
-      Report { ..saved, commit: "c2" },
+      Report { ..saved, commit: "main-0-2" },
       Report { ..saved, position: 2 },
       Report { ..saved, environment: "mac" },
     ] {
@@ -42,7 +42,7 @@ test "a run that differs from a saved one in any way isn't taken for a repeat of
 
 test "only runners and maintainers can post a run" {
   with_server(() => {
-    body = json.encode(run_at("a", 1, "P"))
+    body = json.encode(run_of("main", 1, "P"))
     stranger = anonymous().with_header("authorization", "Bearer [REDACTED]")
     expect anonymous().post("/runs", body).status() == 401
     expect stranger.post("/runs", body).status() == 401
@@ -53,38 +53,38 @@ test "only runners and maintainers can post a run" {
 
 test "a malformed run is refused" {
   with_server(() => {
-    body = json.encode(run_at("a", 1, "P"))
+    body = json.encode(run_of("main", 1, "P", id: "one"))
     for (good, bad) in [
-      (`"id":"a"`, `"id":"a/b"`),
-      (`"id":"a"`, `"id":".."`),
+      (`"id":"one"`, `"id":"a/b"`),
+      (`"id":"one"`, `"id":".."`),
       (`"position":1`, `"position":-1`),
       (`"linux"`, `""`),
       (`"passed"`, `"errored"`),
       (`:100`, `:-100`),
       (`[{"outcome":"passed","duration_ms":100}]`, `[]`),
-      (`[{"name":"login","attempts":[{"outcome":"passed","duration_ms":100}]}]`, `[]`),
+      (`[{"name":"a","attempts":[{"outcome":"passed","duration_ms":100}]}]`, `[]`),
     ] {
       expect runner().post("/runs", body.replace(good, bad)).status() == 400
     }
 
-    tests = [result_of("login", "P"), result_of("login", "F")]
-    expect post(Report { ..run_at("a", 1, "P"), tests: copy tests[..] }).text_at("error")
-      == "repeated_test"
+    tests = [result_of("a", "P"), result_of("a", "F")]
+    twice = Report { ..run_of("main", 1, "P", id: "one"), tests: copy tests[..] }
+    expect post(twice).text_at("error") == "repeated_test"
     expect runner().post("/runs", body).status() == 201
   })
 }
 
 test "a run may reach each limit, but not pass it" {
   with_server(() => {
-    body = json.encode(run_at("a", 1, "P"))
+    body = json.encode(run_of("main", 1, "P", id: "one"))
     attempt = `{"outcome":"passed","duration_ms":100}`
     past = each(1, 0)
     (sample, at_limit) = each(
-      (`"a"`, json.quote("a".repeat(100 + past))),
+      (`"one"`, json.quote("a".repeat(100 + past))),
       (`"main"`, json.quote("b".repeat(255 + past))),
-      (`"c1"`, json.quote("c".repeat(64 + past))),
+      (`"main-0-1"`, json.quote("c".repeat(64 + past))),
       (`"linux"`, json.quote("e".repeat(255 + past))),
-      (`"login"`, json.quote("t".repeat(1_000 + past))),
+      (`"a"`, json.quote("t".repeat(1_000 + past))),
       (`"duration_ms":100`, `"duration_ms":` + "{604_800_000 + past}"),
       (attempt, List.filled(100 + past, copy attempt).join(",")),
     )
@@ -96,23 +96,25 @@ test "a run may reach each limit, but not pass it" {
 
 test "a commit has one position on a branch, and a position has one commit" {
   with_server(() => {
-    _ = post(run_at("a", 1, "P"))
-    expect post(Report { ..run_at("b", 1, "P"), commit: "c2" }).text_at("error") == "position_taken"
-    expect post(Report { ..run_at("b", 2, "P"), commit: "c1" }).text_at("error") == "commit_moved"
-    expect post(Report { ..run_at("b", 2, "P"), commit: "c1", branch: "fix" }).status() == 201
+    post_new(run_of("main", 1, "P", id: "one"))
+    expect post(run_of("main", 1, "P", commit: "main-0-2", id: "two")).text_at("error")
+      == "position_taken"
+    expect post(run_of("main", 2, "P", commit: "main-0-1", id: "two")).text_at("error")
+      == "commit_moved"
+    post_new(run_of("fix", 2, "P", commit: "main-0-1", id: "two"))
     expect developer().get("/runs?branch=main").int_at("runs.size") == 1
   })
 }
 
 test "runs are listed newest first, and those that were set aside can be listed alone" {
   with_server(() => {
-    for branch in ["fix", "main2"] { _ = post(Report { ..dead_run_at(branch, 1, "F"), branch }) }
-    expect post(dead_run_at("z", 1, "F")).json_at("is_set_aside") == "true"
+    for branch in ["fix", "main2"] { post_new(run_of(branch, 1, dead("F"), commit: "main-0-1")) }
+    expect post(run_of("main", 1, dead("F"), id: "z")).json_at("is_set_aside") == "true"
     wait(1s)
-    expect post(run_at("a", 1, "F")).json_at("is_set_aside") == "false"
+    expect post(run_of("main", 1, "F", id: "one")).json_at("is_set_aside") == "false"
 
     first = developer().get("/runs?branch=main&limit=1")
-    expect first.text_at("runs.0.id") == "a"
+    expect first.text_at("runs.0.id") == "one"
     second = developer().get("/runs?branch=main&limit=1&cursor={first.text_at("next")}")
     expect second.text_at("runs.0.id") == "z" and second.json_at("next") == "null"
 
@@ -122,26 +124,34 @@ test "runs are listed newest first, and those that were set aside can be listed 
   })
 }
 
-fn login_counts() -> (Int, Int) {
-  reply = developer().get("/history?branch=main&environment=linux&test=login")
+fn passes_and_failures() -> (Int, Int) {
+  reply = developer().get("/history?branch=main&environment=linux&test=a")
   (reply.int_at("commits.0.passes"), reply.int_at("commits.0.failures"))
 }
 
 test "runners that post at the same time are each counted once" {
   with_server(() => {
-    reports = [run_at("a", 1, "F"), run_at("a", 1, "F"), run_at("b", 1, "P"), run_at("c", 1, "P")]
+    reports = [
+      run_of("main", 1, "F", id: "one"),
+      run_of("main", 1, "F", id: "one"),
+      run_of("main", 1, "P", id: "two"),
+      run_of("main", 1, "P", id: "three"),
+    ]
     statuses = simulate(only: [], () => tasks.map_index(4, i => post(reports[i]).status()))
     expect statuses.sorted() == [200, 201, 201, 201]
-    expect login_counts() == (2, 1)
+    expect passes_and_failures() == (2, 1)
     expect developer().get("/waste").int_at("tests.0.flakes") == 1
   })
 }
 
 test "when two commits race for a position, only one gets it" {
   with_server(() => {
-    reports = [run_at("a", 1, "P"), Report { ..run_at("b", 1, "P"), commit: "other" }]
+    reports = [
+      run_of("main", 1, "P", id: "one"),
+      run_of("main", 1, "P", commit: "other", id: "two"),
+    ]
     statuses = simulate(only: [], () => tasks.map_index(2, i => post(reports[i]).status()))
-    expect statuses.sorted() == [201, 409] and login_counts() == (1, 0)
+    expect statuses.sorted() == [201, 409] and passes_and_failures() == (1, 0)
   })
 }
 
@@ -149,34 +159,34 @@ test "when two commits race for a position, only one gets it" {
 test "whatever fails, an accepted run is kept, and posting it again doesn't count it twice" {
   set_time_limit(120s)
   with_server(() => {
-    replies = simulate(() => tasks.map_index(2, i => post(run_at("r{i}", 1, "FP"))))
+    replies = simulate(() => tasks.map_index(2, i => post(run_of("main", 1, "FP", id: "r{i}"))))
     for i, reply in replies {
       if reply.end is :status(201) { expect developer().get("/runs/r{i}").status() == 200 }
     }
 
     for i in 0..2 {
       was_saved = developer().get("/runs/r{i}").status() == 200
-      expect post(run_at("r{i}", 1, "FP")).status() == if was_saved { 200 } else { 201 }
+      expect post(run_of("main", 1, "FP", id: "r{i}")).status() == if was_saved { 200 } else { 201 }
     }
 
     power_loss()
     start([])
-    expect login_counts() == (2, 2) and developer().get("/waste").int_at("retry_ms") == 202
+    expect passes_and_failures() == (2, 2) and developer().get("/waste").int_at("retry_ms") == 202
   })
 }
 
 // Everyone shares one history, so each "customer" is the same team, with a few more runs.
 fn set_up_team(name: Str) -> Customer {
   for position, letters in ["P", "FP", "S", "FFF"] {
-    _ = post(run_at("{name}{position}", position, letters))
+    post_new(run_of("main", position, letters, id: "{name}{position}"))
   }
 
-  _ = post(dead_run_at("{name}-dead", 3, "P"))
-  _ = post(on(Report { ..run_at("{name}-pr", 4, "F"), branch: "pr", revision: 1 }, "main", 3))
-  _ = maintainer().put("/quarantine?test=login", `{"reason":"times out"}`)
-  _ = maintainer().delete("/quarantine?test=login")
+  post_new(run_of("main", 3, dead("P"), id: "{name}-dead"))
+  post_new(on(run_of("pr", 4, "F", revision: 1, id: "{name}-pr"), "main", 3))
+  _ = maintainer().put("/quarantine?test=a", `{"reason":"times out"}`)
+  _ = maintainer().delete("/quarantine?test=a")
   for path in ["history", "breakages"] {
-    _ = developer().get("/{path}?branch=main&environment=linux&test=login")
+    _ = developer().get("/{path}?branch=main&environment=linux&test=a")
   }
 
   Customer { people: [maintainer(), runner(), developer()] }
@@ -189,9 +199,9 @@ test "no sequence of requests breaks a rule or causes a panic" (seed: request_se
 
 test "every route that shows data needs a token" {
   with_server(() => {
-    _ = post(run_at("a", 1, "F"))
-    track = "branch=main&environment=linux&test=login"
-    for path in ["runs", "runs/a", "tests", "history", "breakages", "waste", "quarantine"] {
+    post_new(run_of("main", 1, "F", id: "one"))
+    track = "branch=main&environment=linux&test=a"
+    for path in ["runs", "runs/one", "tests", "history", "breakages", "waste", "quarantine"] {
       expect anonymous().get("/{path}?{track}").status() == 401
       expect developer().get("/{path}?{track}").status() == 200
     }
@@ -201,7 +211,7 @@ test "every route that shows data needs a token" {
 test "an empty cursor gives the first page of breakages or failures, and a bad one is refused" {
   with_server(() => {
     post_series("F P F")
-    path = each("/breakages?branch=main&environment=linux&test=login&", "/runs/r2?")
+    path = each("/breakages?branch=main&environment=linux&test=a&", "/runs/main-0-2?")
     expect developer().get("{path}cursor=").body == developer().get(path).body
     expect developer().get("{path}cursor=x").status() == 400
   })
@@ -209,24 +219,22 @@ test "an empty cursor gives the first page of breakages or failures, and a bad o
 
 test "a client can page through every list in the same way, starting from an empty cursor" {
   with_server(() => {
-    for position, letters in ["F", "P", "F"] {
-      _ = post(with_tests(run_at("r{position}", position, letters), 1, "F"))
-    }
+    for position, letters in ["F", "P", "F"] { post_new(run_of("main", position, "{letters} F")) }
 
-    for name in ["login", "search"] {
+    for name in ["a", "b"] {
       _ = maintainer().put("/quarantine?test={name}", `{"reason":"slow"}`)
     }
 
     (route, list, size) = each(
       ("runs", "runs", 3),
-      ("runs/r0", "failures", 2),
+      ("runs/main-0-0", "failures", 2),
       ("tests", "tests", 2),
       ("history", "commits", 3),
       ("breakages", "breakages", 2),
       ("quarantine", "tests", 2),
     )
 
-    path = "/{route}?branch=main&environment=linux&test=login"
+    path = "/{route}?branch=main&environment=linux&test=a"
     whole = developer().get(path)
     var cursor = ""
     for index in 0..size {
@@ -240,9 +248,9 @@ test "a client can page through every list in the same way, starting from an emp
 
 test "every list takes a limit of 1 to 200" {
   with_server(() => {
-    _ = post(run_at("a", 1, "F"))
-    track = "branch=main&environment=linux&test=login"
-    for route in ["runs", "runs/a", "tests", "history", "breakages", "waste", "quarantine"] {
+    post_new(run_of("main", 1, "F", id: "one"))
+    track = "branch=main&environment=linux&test=a"
+    for route in ["runs", "runs/one", "tests", "history", "breakages", "waste", "quarantine"] {
       for (limit, status) in [(0, 400), (1, 200), (200, 200), (201, 400)] {
         expect developer().get("/{route}?{track}&limit={limit}").status() == status
       }

@@ -2,7 +2,7 @@
 import json
 import tasks
 import server/scenarios
-import ./helpers { developer, labels, on, post, post_all, run_of, runner, with_server, with_tests }
+import ./helpers { developer, labels, on, post, post_all, post_new, run_of, runner, with_server }
 
 with scenarios
 
@@ -46,7 +46,7 @@ test "a second base, a commit before the base and a loop of bases are refused, a
     for run in [
       on(run_of("pr", 42, "FF"), "main", 39),
       on(run_of("pr", 42, "FF"), "main", 40, revision: 1),
-      Report { ..on(run_of("pr", 42, "FF"), "other", 40), environment: "mac" },
+      on(run_of("pr", 42, "FF", environment: "mac"), "other", 40),
       run_of("pr", 39, "FF"),
       on(run_of("early", 41, "FF"), "main", 40),
       on(run_of("y", 9, "FF"), "x", 7),
@@ -63,14 +63,14 @@ test "a second base, a commit before the base and a loop of bases are refused, a
     }
 
     expect labels("y") == "" and developer().get("/waste").int_at("retry_ms") == 0
-    post_all([on(run_of("y", 9, "P"), "main", 7)])
+    post_new(on(run_of("y", 9, "P"), "main", 7))
   })
 }
 
 test "the other conflicts come before a base's, and a 400 comes before them all" {
   with_server(() => {
     run = run_of("pr", 41, "P")
-    post_all([on(run, "main", 40)])
+    post_new(on(run, "main", 40))
     moved = on(run, "main", 39)
     expect refusal(moved) == "409 id_taken" and refusal(run) == "409 id_taken"
     expect refusal(Report { ..moved, id: "b", commit: "b" }) == "409 position_taken"
@@ -115,7 +115,7 @@ test "when two runs' bases conflict and they race, only one is accepted" {
 test "a run may have 10,000 tests and no more, and a base of null is the same as none" {
   set_time_limit(120s)
   with_server(() => {
-    body = json.encode(with_tests(run_of("main", 1, "P"), 9_999, "P"))
+    body = json.encode(run_of("main", 1, "P*10000"))
     extra = `{"name":"extra","attempts":[{"outcome":"passed","duration_ms":100}]}`
     expect runner().post("/runs", body.replace(`"tests":[`, `"tests":[` + "{extra},")).status()
       == 400

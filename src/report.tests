@@ -1,8 +1,8 @@
-import ./helpers { run_at, with_tests }
+import ./helpers { run_of }
 
-// "login" is skipped in each of these runs.
+// "a" is skipped in each of these runs.
 fn is_set_aside(failed: Int, passed: Int) -> Bool {
-  with_tests(with_tests(run_at("a", 1, "S"), failed, "F"), passed, "P").is_machine_failure()
+  run_of("main", 1, "S F*{failed} P*{passed}").is_machine_failure()
 }
 
 test "a run is set aside once 90% of its tests have failed" {
@@ -15,9 +15,9 @@ test "a small run isn't set aside" {
 }
 
 test "skipped tests don't make a dead machine look sound" {
-  expect with_tests(with_tests(run_at("a", 1, "S"), 10, "F"), 100, "S").is_machine_failure()
+  expect run_of("main", 1, "S F*10 S*100").is_machine_failure()
 }
 
 test "a machine that recovered in time for the retries still failed" {
-  expect with_tests(run_at("a", 1, "FP"), 9, "FP").is_machine_failure()
+  expect run_of("main", 1, "FP*10").is_machine_failure()
 }

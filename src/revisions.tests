@@ -1,7 +1,9 @@
 // A branch that's amended or rebased.
 import json
 import server/scenarios
-import ./helpers { developer, labels, on, post, post_all, run_of, runner, told, with_server }
+import ./helpers {
+  developer, labels, on, post, post_all, post_new, run_of, runner, told, with_server,
+}
 import ./report { Report }
 
 with scenarios
@@ -13,7 +15,7 @@ test "a revision's commits are compared only with its own, and the older runs st
     shown = developer().get("/runs/pr-0-41").body
 
     amended = run_of("pr", 41, "F", revision: 1)
-    post_all([amended, Report { ..run_of("pr", 42, "S", revision: 1), commit: first.commit }])
+    post_all([amended, run_of("pr", 42, "S", revision: 1, commit: first.commit)])
     expect post(Report { ..amended, id: "x", commit: "x" }).text_at("error") == "position_taken"
     expect post(Report { ..amended, id: "x", position: 43 }).text_at("error") == "commit_moved"
     expect post(Report { ..first, revision: 2 }).text_at("error") == "id_taken"
@@ -28,7 +30,7 @@ test "a revision's commits are compared only with its own, and the older runs st
 test "a read uses the revision that it names, or else the highest in any environment" {
   with_server(() => {
     post_all([run_of("pr", 1, "F", revision: 10), run_of("pr", 2, "P P", revision: 2)])
-    post_all([run_of("pr2", 1, "P", revision: 11)])
+    post_new(run_of("pr2", 1, "P", revision: 11))
     expect labels("pr") == "broken" and labels("pr", "&revision=2") == "healthy healthy"
 
     route = each("tests", "history", "breakages")
@@ -38,7 +40,7 @@ test "a read uses the revision that it names, or else the highest in any environ
     expect highest != unknown and developer().get("{path}pr&revision=0").body == unknown
     expect developer().get("{path}pr&revision=-1").status() == 400
 
-    post_all([Report { ..run_of("pr", 1, "P", revision: 11), environment: "mac" }])
+    post_new(run_of("pr", 1, "P", revision: 11, environment: "mac"))
     expect labels("pr") == "" and developer().get("{path}pr&revision=10").body == highest
   })
 }
@@ -73,8 +75,8 @@ test "a new revision gets past a mistaken position, and the mistaken run stays" 
     post_all([run_of("main", 40, "P"), run_of("main", 4_000, "P"), run_of("main", 41, "FFF")])
     expect told("main-0-41") == "this_commit, 41 to 41" and labels("main") == "healthy"
 
-    again = Report { ..run_of("main", 41, "F", revision: 1), commit: "main-0-41" }
-    post_all([on(again, "main", 40)])
+    again = run_of("main", 41, "F", revision: 1, commit: "main-0-41")
+    post_new(on(again, "main", 40))
     expect labels("main") == "broken"
     expect developer().get("/runs/main-0-4000").int_at("position") == 4_000
   })

@@ -1,6 +1,6 @@
 // These tests break each rule in `State.rules` on purpose. The routes never do, so nothing else
 // would notice if a rule were weakened or removed.
-import ./helpers { run_at }
+import ./helpers { run_of }
 
 fn sample_quarantine() -> Quarantine {
   Quarantine { reason: "slow", by: "mia", since: Moment.epoch() }
@@ -22,7 +22,7 @@ fn sample_run(is_set_aside: Bool) -> Run {
 // Returns whether the rules allow this edit, starting from a State that has the run "a".
 fn is_allowed(make_edit: fn(edit State), role: Int = 1) -> Bool {
   var before = State {}
-  before.reports.insert("a", run_at("a", 1, "F"))
+  before.reports.insert("a", run_of("main", 1, "F", id: "a"))
   before.runs.insert("a", sample_run(is_set_aside: false))
   before.commits.insert(("main", 0, 1), "c1")
   before.bases.insert(("pr", 0), Base { branch: "main", position: 1 })
@@ -34,8 +34,8 @@ fn is_allowed(make_edit: fn(edit State), role: Int = 1) -> Bool {
 }
 
 test "a run is never changed or removed" {
-  expect is_allowed(state => state.reports.insert("b", run_at("b", 1, "P")))
-  expect not is_allowed(state => state.reports.put("a", run_at("a", 1, "P")))
+  expect is_allowed(state => state.reports.insert("b", run_of("main", 1, "P", id: "b")))
+  expect not is_allowed(state => state.reports.put("a", run_of("main", 1, "P", id: "a")))
   expect not is_allowed(state => state.reports.remove("a"))
 }
 

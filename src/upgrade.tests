@@ -5,8 +5,8 @@ import json
 import sim { FaultKind }
 import server/scenarios { kill, power_loss, start }
 import ./helpers {
-  developer, expect_causes_from_main, labels, on, post, post_all, queued, run_at, run_of, runner,
-  span_at, suite_at, token_settings, told,
+  developer, expect_causes_from_main, labels, on, post, post_all, post_new, result_of, run_of,
+  runner, span_at, token_settings, told,
 }
 import ./main
 import ./report { Report }
@@ -17,33 +17,44 @@ const first_layout = embed "first_layout/"
 const second_layout = embed "second_layout/"
 const upgraded_layout = embed "upgraded_layout/"
 
-// A run on a branch that has commits of its own.
-fn run_on(branch: Str, position: Int, letters: Str) -> Report {
-  Report { ..run_at("{branch}{position}", position, letters), branch, commit: "{branch}{position}" }
+// The runs in first_layout/ have names of their own, which a repeat has to match.
+fn old_run(id: Str, branch: Str, commit: Str, position: Int, letters: Str) -> Report {
+  run = run_of(branch, position, letters, commit: commit, id: id)
+  Report { ..run, tests: [result_of("login", letters)] }
 }
 
-fn series_on(branch: Str, words: Str) -> List<Report> {
+fn old_series(branch: Str, words: Str) -> List<Report> {
   letters = words.words().list()
-  List.filled_by(letters.size, position => run_on(branch, position, letters[position]))
+  List.filled_by(letters.size, i => old_run("{branch}{i}", branch, "{branch}{i}", i, letters[i]))
+}
+
+// The tests are "F0" to "F11", and then "P0" and so on.
+fn old_suite(id: Str, position: Int, words: Str) -> Report {
+  var run = run_of("suite", position, words, commit: "suite{position}", id: id)
+  for i, edit test in run.tests {
+    test.name = if i < 12 { "F{i}" } else { "P{i - 12}" }
+  }
+
+  run
 }
 
 fn saved_runs() -> List<Report> {
-  var runs = series_on("stray", "P FP P F FFF F")
-  for index, letters in ["P", "F", "S", "F"] {
-    runs.push(run_at("r{index + 2}", index + 2, letters))
+  var runs = old_series("stray", "P FP P F FFF F")
+  for (position, letters) in [(2, "P"), (3, "F"), (4, "S"), (5, "F")] {
+    runs.push(old_run("r{position}", "main", "c{position}", position, letters))
   }
 
-  runs.push(queued(4, "P"))
+  runs.push(old_run("queued4", "queue", "c4", 4, "P"))
 
   // Another branch tests two of the skipped commits, and has one of them at another position.
-  runs.append(series_on("long", "P" + " S".repeat(39) + " F"))
-  runs.push(Report { ..queued(10, "P"), commit: "long10" })
-  runs.push(Report { ..queued(99, "F"), commit: "long20" })
+  runs.append(old_series("long", "P" + " S".repeat(39) + " F"))
+  runs.push(old_run("queued10", "queue", "long10", 10, "P"))
+  runs.push(old_run("queued99", "queue", "long20", 99, "F"))
 
-  runs.push(suite_at("sound", 0, "P", others: 88))
-  runs.push(suite_at("broke", 1, "F", others: 88))
-  runs.push(suite_at("retried", 1, "F"))
-  runs.push(suite_at("dead", 1, "F", others: 88, rest: "F"))
+  runs.push(old_suite("sound", 0, "P*100"))
+  runs.push(old_suite("broke", 1, "F*12 P*88"))
+  runs.push(old_suite("retried", 1, "F*12"))
+  runs.push(old_suite("dead", 1, "F*100"))
   runs
 }
 
@@ -67,7 +78,7 @@ fn expect_todays_answers() {
 
 // A read only finds this pass if the commit's old place is known.
 fn expect_later_pass_counts() {
-  post_all([Report { ..queued(98, "P"), commit: "long30" }])
+  post_new(old_run("queued98", "queue", "long30", 98, "P"))
   expect told("long40") == "commit_in_span, 31 to 40"
 }
 
