@@ -135,3 +135,9 @@ pub fn labels(branch: Str, more: Str = "") -> Text {
   reply = developer().get("/tests?branch={branch}&environment=linux{more}")
   List.filled_by(reply.int_at("tests.size"), i => reply.text_at("tests.{i}.label")).join(" ")
 }
+
+// Returns the counts of "a" on main's newest commit, on linux.
+pub fn passes_and_failures() -> (Int, Int) {
+  reply = developer().get("/history?branch=main&environment=linux&test=a")
+  (reply.int_at("commits.0.passes"), reply.int_at("commits.0.failures"))
+}

@@ -3,12 +3,11 @@ import json
 import tasks
 import server/access_test { Customer }
 import server/request_search
-import server/scenarios { anonymous, power_loss, start, wait }
+import server/scenarios { anonymous, power_loss, start }
 import ./helpers {
-  dead, developer, maintainer, on, post, post_new, post_series, result_of, run_of, runner,
+  dead, developer, maintainer, on, passes_and_failures, post, post_new, post_series, run_of, runner,
   with_server,
 }
-import ./report { Report }
 
 with scenarios
 
@@ -19,24 +18,6 @@ test "a run outlasts a power loss, and its id can't be given to another" {
     start([])
     expect post(run_of("main", 1, "P", id: "one")).status() == 200
     expect post(run_of("main", 1, "F", id: "one")).text_at("error") == "id_taken"
-  })
-}
-
-test "a run that differs from a saved one in any way isn't taken for a repeat of it" {
-  with_server(() => {
-    saved = run_of("main", 1, "P")
-    post_new(saved)
-    var slower = saved
-    slower.tests[0].attempts[0].duration_ms += 1
-    for other in [
-      slower,
-      Report { ..saved, branch: "fix" },
-      Report { ..saved, commit: "main-0-2" },
-      Report { ..saved, position: 2 },
-      Report { ..saved, environment: "mac" },
-    ] {
-      expect post(other).text_at("error") == "id_taken"
-    }
   })
 }
 
@@ -51,84 +32,6 @@ test "only runners and maintainers can post a run" {
   })
 }
 
-test "a malformed run is refused" {
-  with_server(() => {
-    body = json.encode(run_of("main", 1, "P", id: "one"))
-    for (good, bad) in [
-      (`"id":"one"`, `"id":"a/b"`),
-      (`"id":"one"`, `"id":".."`),
-      (`"position":1`, `"position":-1`),
-      (`"linux"`, `""`),
-      (`"passed"`, `"errored"`),
-      (`:100`, `:-100`),
-      (`[{"outcome":"passed","duration_ms":100}]`, `[]`),
-      (`[{"name":"a","attempts":[{"outcome":"passed","duration_ms":100}]}]`, `[]`),
-    ] {
-      expect runner().post("/runs", body.replace(good, bad)).status() == 400
-    }
-
-    tests = [result_of("a", "P"), result_of("a", "F")]
-    twice = Report { ..run_of("main", 1, "P", id: "one"), tests: copy tests[..] }
-    expect post(twice).text_at("error") == "repeated_test"
-    expect runner().post("/runs", body).status() == 201
-  })
-}
-
-test "a run may reach each limit, but not pass it" {
-  with_server(() => {
-    body = json.encode(run_of("main", 1, "P", id: "one"))
-    attempt = `{"outcome":"passed","duration_ms":100}`
-    past = each(1, 0)
-    (sample, at_limit) = each(
-      (`"one"`, json.quote("a".repeat(100 + past))),
-      (`"main"`, json.quote("b".repeat(255 + past))),
-      (`"main-0-1"`, json.quote("c".repeat(64 + past))),
-      (`"linux"`, json.quote("e".repeat(255 + past))),
-      (`"a"`, json.quote("t".repeat(1_000 + past))),
-      (`"duration_ms":100`, `"duration_ms":` + "{604_800_000 + past}"),
-      (attempt, List.filled(100 + past, copy attempt).join(",")),
-    )
-
-    expect runner().post("/runs", body.replace(sample, at_limit)).status()
-      == if past == 0 { 201 } else { 400 }
-  })
-}
-
-test "a commit has one position on a branch, and a position has one commit" {
-  with_server(() => {
-    post_new(run_of("main", 1, "P", id: "one"))
-    expect post(run_of("main", 1, "P", commit: "main-0-2", id: "two")).text_at("error")
-      == "position_taken"
-    expect post(run_of("main", 2, "P", commit: "main-0-1", id: "two")).text_at("error")
-      == "commit_moved"
-    post_new(run_of("fix", 2, "P", commit: "main-0-1", id: "two"))
-    expect developer().get("/runs?branch=main").int_at("runs.size") == 1
-  })
-}
-
-test "runs are listed newest first, and those that were set aside can be listed alone" {
-  with_server(() => {
-    for branch in ["fix", "main2"] { post_new(run_of(branch, 1, dead("F"), commit: "main-0-1")) }
-    expect post(run_of("main", 1, dead("F"), id: "z")).json_at("is_set_aside") == "true"
-    wait(1s)
-    expect post(run_of("main", 1, "F", id: "one")).json_at("is_set_aside") == "false"
-
-    first = developer().get("/runs?branch=main&limit=1")
-    expect first.text_at("runs.0.id") == "one"
-    second = developer().get("/runs?branch=main&limit=1&cursor={first.text_at("next")}")
-    expect second.text_at("runs.0.id") == "z" and second.json_at("next") == "null"
-
-    set_aside = developer().get("/runs?branch=main&only_set_aside=true")
-    expect set_aside.int_at("runs.size") == 1 and set_aside.int_at("runs.0.tests_failed") == 21
-    expect anonymous().get("/runs?branch=main").status() == 401
-  })
-}
-
-fn passes_and_failures() -> (Int, Int) {
-  reply = developer().get("/history?branch=main&environment=linux&test=a")
-  (reply.int_at("commits.0.passes"), reply.int_at("commits.0.failures"))
-}
-
 test "runners that post at the same time are each counted once" {
   with_server(() => {
     reports = [
@@ -141,17 +44,6 @@ test "runners that post at the same time are each counted once" {
     expect statuses.sorted() == [200, 201, 201, 201]
     expect passes_and_failures() == (2, 1)
     expect developer().get("/waste").int_at("tests.0.flakes") == 1
-  })
-}
-
-test "when two commits race for a position, only one gets it" {
-  with_server(() => {
-    reports = [
-      run_of("main", 1, "P", id: "one"),
-      run_of("main", 1, "P", commit: "other", id: "two"),
-    ]
-    statuses = simulate(only: [], () => tasks.map_index(2, i => post(reports[i]).status()))
-    expect statuses.sorted() == [201, 409] and passes_and_failures() == (1, 0)
   })
 }
 

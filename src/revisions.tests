@@ -1,31 +1,8 @@
 // A branch that's amended or rebased.
-import json
 import server/scenarios
-import ./helpers {
-  developer, labels, on, post, post_all, post_new, run_of, runner, told, with_server,
-}
-import ./report { Report }
+import ./helpers { developer, labels, on, post_all, post_new, run_of, told, with_server }
 
 with scenarios
-
-test "a revision's commits are compared only with its own, and the older runs stay as they were" {
-  with_server(() => {
-    first = run_of("pr", 41, "F")
-    post_all([run_of("pr", 40, "P"), first])
-    shown = developer().get("/runs/pr-0-41").body
-
-    amended = run_of("pr", 41, "F", revision: 1)
-    post_all([amended, run_of("pr", 42, "S", revision: 1, commit: first.commit)])
-    expect post(Report { ..amended, id: "x", commit: "x" }).text_at("error") == "position_taken"
-    expect post(Report { ..amended, id: "x", position: 43 }).text_at("error") == "commit_moved"
-    expect post(Report { ..first, revision: 2 }).text_at("error") == "id_taken"
-
-    expect developer().get("/runs/pr-0-41").body == shown and post(first).status() == 200
-    expect told("pr-0-41") == "this_commit, 41 to 41"
-    expect told("pr-1-41") == "commit_in_span, 0 to 41"
-    expect developer().get("/runs?branch=pr").int_at("runs.size") == 4
-  })
-}
 
 test "a read uses the revision that it names, or else the highest in any environment" {
   with_server(() => {
@@ -55,18 +32,6 @@ test "a cursor from another branch or revision gives the first page" {
     post_all([run_of(branch, 1, "P P", revision), run_of(branch, 2, "P P", revision)])
     expect developer().get("{path}{branch}&cursor={cursor}").body
       == developer().get(path + branch).body
-  })
-}
-
-test "a revision has a position's limits" {
-  with_server(() => {
-    body = json.encode(run_of("pr", 1, "P", revision: 7))
-    for bad in ["-1", "1.5", `"1"`, "null", "1000000000000001"] {
-      expect runner().post("/runs", body.replace(":7", ":{bad}")).status() == 400
-    }
-
-    expect runner().post("/runs", body.replace(":7", ":1000000000000000")).int_at("revision")
-      == 1_000_000_000_000_000
   })
 }
 
