@@ -10,10 +10,10 @@ import ./report { Base, Report }
 with scenarios
 
 // There are few of each, so that runs often meet on a commit.
-type Line = trunk | queue | fix
-type Machine = linux | mac
-type Name = a | b
-type Place = Int where 0 <= it <= 5
+type BranchName = trunk | queue | fix
+type EnvironmentName = linux | mac
+type TestName = a | b
+type Slot = Int where 0 <= it <= 5  // which of a history's few commits a run is of
 
 table Tries   | letters: Str {
   passes      | "P"
@@ -26,35 +26,42 @@ table Tries   | letters: Str {
 }
 
 data Posted {
-  place: Place,
+  slot: Slot,
   a: Tries,
   b: Tries? = none,
-  line: Line = :trunk,
-  machine: Machine = :linux,
+  branch: BranchName = :trunk,
+  environment: EnvironmentName = :linux,
   is_dead: Bool = false,
   then: Event = :nothing,
 }
 
 // What happens after a run is posted.
-type Event = nothing | post_again | next_day | quarantine(Name) | release(Name)
+type Event = nothing | post_again | next_day | quarantine(TestName) | release(TestName)
 
 type Runs = List<Posted> where it.size <= 24
 
-// A long history has this many more commits between places 2 and 3. So whether a flake is among the
+// A long history has this many more commits between slots 2 and 3. So whether a flake is among the
 // last 20 tested commits, and whether a read stops before the last pass, depends on the runs.
-const stretch = 18
-const newest_position = 5 + stretch + 1
+const filler_count = 18
+const newest_position = 5 + filler_count + 1
 
-fn commit_number(place: Place, is_long: Bool) -> Int {
-  if is_long and place >= 3 { place + stretch } else { place }
+fn commit_number(slot: Slot, is_long: Bool) -> Int {
+  if is_long and slot >= 3 { slot + filler_count } else { slot }
 }
 
 // The branches have the same commits, but `fix` has them at different positions.
 fn report_of(id: Str, number: Int, run: Posted) -> Report {
-  position = if run.line == :fix { number + 1 } else { number }
+  position = if run.branch == :fix { number + 1 } else { number }
   tests = "{run.a.letters} {run.b?.letters else "-"}"
   words = if run.is_dead { dead(tests) } else { tests }
-  run_of(run.line.name, position, words, environment: run.machine.name, commit: "c{number}", id: id)
+  run_of(
+    run.branch.name,
+    position,
+    words,
+    environment: run.environment.name,
+    commit: "c{number}",
+    id: id,
+  )
 }
 
 fn post_to_both(edit model: Model, report: Report) {
@@ -91,7 +98,7 @@ fn compare_histories(model: Model, branch: Str, environment: Str, at: Int, given
   if given is not none { scope.add("&revision={revision}") }
   expect served<TestList>("/tests?{scope}&at={at}")
     == model.tests(branch, environment, at, revision)
-  for name in Name.all {
+  for name in TestName.all {
     track = Track { branch, environment, test: name.name, revision }
     query = "{scope}&test={name.name}"
     expect served<History>("/history?{query}&at={at}") == model.history(track, at)
@@ -104,7 +111,7 @@ fn compare_whole_histories(model: Model, branch: Str, at: Int, given: Int? = non
   var scope = "branch={branch}"
   revision = given else model.highest_revision(branch)
   if given is not none { scope.add("&revision={revision}") }
-  for name in Name.all {
+  for name in TestName.all {
     path = "/history?{scope}&test={name.name}"
     expect served<WholeHistory>("{path}&at={at}")
       == model.whole_history(branch, name.name, at, revision)
@@ -113,27 +120,27 @@ fn compare_whole_histories(model: Model, branch: Str, at: Int, given: Int? = non
   }
 }
 
-fn compare(runs: [Posted], is_long: Bool, at: Place) {
+fn compare(runs: [Posted], is_long: Bool, at: Slot) {
   with_server(() => {
     var model = Model {}
     if is_long {
-      for number in 3..3 + stretch {
-        run = Posted { place: 0, a: :passes, b: :fails_once }
+      for number in 3..3 + filler_count {
+        run = Posted { slot: 0, a: :passes, b: :fails_once }
         post_to_both(edit model, report_of("s{number}", number, run))
       }
     }
 
     for index, run in runs {
-      post_to_both(edit model, report_of("r{index}", commit_number(run.place, is_long), run))
+      post_to_both(edit model, report_of("r{index}", commit_number(run.slot, is_long), run))
       apply_to_both(edit model, run.then)
     }
 
     kill()
     start([])
-    for line in Line.all {
-      compare_whole_histories(model, line.name, commit_number(at, is_long))
-      for machine in Machine.all {
-        compare_histories(model, line.name, machine.name, commit_number(at, is_long))
+    for branch in BranchName.all {
+      compare_whole_histories(model, branch.name, commit_number(at, is_long))
+      for environment in EnvironmentName.all {
+        compare_histories(model, branch.name, environment.name, commit_number(at, is_long))
       }
     }
 
@@ -150,32 +157,32 @@ fn compare(runs: [Posted], is_long: Bool, at: Place) {
 test "the server agrees with the model, in any order of runs" (
   runs: Runs,
   is_long: Bool,
-  at: Place,
+  at: Slot,
 ) {
   set_time_limit(120s)
   compare(runs, is_long, at)
 }
 
-// The flakes are the 20th tested commit from place 3, and the 21st from place 4.
+// The flakes are the 20th tested commit from slot 3, and the 21st from slot 4.
 test "the server agrees with the model where a flake is forgotten" {
   runs = [
-    Posted { place: 0, a: :fails_once, b: :fails_once },
-    Posted { place: 2, a: :flakes, b: :flakes },
-    Posted { place: 3, a: :passes, b: :fails_once },
-    Posted { place: 4, a: :fails_once, b: :fails_once },
-    Posted { place: 5, a: :passes, b: :fails_once },
+    Posted { slot: 0, a: :fails_once, b: :fails_once },
+    Posted { slot: 2, a: :flakes, b: :flakes },
+    Posted { slot: 3, a: :passes, b: :fails_once },
+    Posted { slot: 4, a: :fails_once, b: :fails_once },
+    Posted { slot: 5, a: :passes, b: :fails_once },
   ]
 
   compare(runs, is_long: true, at: each(2, 3, 4))
 }
 
 // A run at one of 40 commits on which trunk has skipped the test, or else of a fork's own commit.
-data Scattered { number: Number, tries: Tries, line: Line, is_forked: Bool, is_early: Bool }
+data Scattered { number: Number, tries: Tries, branch: BranchName, is_forked: Bool, is_early: Bool }
 type Number = Int where 0 <= it < 40
 type Scattering = List<Scattered> where it.size <= 8
 
 fn Scattered.report(self, id: Str) -> Report {
-  report = report_of(id, @number, Posted { place: 0, a: @tries, line: @line })
+  report = report_of(id, @number, Posted { slot: 0, a: @tries, branch: @branch })
   if @is_forked {
     Report { ..report, branch: "fork", commit: "f{@number}", position: @number }
   } else {
@@ -195,7 +202,7 @@ test "the server agrees with the model across long stretches of untested commits
     }
 
     for number in 0..40 {
-      post_to_both(edit model, report_of("s{number}", number, Posted { place: 0, a: :skips }))
+      post_to_both(edit model, report_of("s{number}", number, Posted { slot: 0, a: :skips }))
     }
 
     for index, run in runs {
@@ -210,44 +217,37 @@ test "the server agrees with the model across long stretches of untested commits
   })
 }
 
-// One of two revisions of one of two branches.
-data Version { is_fix: Bool, is_amended: Bool }
+// As in the program, a line is one revision of one branch. There are two of each.
+data Line { is_fix: Bool, is_amended: Bool }
 
-fn Version.branch(self) -> Text {
+fn Line.branch(self) -> Text {
   if @is_fix { "fix" } else { "trunk" }
 }
 
-fn Version.revision(self) -> Int {
+fn Line.revision(self) -> Int {
   if @is_amended { 1 } else { 0 }
 }
 
 // A base that's this far before its run.
-data Start { version: Version, distance: Distance }
+data Start { line: Line, distance: Distance }
 type Distance = Int where -1 <= it <= 3
 
-// A run of a version's own commit, or else of one that any of them may have, at any position.
-data Revised {
-  version: Version,
-  place: Place,
-  tries: Tries,
-  start: Start?,
-  common: Place?,
-  on_mac: Tries?,
-}
+// A run of a line's own commit, or else of one that any of them may have, at any position.
+data Revised { line: Line, slot: Slot, tries: Tries, start: Start?, common: Slot?, on_mac: Tries? }
 
 type Revising = List<Revised> where it.size <= 24
 
 fn Revised.report(self, id: Str) -> Report {
-  (branch, revision) = (@version.branch(), @version.revision())
-  commit = if @common is some(number) { "c{number}" } else { "{branch}-{revision}-{@place}" }
-  report = run_of(branch, @place, @tries.letters, revision, commit: commit, id: id)
+  (branch, revision) = (@line.branch(), @line.revision())
+  commit = if @common is some(number) { "c{number}" } else { "{branch}-{revision}-{@slot}" }
+  report = run_of(branch, @slot, @tries.letters, revision, commit: commit, id: id)
   base = @start else return report
-  on(report, base.version.branch(), max(@place - base.distance, 0), base.version.revision())
+  on(report, base.line.branch(), max(@slot - base.distance, 0), base.line.revision())
 }
 
 test "the server agrees with the model on revisions and bases, and on which are refused" (
   runs: Revising,
-  at: Place,
+  at: Slot,
 ) {
   set_time_limit(120s)
   with_server(() => {
@@ -284,7 +284,8 @@ test "the server agrees with the model on revisions and bases, and on which are 
 }
 
 // After this commit, trunk gets a new revision, whose base leaves out its last few commits.
-data Rewrite { after: Number, dropped: Place }
+data Rewrite { after: Number, dropped: Dropped }
+type Dropped = Int where 0 <= it <= 5
 type Rewrites = List<Rewrite> where it.size <= 12
 
 test "the server agrees with the model across untested commits in a chain of revisions" (
@@ -296,7 +297,7 @@ test "the server agrees with the model across untested commits in a chain of rev
   with_server(() => {
     var model = Model {}, revision = 0, base: Base? = none
     for number in 0..40 {
-      skipped = report_of("s{number}", number, Posted { place: 0, a: :skips })
+      skipped = report_of("s{number}", number, Posted { slot: 0, a: :skips })
       post_to_both(edit model, Report { ..skipped, revision, base })
       rewrite = rewrites.first_where(it => it.after == number) else continue
       base = Base { branch: "trunk", position: max(number - rewrite.dropped, 0), revision }
