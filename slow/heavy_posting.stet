@@ -6,17 +6,19 @@ import json
 import tasks
 import web
 import ../src/report { Report }
-import ../test/built { large_run, retry_ms_per_run }
+import ../test/built {
+  check_total_waste, large_run, long_names, many_attempts, post_encoded, some_of_both, TestSize,
+}
 
 // Each is just under 8 MiB, and its commit is new, so that it adds as many rows as a run can.
-fn run_of(position: Int, name_size: Int, passes: Int) -> Text {
-  run = large_run("r{position}", name_size, passes)
+fn encoded_run(position: Int, size: TestSize) -> Text {
+  run = large_run("r{position}", size)
   json.encode(Report { ..run, position, commit: position.zero_pad(64) })
 }
 
 fn post_patiently(api: web.Client, run: Str) {
   for _ in 0..10 {
-    _ = api.post_json<json.RawJson>("/runs", run) catch error.Error { status: 503, .. } {
+    post_encoded(api, run) catch error.Error { status: 503, .. } {
       _ = tasks.sleep(5s)
       continue
     }
@@ -31,15 +33,14 @@ fn main() {
   api = built.runner()
   server = built.start()
   var posted = 0
-  for (name_size, passes) in [(730, 1), (380, 10), (5, 19)] {
+  for size in [long_names, some_of_both, many_attempts] {
     for at_once in [1, 64] {
-      runs = List.filled_by(64, i => run_of(posted + i, name_size, passes))
+      runs = List.filled_by(64, i => encoded_run(posted + i, size))
       _ = tasks.map(runs, max_tasks: at_once, run => post_patiently(api, run))
       posted += runs.size
     }
   }
 
-  waste = json.parse(api.get("/waste").body)
-  if waste.at("retry_ms").int() != posted * retry_ms_per_run { panic("a run was lost") }
+  check_total_waste(api, posted)
   built.stop(server)
 }

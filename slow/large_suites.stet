@@ -1,27 +1,24 @@
 // Filters three large or nightly suites by label, on the built server. Each page has to come within
 // 10 s. AGENTS.md says how to run this.
-import json
 import web
 import ../src/report { Base, Report }
-import ../test/built { check_tests, post_commit, suite_run }
-
-fn post(api: web.Client, run: Report) { _ = api.post_json<json.RawJson>("/runs", json.encode(run)) }
+import ../test/built { check_tests, post_commit, post_run, suite_run }
 
 fn post_shards(api: web.Client, position: Int, count: Int) {
   for shard in 0..count {
-    post(api, suite_run(position, shard * 10_000, 10_000, flaky: [0]))
+    post_run(api, suite_run(position, shard * 10_000, 10_000, flaky: [0]))
   }
 }
 
 fn nightly_with_requests(api: web.Client) {
   for position in 0..=2_100 {
     post_commit(api, position)
-    if position % 100 == 0 { post(api, suite_run(position, 0, 3_000, flaky: [0])) }
+    if position % 100 == 0 { post_run(api, suite_run(position, 0, 3_000, flaky: [0])) }
     if position % 2 == 0 {
       name = "pr-{position}"
       run = suite_run(position + 1, 0, 3_000, flaky: [0])
       base = Base { branch: "main", position }
-      post(api, Report { ..run, id: name, branch: name, commit: name, base })
+      post_run(api, Report { ..run, id: name, branch: name, commit: name, base })
     }
   }
 }

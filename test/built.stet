@@ -38,8 +38,14 @@ pub fn runner() -> web.Client {
   web.Client { site: web.site(url), auth: web.bearer_from_secret(token, url), timeout: 5m }
 }
 
+// Posts a run. Fails if it's refused.
+pub fn post_run(api: web.Client, run: Report) { post_encoded(api, json.encode(run)) }
+
+// Large runs that have to arrive together are encoded beforehand, and posted with this.
+pub fn post_encoded(api: web.Client, run: Str) { _ = api.post_json<json.RawJson>("/runs", run) }
+
 // Panics unless the reply has a list of this size.
-pub fn check(api: web.Client, path: Url, list: Str, size: Int) {
+pub fn check_list_size(api: web.Client, path: Url, list: Str, size: Int) {
   reply = json.parse(api.get(path).body)
   if reply.at(list).items().count() != size { panic("a list has the wrong size") }
 }
@@ -73,8 +79,13 @@ pub fn check_tests(api: web.Client, path: Url, expected: [Text], time_limit: Dur
 
 // Posts a run of main's commit at this position on linux, with one test.
 pub fn post_commit(api: web.Client, position: Int) {
-  run = Report { ..suite_run(position, 0, 1, []), id: "linux-{position}", environment: "linux" }
-  _ = api.post_json<json.RawJson>("/runs", json.encode(run))
+  run = Report {
+    ..suite_run(position, 0, 1, flaky: []),
+    id: "linux-{position}",
+    environment: "linux",
+  }
+
+  post_run(api, run)
 }
 
 // A run of main's commit at this position on mac, with `count` tests from number `first` on. Those
@@ -103,13 +114,26 @@ pub fn suite_run(
   }
 }
 
-// Each run has 10,000 tests, of which the first 8,000 flake.
-pub fn large_run(id: Str, name_size: Int, passes: Int) -> Report {
+// How large each test of a `large_run` is: the bytes in its name, and the passes that follow its
+// first attempt.
+pub data TestSize { name_size: Int, later_passes: Int }
+
+// Each of these three makes a run of just under 8 MiB.
+pub const long_names = TestSize { name_size: 730, later_passes: 1 }
+pub const many_attempts = TestSize { name_size: 5, later_passes: 19 }
+pub const some_of_both = TestSize { name_size: 380, later_passes: 10 }
+
+// These tests have the same names as those of a `suite_run`.
+pub const small_tests = TestSize { name_size: 6, later_passes: 1 }
+
+// A run has 10,000 tests, of which the first 8,000 fail their first attempt.
+pub fn large_run(id: Str, size: TestSize) -> Report {
   tests = List.filled_by(10_000, i => {
     first: Outcome = if i < 8_000 { :failed } else { :passed }
-    var attempts = List.filled(1 + passes, Attempt { outcome: :passed, duration_ms: 100 })
+    var attempts =
+      List.filled(1 + size.later_passes, Attempt { outcome: :passed, duration_ms: 100 })
     attempts[0].outcome = first
-    TestResult { name: i.zero_pad(name_size), attempts }
+    TestResult { name: i.zero_pad(size.name_size), attempts }
   })
 
   Report {
@@ -122,5 +146,8 @@ pub fn large_run(id: Str, name_size: Int, passes: Int) -> Report {
   }
 }
 
-// What each of those runs wastes.
-pub const retry_ms_per_run = 8_000 * 100
+// Panics unless /waste has the retries of just this many large runs, which each have 8,000.
+pub fn check_total_waste(api: web.Client, run_count: Int) {
+  total = json.parse(api.get("/waste").body).at("retry_ms").int()
+  if total != run_count * 8_000 * 100 { panic("a run was lost, or counted twice") }
+}

@@ -1,12 +1,11 @@
 // Draws suites whose tests are costly to judge, in each way that a read can grow: by untested
 // commits that it can't step over, by a chain of revisions, and by long names. A filter has to
 // answer in time, whatever the whole list would take.
-import json
 import random
 import tasks
 import web
 import ../src/report { Base, Report, Revision }
-import ./built { suite_run, test_page }
+import ./built { post_run, suite_run, test_page }
 
 data Shape {
   commit_count: Int,
@@ -14,8 +13,6 @@ data Shape {
   commits_per_displaced: Int,
   name_size: Int,
 }
-
-fn post(api: web.Client, run: Report) { _ = api.post_json<json.RawJson>("/runs", json.encode(run)) }
 
 // Only the branch's first and last commits have run the suite.
 fn post_history(api: web.Client, branch: Str, shape: Shape) {
@@ -30,9 +27,9 @@ fn post_history(api: web.Client, branch: Str, shape: Shape) {
     first = revision * shape.commits_per_revision
     base = Revision.of(revision - 1).map(it => Base { branch, position: first - 1, revision: it })
     commit = "{branch}-{position}"
-    post(api, Report { ..run, id: commit, branch, commit, revision, base })
+    post_run(api, Report { ..run, id: commit, branch, commit, revision, base })
     if position % shape.commits_per_displaced == 1 {
-      post(api, Report {
+      post_run(api, Report {
         ..run,
         id: "{commit}-moved",
         branch: "{branch}-queue",

@@ -1,5 +1,5 @@
 // Pulls, merges and reused names, with each run's numbers from README.md's commands.
-import ./project { check, Project, with_project }
+import ./project { check_equal, Project, with_project }
 
 // Builds a commit, and checks its run's numbers, as in "3 in 1 on 1 in 0". That's position 3 in
 // revision 1, on the base main 1 of revision 0. The run's id is the commit's name, unless it's
@@ -8,13 +8,13 @@ fn built_at(git: Project, branch: Str, name: Str, expected: Str, id: Str? = none
   run = git.build(id else name, branch, name)
   var found = "{run.position} in {run.revision}"
   if run.base is some(base) { found.add(" on {base.position} in {base.revision}") }
-  check("{git.folder}: {name}", "{run.branch} {found}", "{branch} {expected}")
+  check_equal("{git.folder}: {name}", "{run.branch} {found}", "{branch} {expected}")
 }
 
 fn told(git: Project, id: Str, expected: Str) {
   failure = git.failure(id) else panic("{git.folder}: {id} passed")
   found = "{failure.cause}, {failure.breakage.from_position} to {failure.breakage.to_position}"
-  check("{git.folder}: {id}", found, expected)
+  check_equal("{git.folder}: {id}", found, expected)
 }
 
 // Commits to a branch, pushes it and builds it.
@@ -47,11 +47,11 @@ fn pull(git: Project) {
 fn after_pull(git: Project) {
   built_at(git, "main", "M", "3 in 1 on 1 in 0")
   told(git, "M", "commit_in_span, 2 to 3")
-  check("{git.folder}: the label at M", git.label(), "broken")
+  check_equal("{git.folder}: the label at M", git.label(), "broken")
   for i, name in ["Y", "Z", "W"] {
     land(git, "main", name, "{i + 4} in 1 on 1 in 0")
     told(git, name, "earlier_commit, 2 to 3")
-    check("{git.folder}: the label at {name}", git.label(), "broken")
+    check_equal("{git.folder}: the label at {name}", git.label(), "broken")
   }
 }
 
@@ -153,9 +153,9 @@ fn dropped_commit(git: Project) {
   _ = git.work("git reset -q --hard A")
   land(git, "pr", "Q", "2 in 0 on 1 in 0")
   run = git.build("P", "pr", "P")
-  check("the dropped commit's branch", run.branch, run.commit)
+  check_equal("the dropped commit's branch", run.branch, run.commit)
   told(git, "P", "this_commit, 2 to 2")
-  check("the inherited commit's branch", git.build("A-again", "pr", "A").branch, "main")
+  check_equal("the inherited commit's branch", git.build("A-again", "pr", "A").branch, "main")
 }
 
 fn main_merged_in(git: Project) {

@@ -4,7 +4,7 @@
 import random { Rng }
 import tasks
 import ../src/report { Report }
-import ./project { check, Project, with_project }
+import ./project { check_equal, Project, with_project }
 
 const history_count = 5
 const step_count = 30
@@ -113,7 +113,7 @@ fn try_history(git: Project, seed: Int) {
 
   // Whatever came before, main's label is that of its head, once that's built.
   head = git.build("last", "main", "main")
-  check(
+  check_equal(
     "{git.folder}: main",
     git.label(),
     if head.tests[0].has_failed() { "broken" } else { "healthy" },

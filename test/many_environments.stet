@@ -2,7 +2,7 @@
 // page of a test's history over them all.
 import json
 import ../src/report { Report }
-import ./built { large_run }
+import ./built { large_run, post_run, small_tests }
 
 const environment_count = 1_000
 const commit_count = 200
@@ -10,7 +10,7 @@ const commit_count = 200
 fn main() {
   api = built.runner()
   server = built.start()
-  suite = large_run("suite", 5, 1)
+  suite = large_run("suite", small_tests)
   for i in 0..environment_count {
     position = i % commit_count
     run = Report {
@@ -22,10 +22,10 @@ fn main() {
       tests: suite.tests.first_items(if i < 5 { suite.tests.size } else { 1 }),
     }
 
-    _ = api.post_json<json.RawJson>("/runs", json.encode(run))
+    post_run(api, run)
   }
 
-  reply = json.parse(api.get("/history?branch=main&test=00000&limit=200").body)
+  reply = json.parse(api.get("/history?branch=main&test=000000&limit=200").body)
   flaky = reply.at("environments").items().filter(it => it.at("label").text() == "flaky")
   if flaky.size != environment_count { panic("an environment is missing") }
 

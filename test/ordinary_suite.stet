@@ -1,13 +1,12 @@
 // A filter by label may cut a page short, but not for a suite of an ordinary size.
-import json
-import ./built { suite_run, test_page }
+import ./built { post_run, suite_run, test_page }
 
 fn main() {
   api = built.runner()
   server = built.start()
   for position in 0..30 {
     run = suite_run(position, 0, 10_000, flaky: [0, 5_000, 9_999])
-    _ = api.post_json<json.RawJson>("/runs", json.encode(run))
+    post_run(api, run)
   }
 
   page = test_page(api, "/tests?branch=main&environment=mac&label=flaky")

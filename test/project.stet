@@ -55,11 +55,11 @@ pub fn Project.commit(self, name: Str, breaks: Bool = false) {
 pub fn Project.push(self, branch: Str) { _ = @work("git push -qf origin {branch}") }
 
 // What README.md's commands give a run.
-pub data Place is Json { branch: Text, commit: Text, position: Int, revision: Int, base: Base? }
+pub data Numbers is Json { branch: Text, commit: Text, position: Int, revision: Int, base: Base? }
 
-fn Project.place(self, clone: Str, branch: Str) -> Place {
+fn Project.numbers(self, clone: Str, branch: Str) -> Numbers {
   setting = @first_revision.map(first => "FIRST={first}") else ""
-  json.decode<Place>(shell(clone, "{setting} bash ../place.sh {branch} ../known"))
+  json.decode<Numbers>(shell(clone, "{setting} bash ../place.sh {branch} ../known"))
 }
 
 // Builds a commit for a branch, and returns the run. Panics unless that gets 201.
@@ -74,24 +74,24 @@ pub fn Project.build(self, id: Str, branch: Str, name: Str) -> Report {
     .lines()
     .has("broken")
 
-  place = @place(clone, branch)
+  numbers = @numbers(clone, branch)
   outcome: Outcome = if is_broken { :failed } else { :passed }
   run = Report {
     id,
-    branch: place.branch,
-    commit: place.commit,
-    position: place.position,
+    branch: numbers.branch,
+    commit: numbers.commit,
+    position: numbers.position,
     environment: "linux",
     tests: [TestResult { name: "a", attempts: [Attempt { outcome, duration_ms: 1 }] }],
-    revision: place.revision,
-    base: place.base,
+    revision: numbers.revision,
+    base: numbers.base,
   }
 
   reply = @api.post("/runs", :json(json.encode(run))) catch e {
     panic("{@folder}: run {id} was refused: {e}")
   }
 
-  check("{@folder}: run {id}", "{reply.status}", "201")
+  check_equal("{@folder}: run {id}", "{reply.status}", "201")
   run
 }
 
@@ -112,6 +112,6 @@ pub fn Project.label(self) -> Text {
   @api.get_json<TestList>("/tests?branch=main&environment=linux").tests[0].label
 }
 
-pub fn check(what: Str, found: Str, expected: Str) {
+pub fn check_equal(what: Str, found: Str, expected: Str) {
   if found != expected { panic("{what}: expected {expected}, but found {found}") }
 }
