@@ -19,7 +19,7 @@ few seconds for each million test results, and the older release can't open it a
 
 A runner posts each run. `position` counts commits along the branch, as
 `git rev-list --count --first-parent HEAD` does, so a commit's parent has the position before it.
-The next section has the commands that a real runner needs, for main too.
+The next section has the script that a real runner needs, for main too.
 
     curl 127.0.0.1:8080/runs -H 'Authorization: Bearer [REDACTED]' --json '{
       "id": "build-1", "branch": "main", "commit": "a1b2c3", "position": 40, "environment": "linux",
@@ -48,64 +48,7 @@ A revision keeps the `base` that it started with. A pull request's is on main's 
 time, and main's is on its own revision before. Either is at the last first-parent commit that the
 two share. Main's first revision has none.
 
-Save these commands as place.sh. They follow that rule, for main and for a pull request.
-
-```bash
-set -eu
-branch=$1 known=$2 commit=$(git rev-parse HEAD)
-[ "$(git rev-parse --is-shallow-repository)" = false ] || { echo "Use a full clone" >&2; exit 1; }
-
-# Runners take turns, and fetch during theirs, so that none sees an older head than the last did.
-exec 9>> "$known.lock"
-flock 9
-touch "$known"
-git fetch --quiet --prune origin '+refs/heads/*:refs/remotes/origin/*' 9>&-
-
-# Each row is a branch, a commit, its position, its revision and that revision's base.
-rows() { awk -v branch="$1" '$1 == branch ""' "$known"; }
-row_of_commit() { rows "$1" | grep " $commit " | tail -n 1 | grep .; }
-first_parents() { git rev-list --first-parent --reverse "$1"; }
-keeps_last_head() { first_parents "$2" | grep -q "^$(rows "$1" | tail -n 1 | cut -d ' ' -f 2)"; }
-line_of_main() { rows main | awk '{ at[n = $3] = $2 } END { while (n) print at[n--] }'; }
-
-# Adds rows for a branch's new head, and for the commits that lead to it.
-pushed() {
-  read -r _ last from revision base < <(rows "$1" | tail -n 1) || revision=$((${FIRST:-0} - 1))
-  [ "$last" != "$2" ] || return 0
-  parents=$(first_parents "$2")
-  if [ -z "$last" ] || ! keeps_last_head "$1" "$2"; then
-    revision=$((revision + 1))
-    from=$(grep -Fxf <(line_of_main) <<< "$parents" | awk 'END { print NR }')
-    base=$(rows main | tail -n 1 | awk -v from="$from" '{
-      print "{\"branch\": \"main\", \"position\": " from ", \"revision\": " $4 "}" }')
-  fi
-
-  cp "$known" "$known.new"
-  awk -v branch="$1" -v head="$2" -v from="$from" -v rest="$revision ${base:-null}" \
-    'NR > from || $1 == head "" { print branch, $1, NR, rest }' <<< "$parents" >> "$known.new"
-  mv "$known.new" "$known"
-}
-
-main=$(git rev-parse --verify refs/remotes/origin/main)
-head=$(git rev-parse --verify --quiet "refs/remotes/origin/$branch" || true)
-[ "$branch" = main ] || pushed main "$main"
-
-# This commit may be a push that no runner has seen, on a branch that has since moved on or gone.
-if ! row_of_commit "$branch" > /dev/null; then
-  if [ -z "$head" ] || keeps_last_head "$branch" "$commit"; then pushed "$branch" "$commit"; fi
-fi
-
-[ -z "$head" ] || pushed "$branch" "$head"
-if ! row=$(row_of_commit "$branch" || row_of_commit main); then
-  pushed "$commit" "$commit"
-  row=$(row_of_commit "$commit")
-fi
-
-read -r branch _ position revision base <<< "$row"
-printf '{"branch": "%s", "commit": "%s", "position": %s, "revision": %s, "base": %s}\n' \
-  "${branch//\"/\\\"}" "$commit" "$position" "$revision" "$base"
-```
-
+[place.sh](place.sh) follows that rule, for main and for a pull request. Copy it to your runners.
 Run it as each build starts. Give it the branch's name, and a file to keep its rows in.
 
     bash place.sh pr ~/known-commits
@@ -322,7 +265,7 @@ out of time or panic. And they end at the functions that work out an answer. The
 - That following a label filter's `next` gives each test with that label once, in order, and that
   each page comes within 10 s, for up to 400,000 tests.
 - That place.sh gets no run refused, and that a span then has the commit that broke the test or the
-  merge that brought it in. It's taken from this page, and run on real repositories with drawn
+  merge that brought it in. It's run on real repositories with drawn
   histories of pulls, merges, rebases and reused names, and with late builds.
 - That an accepted run is kept through races, crashes and disk faults.
 - That each older release's data is upgraded and gets the same answers, even if the upgrade is cut off.

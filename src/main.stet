@@ -17,7 +17,7 @@
 // - A history over all environments disagrees with their own. Both come from the same
 //   `history.entry` and `status.judge`, so see the claims on those.
 // - A runner that follows README.md is refused, or gets a span that misses the breaking commit.
-//   test/git_histories.stet runs README.md's commands on drawn histories.
+//   test/git_histories.stet runs place.sh on drawn histories.
 // - A filter by label skips or repeats a test, or gives no answer. See label_filter.stet, its
 //   tests, and test/costly_suites.stet.
 

@@ -1,4 +1,4 @@
-// Pulls, merges and reused names, with each run's numbers from README.md's commands.
+// Pulls, merges and reused names, with each run's numbers from place.sh.
 import ./project { check_equal, Project, with_project }
 
 // Builds a commit, and checks its run's numbers, as in "3 in 1 on 1 in 0". That's position 3 in
@@ -186,6 +186,30 @@ fn lost_file(git: Project) {
   told(git, "P", "broken_on_base, 0 to 3")
 }
 
+// The rows are written out, as runners' files have had them since the first place.sh. Main is in
+// its revision 7, and the pull request's base is older than that.
+fn existing_file(git: Project) {
+  git.commit("A")
+  git.commit("B")
+  _ = git.work("git checkout -qb pr A")
+  git.commit("P")
+  _ = git.work("git push -q origin main pr")
+  (a, b, p) =
+    (git.work("git rev-parse A"), git.work("git rev-parse B"), git.work("git rev-parse P"))
+  base = `{"branch": "main", "position": 1, "revision": 6}`
+  rows = "main {a} 1 6 null\npr {p} 2 3 {base}\nmain {b} 2 7 {base}"
+  _ = git.work("echo '{rows}' > ../known")
+
+  built_at(git, "main", "A", "1 in 6")
+  land(git, "main", "C", "3 in 7 on 1 in 6")
+  land(git, "pr", "Q", "3 in 3 on 1 in 6")
+  check_equal("the old rows", git.work("head -n 3 ../known"), rows)
+
+  _ = git.work("git rebase -q main && git tag R")
+  git.push("pr")
+  built_at(git, "pr", "R", "5 in 4 on 3 in 7")
+}
+
 fn main() {
   with_project("pull", pull_and_push)
   with_project("one-push", pull_after_one_push)
@@ -199,4 +223,5 @@ fn main() {
   with_project("dropped-commit", dropped_commit)
   with_project("main-merged-in", main_merged_in)
   with_project("lost-file", lost_file)
+  with_project("existing-file", existing_file)
 }

@@ -6,7 +6,7 @@ import web
 import ../src/report { Attempt, Base, Outcome, Report, TestResult }
 import ./built
 
-const readme: Str = embed "../README.md"
+const place_script: Str = embed "../place.sh"
 
 // The folder has `origin`, the developers' clone `work`, and a fresh clone for each run.
 pub data Project { folder: Text, api: web.Client, first_revision: Int? = none }
@@ -23,8 +23,7 @@ pub fn with_project<E>(folder: Str, scene: fn(Project) fails E) {
       """,
   )
 
-  commands = readme.cut_text("```bash\n").1 else panic("README.md has no commands")
-  _ = shell(folder, "cat > place.sh << 'END'\n{commands.cut_text("```").0}END")
+  _ = shell(folder, "cat > place.sh << 'END_OF_FILE'\n{place_script}END_OF_FILE")
   server = built.start("{folder}/data")
   scene(Project { folder, api: built.runner() })
   built.stop(server)
@@ -37,7 +36,7 @@ const git_settings = """
   """
 
 fn shell(folder: Str, lines: Str) -> Text {
-  // allow(data-may-run): The lines come from these scripts and from README.md.
+  // allow(data-may-run): The lines come from these scripts and from place.sh.
   command = exec.any_shell("bash", "set -e\n{git_settings}\ncd {folder}\n{lines}")
   exec.output(command, timeout: 2m).trim()
 }
@@ -54,7 +53,7 @@ pub fn Project.commit(self, name: Str, breaks: Bool = false) {
 // Pushes a branch, by force if it has to.
 pub fn Project.push(self, branch: Str) { _ = @work("git push -qf origin {branch}") }
 
-// What README.md's commands give a run.
+// What place.sh gives a run.
 pub data Numbers is Json { branch: Text, commit: Text, position: Int, revision: Int, base: Base? }
 
 fn Project.numbers(self, clone: Str, branch: Str) -> Numbers {
