@@ -1,55 +1,103 @@
 # Flaky Test History
 
-An HTTP service that reads test results across commits and retries, and tells unreliable tests from
-real breakage and from runs where the machine failed. One server keeps one repository's history.
+When a build goes red, developers want to know whether their change did it. This HTTP service tells
+them. Build runners post the results of each test run to it. It compares those across commits and
+retries, and tells unreliable tests from real breakage and from runs where the machine failed. It
+also ranks tests by the time that their retries waste, so that maintainers can quarantine the worst.
 
-## Running it
-Build it with `stet build`. Each list of tokens is `name:token` pairs, separated by commas.
+One server keeps one repository's history. The last section says
+[what's proved, and what's only tested](#whats-proved-and-whats-tested).
 
-    export DEVELOPER_TOKENS=ann:[REDACTED]
-    export RUNNER_TOKENS=ci:[REDACTED]
-    export MAINTAINER_TOKENS=mia:[REDACTED]
-    tmp/main
+## A first run
+Build the server with `stet build`, and start it with a token for each of its three roles.
 
-It listens on `HOST` and `PORT` (127.0.0.1:8080), and keeps its data in the folder `DATA` (data).
-Set `HOSTS` to the names that it's called by. Give it 2 GB of memory or more.
+```sh
+export DEVELOPER_TOKENS=ann:[REDACTED]
+export RUNNER_TOKENS=ci:[REDACTED]
+export MAINTAINER_TOKENS=mia:[REDACTED]
+tmp/main
+```
 
-Back up an older release's data before you start on it. The first start upgrades it, which takes a
-few seconds for each million test results, and the older release can't open it afterwards.
+In another terminal, post a run as a build runner would. Its `position` counts commits along the
+branch, so a commit's parent has the position before it. Here the test `login` passes at 40.
 
-A runner posts each run. `position` counts commits along the branch, as
-`git rev-list --count --first-parent HEAD` does, so a commit's parent has the position before it.
-The next section has the script that a real runner needs, for main too.
+```sh
+curl 127.0.0.1:8080/runs -H 'Authorization: Bearer [REDACTED]' --json '{
+  "id": "build-1", "branch": "main", "commit": "a1b2c3", "position": 40, "environment": "linux",
+  "tests": [{"name": "login", "attempts": [{"outcome": "passed", "duration_ms": 900}]}]}'
+```
 
-    curl 127.0.0.1:8080/runs -H 'Authorization: Bearer [REDACTED]' --json '{
-      "id": "build-1", "branch": "main", "commit": "a1b2c3", "position": 40, "environment": "linux",
-      "tests": [{"name": "login", "attempts": [{"outcome": "passed", "duration_ms": 900}]}]}'
+The server saves the run, and replies with a summary. Your replies will each be on one line, and
+will have their own times.
 
-    curl 127.0.0.1:8080/runs -H 'Authorization: Bearer [REDACTED]' --json '{
-      "id": "build-2", "branch": "main", "commit": "d4e5f6", "position": 43, "environment": "linux",
-      "tests": [{"name": "login", "attempts": [{"outcome": "failed", "duration_ms": 950},
-                                               {"outcome": "failed", "duration_ms": 940}]}]}'
+```json
+{"id": "build-1", "branch": "main", "commit": "a1b2c3", "position": 40, "environment": "linux",
+ "received_at": "2027-01-07T09:00:00.000Z", "is_set_aside": false, "tests_run": 1,
+ "tests_failed": 0, "revision": 0}
+```
 
-A developer asks whether their change did it. Here it's one of the commits from 41 to 43.
+Three commits later, the test fails, and fails again when it's retried.
 
-    curl 127.0.0.1:8080/runs/build-2 -H 'Authorization: Bearer [REDACTED]'
+```sh
+curl 127.0.0.1:8080/runs -H 'Authorization: Bearer [REDACTED]' --json '{
+  "id": "build-2", "branch": "main", "commit": "d4e5f6", "position": 43, "environment": "linux",
+  "tests": [{"name": "login", "attempts": [{"outcome": "failed", "duration_ms": 950},
+                                           {"outcome": "failed", "duration_ms": 940}]}]}'
+```
 
-A maintainer quarantines the test.
+A developer asks whether their change did it.
 
-    curl -X PUT '127.0.0.1:8080/quarantine?test=login' --json '{"reason": "Times out"}' \
-      -H 'Authorization: Bearer [REDACTED]'
+```sh
+curl 127.0.0.1:8080/runs/build-2 -H 'Authorization: Bearer [REDACTED]'
+```
 
-### Positions, revisions and bases
+```json
+{"id": "build-2", "branch": "main", "commit": "d4e5f6", "position": 43, "environment": "linux",
+ "received_at": "2027-01-07T09:01:00.000Z", "is_set_aside": false, "tests_run": 1,
+ "tests_failed": 1, "revision": 0,
+ "conclusion": "blocked",
+ "failures": [{
+   "test": "login",
+   "attempts": [{"outcome": "failed", "duration_ms": 950},
+                {"outcome": "failed", "duration_ms": 940}],
+   "cause": "commit_in_span",
+   "breakage": {"from_position": 41, "to_position": 43,
+                "last_pass": {"position": 40, "commit": "a1b2c3"},
+                "first_failure": {"position": 43, "commit": "d4e5f6"}},
+   "is_quarantined": false}],
+ "next": null}
+```
+
+The run is `blocked`, because its failure is real. The cause `commit_in_span` means that one of the
+commits from 41 to 43 broke the test. Nobody has built 41 or 42, and posting their runs would show
+which one it was. [How it decides](#how-it-decides) lists the other causes.
+
+A maintainer can quarantine the test. It's still labeled `broken`, but it no longer blocks a run.
+
+```sh
+curl -X PUT '127.0.0.1:8080/quarantine?test=login' --json '{"reason": "Times out"}' \
+  -H 'Authorization: Bearer [REDACTED]'
+```
+
+```json
+{"test": "login", "reason": "Times out", "by": "mia", "since": "2027-01-07T09:02:00.000Z"}
+```
+
+## Setting up runners
+A real runner has to work out each run's `position`, which is what
+`git rev-list --count --first-parent HEAD` prints. It also gives a `revision`, which tells the
+versions of a rewritten branch apart, and a `base`, which says where that revision starts from.
+
 The service can't see git's parents, so runners follow one rule. **A branch starts its next
-`revision` whenever a push leaves its last head out of the new head's first parents.** An amend or a
+revision whenever a push leaves its last head out of the new head's first parents.** An amend or a
 rebase does that, and so may a `git pull` and a plain push, or a new branch with an old name.
 
-A revision keeps the `base` that it started with. A pull request's is on main's revision at the
-time, and main's is on its own revision before. Either is at the last first-parent commit that the
-two share. Main's first revision has none.
+A revision keeps the base that it started with. A pull request's base is on the revision that main
+had at the time, and main's base is on its own previous revision. In both cases, it's at the last
+first-parent commit that the two share. Main's first revision has no base.
 
-[place.sh](place.sh) follows that rule, for main and for a pull request. Copy it to your runners.
-Run it as each build starts. Give it the branch's name, and a file to keep its rows in.
+[place.sh](place.sh) follows that rule, for main and for a pull request. Copy it to your runners, and
+run it as each build starts. Give it the branch's name, and a file to keep its rows in.
 
     bash place.sh pr ~/known-commits
 
@@ -62,14 +110,17 @@ Run it as each build starts. Give it the branch's name, and a file to keep its r
   `FIRST` in the runners' environment to a number above every revision so far. Each branch then
   starts at that revision, and main's inherits nothing.
 
-Post the fields that it prints, and the same ones if that run has to be posted again.
+It prints a run's `branch`, `commit`, `position`, `revision` and `base` as JSON. Post those fields,
+and the same ones if that run has to be posted again. This pull request starts from main's 43.
 
-    curl 127.0.0.1:8080/runs -H 'Authorization: Bearer [REDACTED]' --json '{
-      "id": "build-3", "branch": "pr", "commit": "0a9b8c", "position": 44, "environment": "linux",
-      "revision": 0, "base": {"branch": "main", "position": 43, "revision": 0},
-      "tests": [{"name": "login", "attempts": [{"outcome": "failed", "duration_ms": 930}]}]}'
+```sh
+curl 127.0.0.1:8080/runs -H 'Authorization: Bearer [REDACTED]' --json '{
+  "id": "build-3", "branch": "pr", "commit": "0a9b8c", "position": 44, "environment": "linux",
+  "revision": 0, "base": {"branch": "main", "position": 43, "revision": 0},
+  "tests": [{"name": "login", "attempts": [{"outcome": "failed", "duration_ms": 930}]}]}'
+```
 
-`/runs/build-3` then says `broken_on_base`, since `login` was already broken on main.
+`/runs/build-3` then gives the cause `broken_on_base`, since `login` was already broken on main.
 
 Building an older commit, as when narrowing a span, gives it the newest revision that added it to
 the branch. If the branch only inherits it, `branch` is printed as `main`. A commit that was dropped
@@ -82,6 +133,16 @@ needn't have runs yet.
 A revision has one base, which holds for all its runs once any of them gives it. A base that's after
 the run's own position gets 400. A run gets 409 `base_conflict` if it would give its revision a
 second base, a commit before its base's position, or a chain of bases that leads back to itself.
+
+## Running a server
+Each of the three token settings is a list of `name:token` pairs, separated by commas. The server
+listens on `HOST` and `PORT`, which default to 127.0.0.1 and 8080. It keeps its data in the folder
+that `DATA` names, which defaults to data. Set `HOSTS` to the names that clients call it by, and give
+it 2 GB of memory or more.
+
+Back up an older release's data before you start a newer one on it. The first start upgrades it,
+which takes a few seconds for each million test results, and the older release can't open it
+afterwards.
 
 ## Routes
 Any token may read. A maintainer may also post runs.
@@ -164,9 +225,17 @@ follows a failure of that test on the same commit and environment, even in anoth
 run was set aside.
 
 ## Limits
+### Answers that may mislead
 - **"Nearly everything" means 90% of at least 10 tests, even when a commit really did it.** Its runs
   are then set aside, and its tests keep their labels. And a dead machine that fails all 9 tests of
   a small shard does count against them. That share, the 20 commits and the three failures are fixed.
+- **A retry of ten or more tests that each fail and then pass is set aside.** So the commit stays
+  blamed for them until a run that counts passes them.
+- **A machine that dies partway isn't noticed if it fails under 90% of a run.** A good rebuild then
+  makes the tests that it failed `flaky`.
+- **Two tests with one name in different shards are one test,** so a real failure of one can look
+  like a flake.
+- **A failing test that a pull request adds has a span from 0,** since it has never passed.
 - **Stray failures can still end a span early:** three in a row, or one in a test with no recent
   flake. A later commit that really breaks the test is then told `earlier_commit`.
 - **A runner that misses a new revision gets the wrong commit blamed,** since the service can't tell.
@@ -184,6 +253,14 @@ run was set aside.
   `earlier_commit` for a span that has the earlier one. Positions that git counts never do this.
 - **A run that skips a broken test may be `clear`,** though the test stays `broken`.
 - **Building again after a machine's failure isn't counted as waste,** for the test or the machine.
+- **A run that's posted while the server's clock is ahead counts in `/waste` until that date.**
+
+### Mistakes and damage
+- **A run can't be taken back.** To get past a mistaken position, start a new revision. A mistaken
+  revision becomes the branch's highest, which reads use unless they name another.
+- **A data file that's cut short after a kill loses runs,** and the server still starts.
+
+### Speed
 - **Very old breakages are slower to explain,** since each is read back to its last pass. A run with
   50 tests that have failed for 10,000 commits takes 2 to 3 s, and dozens of such reads at once
   may be refused.
@@ -195,6 +272,8 @@ run was set aside.
   those takes 8 s on a pull request that has a base, and a longer read may be refused.
 - **A filter by label judges each test in turn.** With no gaps, 10,000 tests take about 1 s and fit
   on one page, and 400,000 take 30 s over several. A busy server gets through fewer on each page.
+- **Long label filters wait for each other.** On four cores, 16 at once took up to 16 s, and of 48 at
+  once, one got 504.
 - **A chain of bases is followed once for each request,** and by a filter about every 700 tests. A
   chain of 10,000 adds about 0.15 s each time, and 0.03 s to a post that makes it longer.
 - **A history over all environments reads each of them for each commit.** A page of 200 commits takes
@@ -202,6 +281,9 @@ run was set aside.
   may be refused.
 
 ## What's proved, and what's tested
+What's *proved* holds for every input, and `stet prove` checks that. What's only *tested* has been
+tried on examples and on drawn inputs, by `stet test --scripts`.
+
 Here a test has *passed* or *failed* only if it did so in that environment, in a run that wasn't set
 aside. A pass in a run that was set aside never makes a flake, or clears a commit.
 
@@ -267,6 +349,7 @@ out of time or panic. And they end at the functions that work out an answer. The
 - That place.sh gets no run refused, and that a span then has the commit that broke the test or the
   merge that brought it in. It's run on real repositories with drawn
   histories of pulls, merges, rebases and reused names, and with late builds.
+- That the first run on this page gets the replies that are shown.
 - That an accepted run is kept through races, crashes and disk faults.
 - That each older release's data is upgraded and gets the same answers, even if the upgrade is cut off.
 - That 2 GB is enough to save a crowd of the largest runs, and to rank about 200,000 retried tests.
