@@ -272,8 +272,8 @@ run was set aside.
   those takes 8 s on a pull request that has a base, and a longer read may be refused.
 - **A filter by label judges each test in turn.** With no gaps, 10,000 tests take about 1 s and fit
   on one page, and 400,000 take 30 s over several. A busy server gets through fewer on each page.
-- **Long label filters wait for each other.** On four cores, 16 at once took up to 16 s, and of 48 at
-  once, one got 504.
+- **Long label filters wait for each other.** On four cores, 4 at once took up to 10 s for a page,
+  and 16 took up to 16 s. Of 48 at once, one got 504.
 - **A chain of bases is followed once for each request,** and by a filter about every 700 tests. A
   chain of 10,000 adds about 0.15 s each time, and 0.03 s to a post that makes it longer.
 - **A history over all environments reads each of them for each commit.** A page of 200 commits takes
@@ -345,7 +345,7 @@ out of time or panic. And they end at the functions that work out an answer. The
 - Filters, paging, the lists of runs and of the quarantine, and telling a repeated run from another
   with its id.
 - That following a label filter's `next` gives each test with that label once, in order, and that
-  each page comes within 10 s, for up to 400,000 tests.
+  each page comes within 10 s, for up to 400,000 tests, if it doesn't wait for another filter.
 - That place.sh gets no run refused, and that a span then has the commit that broke the test or the
   merge that brought it in. It's run on real repositories with drawn
   histories of pulls, merges, rebases and reused names, and with late builds.

@@ -53,11 +53,18 @@ pub fn check_list_size(api: web.Client, path: Url, list: Str, size: Int) {
 pub data Listed { test: Text }
 pub data TestPage is Json { tests: List<Listed>, next: Text? }
 
-// Reads a page of /tests. Panics if that takes over 10 s, or if its `next` doesn't move on.
-pub fn test_page(api: web.Client, path: Url, cursor: Str = "") -> TestPage {
+pub const page_time_limit = 10s
+
+// Reads a page of /tests. Panics if that takes too long, or if its `next` doesn't move on.
+pub fn test_page(
+  api: web.Client,
+  path: Url,
+  cursor: Str = "",
+  time_limit: Duration = page_time_limit,
+) -> TestPage {
   started = Clock.monotonic()
   page = api.get_json<TestPage>("{path}&cursor={cursor}")
-  if Clock.monotonic() - started > 10s { panic("a page took over 10 s") }
+  if Clock.monotonic() - started > time_limit { panic("a page took over {time_limit}") }
   if page.next == cursor { panic("a page's cursor didn't move on") }
   page
 }

@@ -5,7 +5,7 @@ import random
 import tasks
 import web
 import ../src/report { Base, Report, Revision }
-import ./built { post_run, suite_run, test_page }
+import ./built { page_time_limit, post_run, suite_run, test_page, TestPage }
 
 data Shape {
   commit_count: Int,
@@ -41,9 +41,14 @@ fn post_history(api: web.Client, branch: Str, shape: Shape) {
   }
 }
 
+fn first_page(api: web.Client, path: Url, time_limit: Duration) -> TestPage {
+  page = test_page(api, path, time_limit: time_limit)
+  if page.tests.size != 1 { panic("the first page doesn't have the flaky test") }
+  page
+}
+
 fn check_pages(api: web.Client, path: Url) {
-  first = test_page(api, path)
-  if first.tests.size != 1 { panic("the first page doesn't have the flaky test") }
+  first = first_page(api, path, page_time_limit)
   if first.next is some(cursor) and not test_page(api, path, cursor).tests.is_empty() {
     panic("the second page has a test that isn't flaky")
   }
@@ -65,6 +70,10 @@ fn main() {
     paths.push("/tests?branch=b{index}&environment=mac&label=flaky&limit={rng.between(1, 200)}")
   }
 
-  _ = tasks.map(paths, path => check_pages(api, path))
+  for path in paths { check_pages(api, path) }
+
+  // Long filters wait for each other, so a page may first wait 5 s for each of the others.
+  time_limit = page_time_limit + 5s * (paths.size - 1)
+  _ = tasks.map(paths, path => first_page(api, path, time_limit))
   built.stop(server)
 }
